@@ -1,0 +1,23 @@
+// The values that pass between a task and the kernel.
+
+import ./table { Slot }
+
+// Once its task has exited, an id refers to nothing, even if the slot is used again.
+pub type TaskId { internal slot: Slot, internal serial: Int }
+pub TaskId is Equal
+
+pub type QueueId { internal slot: Slot }
+pub QueueId is Equal
+
+// Why a task is running. Each step is given one event.
+pub type Event<Message: Owned> = started | resumed | sent | message(Message)
+
+// What a task does next. Each step ends with one of these.
+pub type Next<Message: Owned> =
+  // Lets the other tasks run, and wakes with `:resumed`.
+  | again
+  // Waits until the queue has room, and wakes with `:sent`.
+  | send(QueueId, Message)
+  // Waits for the queue's oldest message, and wakes with `:message`.
+  | receive(QueueId)
+  | exit

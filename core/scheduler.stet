@@ -1,0 +1,163 @@
+// Decides which task runs next, and passes messages between tasks.
+//
+// The tables and the totals are the whole truth. Each task and message has a ticket, which says
+// when it joined the queue that it's in, so the chains are only an index and are never saved.
+
+import ./calls { Event, Next, QueueId, TaskId }
+import ./chains { Chain, Links }
+import ./table { Slot, Table }
+
+pub type State<Message: Owned> =
+  | running
+  | ready(Event<Message>)
+  | sending(QueueId, Message)
+  | receiving(QueueId)
+
+// `memory` is where the kernel keeps the task's own data.
+pub data Task<Message: Owned> { serial: Int, memory: Slot, ticket: Int, state: State<Message> }
+
+pub data Queue { name: Text, capacity: Size }
+
+// A message in a queue. Each is an object of its own, so that no change copies a whole queue.
+pub data Letter<Message: Owned> { queue: QueueId, ticket: Int, message: Message }
+
+pub data Totals { tickets: Int = 0, steps: Int = 0, messages: Int = 0 }
+
+type QueueIndex {
+  capacity: Size,
+  letters: Chain = Chain.new(),
+  senders: Chain = Chain.new(),
+  receivers: Chain = Chain.new(),
+}
+
+pub type Scheduler<Message: Owned + Copy> {
+  pub tasks: Table<Task<Message>> = Table.new(),
+  pub queues: Table<Queue> = Table.new(),
+  pub letters: Table<Letter<Message>> = Table.new(),
+  pub readonly totals: Totals = Totals {},
+
+  run_queue: Chain = Chain.new(),
+  indexes: List<QueueIndex> = [],
+  queue_names: Map<Text, QueueId> = Map(),
+  task_links: Links = Links.new(),
+  letter_links: Links = Links.new(),
+}
+
+// A task that has been chosen to take a step.
+pub data Turn<Message: Owned> { slot: Slot, memory: Slot, event: Event<Message> }
+
+pub fn Scheduler.new() -> Scheduler<Message> { Scheduler<Message> {} }
+
+fn Scheduler.new_ticket(edit self) -> Int {
+  @totals.tickets += 1
+  @totals.tickets
+}
+
+pub fn Scheduler.spawn(edit self, memory: Slot) -> TaskId {
+  serial = @new_ticket()
+  slot = @tasks.add(Task { serial, memory, ticket: serial, state: :ready(:started) })
+  @task_links.push(edit @run_queue, slot)
+  TaskId { slot, serial }
+}
+
+pub fn Scheduler.memory_of(self, id: TaskId) -> Slot? {
+  task = try @tasks.get(id.slot)
+  if task.serial == id.serial { task.memory } else { none }
+}
+
+pub fn Scheduler.has_ready_task(self) -> Bool { @run_queue.size > 0 }
+
+pub fn Scheduler.begin_turn(edit self) -> Turn<Message>? {
+  slot = try @task_links.pop(edit @run_queue)
+  @totals.steps += 1
+  edit task = @tasks.change(slot)
+  :ready(event) =
+    replace(edit task.state, :running) else panic("a waiting task was in the run queue")
+  Turn { slot, memory: task.memory, event }
+}
+
+pub fn Scheduler.end_turn(edit self, slot: Slot, take next: Next<Message>) {
+  match take next {
+    :again => @wake(slot, :resumed)
+    :send(queue, message) => @send(slot, queue, message)
+    :receive(queue) => @receive(slot, queue)
+    :exit => _ = @tasks.remove(slot)
+  }
+}
+
+// Gives a task its next state and a new ticket. The caller puts it in the matching chain.
+inline fn Scheduler.set_state(edit self, slot: Slot, take state: State<Message>) {
+  ticket = @new_ticket()
+  edit task = @tasks.change(slot)
+  task.ticket = ticket
+  task.state = state
+}
+
+fn Scheduler.wake(edit self, slot: Slot, take event: Event<Message>) {
+  @set_state(slot, :ready(event))
+  @task_links.push(edit @run_queue, slot)
+}
+
+pub fn Scheduler.add_queue(edit self, name: Str, capacity: Size) -> QueueId {
+  require @find_queue(name) is none
+
+  queue = QueueId { slot: @queues.add(Queue { name, capacity }) }
+  @indexes.push(QueueIndex { capacity })
+  @queue_names[name] = queue
+  queue
+}
+
+pub fn Scheduler.find_queue(self, name: Str) -> QueueId? { try @queue_names.get(name) }
+
+pub fn Scheduler.queue_size(self, queue: QueueId) -> Int { @indexes[queue.slot].letters.size }
+
+fn Scheduler.has_room(self, queue: QueueId) -> Bool {
+  index = @indexes[queue.slot]
+  index.receivers.size > 0 or index.letters.size < index.capacity
+}
+
+pub fn Scheduler.try_send(edit self, queue: QueueId, take message: Message) -> Bool {
+  if not @has_room(queue) { return false }
+  @deliver(queue, message)
+  true
+}
+
+fn Scheduler.send(edit self, slot: Slot, queue: QueueId, take message: Message) {
+  if @has_room(queue) {
+    @deliver(queue, message)
+    @wake(slot, :sent)
+  } else {
+    @set_state(slot, :sending(queue, message))
+    @task_links.push(edit @indexes[queue.slot].senders, slot)
+  }
+}
+
+fn Scheduler.deliver(edit self, queue: QueueId, take message: Message) {
+  @totals.messages += 1
+  if @task_links.pop(edit @indexes[queue.slot].receivers) is some(receiver) {
+    @wake(receiver, :message(message))
+  } else {
+    ticket = @new_ticket()
+    letter = @letters.add(Letter { queue, ticket, message })
+    @letter_links.push(edit @indexes[queue.slot].letters, letter)
+  }
+}
+
+fn Scheduler.receive(edit self, slot: Slot, queue: QueueId) {
+  // The first waiting sender gets the room that this makes. In a queue whose capacity is 0, that's
+  // where the message comes from.
+  if @task_links.pop(edit @indexes[queue.slot].senders) is some(sender) {
+    state = replace(edit @tasks.change(sender).state, :running)
+    :sending(_, message) = take state else panic("a task among the senders wasn't sending")
+    @deliver(queue, message)
+    @wake(sender, :sent)
+  }
+
+  if @letter_links.pop(edit @indexes[queue.slot].letters) is some(letter) {
+    Letter { message, .. } = @letters.remove(letter)
+    @wake(slot, :message(message))
+  } else {
+    @set_state(slot, :receiving(queue))
+    @task_links.push(edit @indexes[queue.slot].receivers, slot)
+  }
+}
