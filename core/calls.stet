@@ -9,8 +9,18 @@ pub TaskId is Equal
 pub type QueueId { internal slot: Slot }
 pub QueueId is Equal
 
+pub type TimerId { internal slot: Slot, internal serial: Int }
+pub TimerId is Equal
+
 // Why a task is running. Each step is given one event.
-pub type Event<Message: Owned> = started | resumed | sent | message(Message)
+pub type Event<Message: Owned> =
+  | started
+  | resumed
+  | sent
+  | message(Message)
+  // Holds the timer's message, and how many times it has expired since it last fired. That's always
+  // 1 for a one-shot timer.
+  | timer(Message, Int)
 
 // What a task does next. Each step ends with one of these.
 pub type Next<Message: Owned> =
@@ -18,6 +28,10 @@ pub type Next<Message: Owned> =
   | again
   // Waits until the queue has room, and wakes with `:sent`.
   | send(QueueId, Message)
-  // Waits for the queue's oldest message, and wakes with `:message`.
+  // Waits for the queue's oldest message, and wakes with `:message`, or with `:timer` if one of the
+  // task's timers expires first.
   | receive(QueueId)
+  // Waits for one of the task's timers, and wakes with `:timer`.
+  | sleep
+  // Ends the task, and cancels its timers.
   | exit

@@ -3,15 +3,18 @@
 // The tables and the totals are the whole truth. Each task and message has a ticket, which says
 // when it joined the queue that it's in, so the chains are only an index and are never saved.
 
-import ./calls { Event, Next, QueueId, TaskId }
+import ./calls { Event, Next, QueueId, TaskId, TimerId }
 import ./chains { Chain, Links }
 import ./table { Slot, Table }
+import ./timeline { Timeline }
+import ./timers { Period, Timer, Timers }
 
 pub type State<Message: Owned> =
   | running
   | ready(Event<Message>)
   | sending(QueueId, Message)
   | receiving(QueueId)
+  | sleeping
 
 // `memory` is where the kernel keeps the task's own data.
 pub data Task<Message: Owned> { serial: Int, memory: Slot, ticket: Int, state: State<Message> }
@@ -21,7 +24,7 @@ pub data Queue { name: Text, capacity: Size }
 // A message in a queue. Each is an object of its own, so that no change copies a whole queue.
 pub data Letter<Message: Owned> { queue: QueueId, ticket: Int, message: Message }
 
-pub data Totals { tickets: Int = 0, steps: Int = 0, messages: Int = 0 }
+pub data Totals { time: Timeline, tickets: Int = 0, steps: Int = 0, messages: Int = 0 }
 
 type QueueIndex {
   capacity: Size,
@@ -34,7 +37,8 @@ pub type Scheduler<Message: Owned + Copy> {
   pub tasks: Table<Task<Message>> = Table.new(),
   pub queues: Table<Queue> = Table.new(),
   pub letters: Table<Letter<Message>> = Table.new(),
-  pub readonly totals: Totals = Totals {},
+  pub timers: Timers<Message> = Timers.new(),
+  pub readonly totals: Totals,
 
   run_queue: Chain = Chain.new(),
   indexes: List<QueueIndex> = [],
@@ -46,7 +50,9 @@ pub type Scheduler<Message: Owned + Copy> {
 // A task that has been chosen to take a step.
 pub data Turn<Message: Owned> { slot: Slot, memory: Slot, event: Event<Message> }
 
-pub fn Scheduler.new() -> Scheduler<Message> { Scheduler<Message> {} }
+pub fn Scheduler.new(now: Moment) -> Scheduler<Message> {
+  Scheduler<Message> { totals: Totals { time: Timeline { wall: now } } }
+}
 
 fn Scheduler.new_ticket(edit self) -> Int {
   @totals.tickets += 1
@@ -65,7 +71,11 @@ pub fn Scheduler.memory_of(self, id: TaskId) -> Slot? {
   if task.serial == id.serial { task.memory } else { none }
 }
 
-pub fn Scheduler.has_ready_task(self) -> Bool { @run_queue.size > 0 }
+// How long it is until a task is ready or a timer expires, or none if neither will happen.
+pub fn Scheduler.idle_time(self) -> Duration? {
+  if @run_queue.size > 0 { return 0s }
+  max(try @timers.next_deadline() - @totals.time.age, 0s)
+}
 
 pub fn Scheduler.begin_turn(edit self) -> Turn<Message>? {
   slot = try @task_links.pop(edit @run_queue)
@@ -80,8 +90,12 @@ pub fn Scheduler.end_turn(edit self, slot: Slot, take next: Next<Message>) {
   match take next {
     :again => @wake(slot, :resumed)
     :send(queue, message) => @send(slot, queue, message)
-    :receive(queue) => @receive(slot, queue)
-    :exit => _ = @tasks.remove(slot)
+    :receive(queue) => if not @fire_due_timer(slot) { @receive(slot, queue) }
+    :sleep => if not @fire_due_timer(slot) { @set_state(slot, :sleeping) }
+    :exit => {
+      @timers.cancel_all(slot)
+      _ = @tasks.remove(slot)
+    }
   }
 }
 
@@ -160,4 +174,44 @@ fn Scheduler.receive(edit self, slot: Slot, queue: QueueId) {
     @set_state(slot, :receiving(queue))
     @task_links.push(edit @indexes[queue.slot].receivers, slot)
   }
+}
+
+pub fn Scheduler.start_timer(
+  edit self,
+  owner: Slot,
+  delay: Duration,
+  period: Period?,
+  take message: Message,
+) -> TimerId {
+  serial = @new_ticket()
+  deadline = @totals.time.age + max(delay, 0s)
+  TimerId { slot: @timers.start(Timer { serial, owner, deadline, period, message }), serial }
+}
+
+pub fn Scheduler.cancel_timer(edit self, id: TimerId) -> Bool {
+  if @timers.table.get(id.slot)?.serial != id.serial { return false }
+  @timers.cancel(id.slot)
+  true
+}
+
+// Moves the clock on, and wakes the tasks that were waiting for a timer that has expired.
+pub fn Scheduler.advance(edit self, now: Moment) {
+  @totals.time = @totals.time.at(now)
+  while @timers.expire_next(@totals.time.age) is some(owner) {
+    match @tasks.at(owner).state {
+      :sleeping => {}
+      :receiving(queue) => @task_links.remove(edit @indexes[queue.slot].receivers, owner)
+      :running | :ready(_) | :sending(_, _) => continue
+    }
+
+    _ = @fire_due_timer(owner)
+  }
+}
+
+pub fn Scheduler.set_wall_clock(edit self, now: Moment) { @totals.time.wall = now }
+
+fn Scheduler.fire_due_timer(edit self, slot: Slot) -> Bool {
+  (message, times) = @timers.fire_due(slot, @totals.time.age) else return false
+  @wake(slot, :timer(message, times))
+  true
 }

@@ -1,12 +1,29 @@
 // Tasks for the tests. Each follows a script, and notes every event that it's given.
 
-import outlive { Event, Kernel, Next, QueueId, System }
+import outlive { Event, Kernel, Next, QueueId, System, TaskId, TimerId }
 
-pub type Line = again | send(QueueId, Int) | try_send(QueueId, Int) | receive(QueueId) | exit
+pub type Line =
+  | again
+  | send(QueueId, Int)
+  | try_send(QueueId, Int)
+  | receive(QueueId)
+  | after(Duration, Int)
+  | repeat(Duration, Int)
+  // Cancels the timer that the task started last.
+  | cancel
+  | sleep
+  | exit
 
-pub data Actor { script: List<Line>, position: Size = 0, notes: List<Text> = [] }
+pub data Actor {
+  script: List<Line>,
+  position: Size = 0,
+  notes: List<Text> = [],
+  timer: TimerId? = none,
+}
 
 pub type Stage = Kernel<Actor, Int>
+
+pub fn at(time: Duration) -> Moment { Moment.from_seconds(1_800_000_000) + time }
 
 pub fn describe(event: Event<Int>) -> Text {
   match event {
@@ -14,6 +31,7 @@ pub fn describe(event: Event<Int>) -> Text {
     :resumed => "resumed"
     :sent => "sent"
     :message(n) => "message {n}"
+    :timer(n, times) => if times == 1 { "timer {n}" } else { "timer {n} x{times}" }
   }
 }
 
@@ -26,6 +44,12 @@ pub fn step(edit actor: Actor, take event: Event<Int>, edit system: System<Int>)
       :send(queue, n) => return :send(queue, n)
       :try_send(queue, n) => if not system.try_send(queue, n) { actor.notes.push("full") }
       :receive(queue) => return :receive(queue)
+      :after(delay, n) => actor.timer = system.after(delay, n)
+      :repeat(period, n) => actor.timer = system.repeat(period, n)
+      :cancel => if actor.timer is some(timer) and system.cancel(timer) {
+        actor.notes.push("canceled")
+      }
+      :sleep => return :sleep
       :exit => return :exit
     }
   }
@@ -33,6 +57,6 @@ pub fn step(edit actor: Actor, take event: Event<Int>, edit system: System<Int>)
   :exit
 }
 
-pub fn notes(kernel: Stage, task: outlive.TaskId) -> Text {
+pub fn notes(kernel: Stage, task: TaskId) -> Text {
   (kernel.memory(task) else return "exited").notes.join(", ")
 }

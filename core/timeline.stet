@@ -1,0 +1,9 @@
+// The kernel's own clock. It follows the wall clock forward, through outages too, but never back.
+// So a wall clock that has lost its battery doesn't put every timer off for decades.
+
+// `age` is the time since the first boot, and `wall` is what the wall clock last said.
+pub data Timeline { age: Duration = 0s, wall: Moment }
+
+pub fn Timeline.at(self, now: Moment) -> Timeline {
+  Timeline { age: @age + max(now - @wall, 0s), wall: now }
+}

@@ -1,0 +1,63 @@
+import ./scripts { Actor, Stage, at, notes, step }
+
+test "a one-shot timer fires at its deadline, and not again" {
+  var kernel = Stage.new(at(0s))
+  task = kernel.spawn(Actor { script: [:after(5s, 1), :sleep, :cancel, :sleep] })
+  kernel.run(at(0s), step)
+  kernel.run(at(5s - 1us), step)
+  expect notes(kernel, task) == "started" and kernel.idle_time() == 1us
+  for time in [5s, 1h] {
+    kernel.run(at(time), step)
+    expect notes(kernel, task) == "started, timer 1"
+  }
+}
+
+test "a repeating timer counts the periods that it missed, and stays in step" {
+  var kernel = Stage.new(at(0s))
+  task = kernel.spawn(Actor { script: [:repeat(10s, 1), :sleep, :sleep, :sleep] })
+  for time in [0s, 35s, 39s, 40s] { kernel.run(at(time), step) }
+  expect notes(kernel, task) == "started, timer 1 x3, timer 1"
+}
+
+test "a timer ends a receive, and the next message stays in the queue" {
+  var kernel = Stage.new(at(0s))
+  queue = kernel.add_queue("calls", 1)
+  task = kernel.spawn(Actor { script: [:after(1s, 1), :receive(queue), :sleep] })
+  for time in [0s, 1s] { kernel.run(at(time), step) }
+  expect kernel.try_send(queue, 7) and kernel.queue_size(queue) == 1
+  expect notes(kernel, task) == "started, timer 1"
+}
+
+test "a timer waits for a task that's sending, and can be canceled meanwhile" {
+  var kernel = Stage.new(at(0s))
+  queue = kernel.add_queue("calls", 0)
+  task = kernel.spawn(Actor {
+    script: [:after(1s, 1), :after(1s, 2), :send(queue, 7), :cancel, :sleep, :sleep],
+  })
+
+  for time in [0s, 2s] { kernel.run(at(time), step) }
+  expect notes(kernel, task) == "started"
+  _ = kernel.spawn(Actor { script: [:receive(queue)] })
+  kernel.run(at(3s), step)
+  expect notes(kernel, task) == "started, sent, canceled, timer 1"
+}
+
+test "a task's timers end with it" {
+  var kernel = Stage.new(at(0s))
+  _ = kernel.spawn(Actor { script: [:repeat(1s, 1), :exit] })
+  kernel.run(at(0s), step)
+  heir = kernel.spawn(Actor { script: [:sleep] })
+  for time in [0s, 2s] { kernel.run(at(time), step) }
+  expect notes(kernel, heir) == "started"
+}
+
+test "a wall clock that goes back or is set neither delays a timer nor hurries it" {
+  var kernel = Stage.new(at(0s))
+  task = kernel.spawn(Actor { script: [:after(10s, 1), :sleep, :sleep] })
+  for time in [0s, -99h, -99h + 4s] { kernel.run(at(time), step) }
+  kernel.clock_was_set(at(1h))
+  kernel.run(at(1h + 5s), step)
+  expect notes(kernel, task) == "started"
+  kernel.run(at(1h + 6s), step)
+  expect notes(kernel, task) == "started, timer 1"
+}
