@@ -11,6 +11,10 @@ import ./core/table { Slot, Table }
 pub type TaskId = calls.TaskId
 pub type QueueId = calls.QueueId
 pub type TimerId = calls.TimerId
+pub type Handle = calls.Handle
+pub type RequestId = calls.RequestId
+pub type Request<Message: Owned> = calls.Request<Message>
+pub type DeviceError = calls.DeviceError
 pub type Event<Message: Owned> = calls.Event<Message>
 pub type Next<Message: Owned> = calls.Next<Message>
 
@@ -46,13 +50,16 @@ pub fn System.try_send(edit self, queue: QueueId, take message: Message) -> Bool
   @scheduler.try_send(queue, message)
 }
 
+// Opens a device. Its number means whatever you and the host agree on.
+pub fn System.open(self, device: Int) -> Handle { @scheduler.open(device) }
+
 pub type Kernel<Memory: Owned + Copy, Message: Owned + Copy> {
   memories: Table<Memory>,
   system: System<Message>,
 }
 
 pub fn Kernel.new(now: Moment) -> Kernel<Memory, Message> {
-  Kernel { memories: Table.new(), system: System { scheduler: Scheduler.new(now) } }
+  Kernel { memories: Table.new(), system: System { scheduler: Scheduler.new(1, now) } }
 }
 
 // Adds a task, whose first event is `:started`.
@@ -80,6 +87,22 @@ pub fn Kernel.queue_size(self, queue: QueueId) -> Int { @system.scheduler.queue_
 // Sends a message from outside if the queue has room, and returns whether it did.
 pub fn Kernel.try_send(edit self, queue: QueueId, take message: Message) -> Bool uses Clock {
   @system.try_send(queue, message)
+}
+
+// Returns the oldest call to a device that the host hasn't been given yet. Its task waits until the
+// host calls `reply` or `fail_request`.
+pub fn Kernel.next_request(edit self) -> Request<Message>? { @system.scheduler.next_request() }
+
+// Wakes a task with its device's reply. Returns false, and does nothing, if the request has been
+// answered already or is from before an outage.
+pub fn Kernel.reply(edit self, request: RequestId, take message: Message) -> ignorable Bool
+    uses Clock {
+  @system.scheduler.end_call(request, :reply(message))
+}
+
+// The same as `reply`, but wakes the task with `:device_error(:failed)`.
+pub fn Kernel.fail_request(edit self, request: RequestId) -> ignorable Bool uses Clock {
+  @system.scheduler.end_call(request, :device_error(:failed))
 }
 
 // How long the host can wait before it has to call `run`, or none if it need never.

@@ -12,6 +12,24 @@ pub QueueId is Equal
 pub type TimerId { internal slot: Slot, internal serial: Int }
 pub TimerId is Equal
 
+// An open device. It only works until the power fails.
+pub type Handle { internal device: Int, internal boot: Int }
+pub Handle is Equal
+
+pub type RequestId { internal slot: Slot, internal ticket: Int, internal boot: Int }
+pub RequestId is Equal
+
+// A task's call to a device, for the host to carry out.
+pub data Request<Message: Owned> { id: RequestId, device: Int, message: Message }
+
+pub type DeviceError =
+  // The power failed during the call. The device may or may not have acted on it.
+  | reset
+  // The handle is from before an outage, so the device wasn't called. Open it again.
+  | stale_handle
+  // The host said that the call failed.
+  | failed
+
 // Why a task is running. Each step is given one event.
 pub type Event<Message: Owned> =
   | started
@@ -21,6 +39,8 @@ pub type Event<Message: Owned> =
   // Holds the timer's message, and how many times it has expired since it last fired. That's always
   // 1 for a one-shot timer.
   | timer(Message, Int)
+  | reply(Message)
+  | device_error(DeviceError)
 
 // What a task does next. Each step ends with one of these.
 pub type Next<Message: Owned> =
@@ -33,5 +53,7 @@ pub type Next<Message: Owned> =
   | receive(QueueId)
   // Waits for one of the task's timers, and wakes with `:timer`.
   | sleep
+  // Waits for a device, and wakes with `:reply` or `:device_error`.
+  | call(Handle, Message)
   // Ends the task, and cancels its timers.
   | exit

@@ -3,7 +3,7 @@
 // The tables and the totals are the whole truth. Each task and message has a ticket, which says
 // when it joined the queue that it's in, so the chains are only an index and are never saved.
 
-import ./calls { Event, Next, QueueId, TaskId, TimerId }
+import ./calls { Event, Handle, Next, QueueId, Request, RequestId, TaskId, TimerId }
 import ./chains { Chain, Links }
 import ./table { Slot, Table }
 import ./timeline { Timeline }
@@ -15,6 +15,7 @@ pub type State<Message: Owned> =
   | sending(QueueId, Message)
   | receiving(QueueId)
   | sleeping
+  | calling
 
 // `memory` is where the kernel keeps the task's own data.
 pub data Task<Message: Owned> { serial: Int, memory: Slot, ticket: Int, state: State<Message> }
@@ -40,6 +41,10 @@ pub type Scheduler<Message: Owned + Copy> {
   pub timers: Timers<Message> = Timers.new(),
   pub readonly totals: Totals,
 
+  // These last only as long as the power does.
+  boot: Int,
+  requests: Deque<Request<Message>> = Deque(),
+
   run_queue: Chain = Chain.new(),
   indexes: List<QueueIndex> = [],
   queue_names: Map<Text, QueueId> = Map(),
@@ -50,8 +55,8 @@ pub type Scheduler<Message: Owned + Copy> {
 // A task that has been chosen to take a step.
 pub data Turn<Message: Owned> { slot: Slot, memory: Slot, event: Event<Message> }
 
-pub fn Scheduler.new(now: Moment) -> Scheduler<Message> {
-  Scheduler<Message> { totals: Totals { time: Timeline { wall: now } } }
+pub fn Scheduler.new(boot: Int, now: Moment) -> Scheduler<Message> {
+  Scheduler<Message> { boot, totals: Totals { time: Timeline { wall: now } } }
 }
 
 fn Scheduler.new_ticket(edit self) -> Int {
@@ -92,6 +97,7 @@ pub fn Scheduler.end_turn(edit self, slot: Slot, take next: Next<Message>) {
     :send(queue, message) => @send(slot, queue, message)
     :receive(queue) => if not @fire_due_timer(slot) { @receive(slot, queue) }
     :sleep => if not @fire_due_timer(slot) { @set_state(slot, :sleeping) }
+    :call(handle, message) => @call(slot, handle, message)
     :exit => {
       @timers.cancel_all(slot)
       _ = @tasks.remove(slot)
@@ -201,7 +207,7 @@ pub fn Scheduler.advance(edit self, now: Moment) {
     match @tasks.at(owner).state {
       :sleeping => {}
       :receiving(queue) => @task_links.remove(edit @indexes[queue.slot].receivers, owner)
-      :running | :ready(_) | :sending(_, _) => continue
+      :running | :ready(_) | :sending(_, _) | :calling => continue
     }
 
     _ = @fire_due_timer(owner)
@@ -213,5 +219,24 @@ pub fn Scheduler.set_wall_clock(edit self, now: Moment) { @totals.time.wall = no
 fn Scheduler.fire_due_timer(edit self, slot: Slot) -> Bool {
   (message, times) = @timers.fire_due(slot, @totals.time.age) else return false
   @wake(slot, :timer(message, times))
+  true
+}
+
+pub fn Scheduler.open(self, device: Int) -> Handle { Handle { device, boot: @boot } }
+
+fn Scheduler.call(edit self, slot: Slot, handle: Handle, take message: Message) {
+  if handle.boot != @boot { return @wake(slot, :device_error(:stale_handle)) }
+  @set_state(slot, :calling)
+  id = RequestId { slot, ticket: @tasks.at(slot).ticket, boot: @boot }
+  @requests.push_back(Request { id, device: handle.device, message })
+}
+
+pub fn Scheduler.next_request(edit self) -> Request<Message>? { @requests.pop_front() }
+
+// Tickets that were given out after the last snapshot are given out again after an outage, so the
+// boot has to match too.
+pub fn Scheduler.end_call(edit self, id: RequestId, take event: Event<Message>) -> Bool {
+  if id.boot != @boot or @tasks.get(id.slot)?.ticket != id.ticket { return false }
+  @wake(id.slot, event)
   true
 }

@@ -1,6 +1,6 @@
 // Tasks for the tests. Each follows a script, and notes every event that it's given.
 
-import outlive { Event, Kernel, Next, QueueId, System, TaskId, TimerId }
+import outlive { Event, Handle, Kernel, Next, QueueId, Request, System, TaskId, TimerId }
 
 pub type Line =
   | again
@@ -12,6 +12,9 @@ pub type Line =
   // Cancels the timer that the task started last.
   | cancel
   | sleep
+  | open(Int)
+  // Calls the device that the task opened last, if there is one.
+  | call(Int)
   | exit
 
 pub data Actor {
@@ -19,6 +22,7 @@ pub data Actor {
   position: Size = 0,
   notes: List<Text> = [],
   timer: TimerId? = none,
+  handle: Handle? = none,
 }
 
 pub type Stage = Kernel<Actor, Int>
@@ -32,6 +36,8 @@ pub fn describe(event: Event<Int>) -> Text {
     :sent => "sent"
     :message(n) => "message {n}"
     :timer(n, times) => if times == 1 { "timer {n}" } else { "timer {n} x{times}" }
+    :reply(n) => "reply {n}"
+    :device_error(error) => "{error.name}"
   }
 }
 
@@ -50,6 +56,8 @@ pub fn step(edit actor: Actor, take event: Event<Int>, edit system: System<Int>)
         actor.notes.push("canceled")
       }
       :sleep => return :sleep
+      :open(device) => actor.handle = system.open(device)
+      :call(n) => if actor.handle is some(handle) { return :call(handle, n) }
       :exit => return :exit
     }
   }
@@ -59,4 +67,8 @@ pub fn step(edit actor: Actor, take event: Event<Int>, edit system: System<Int>)
 
 pub fn notes(kernel: Stage, task: TaskId) -> Text {
   (kernel.memory(task) else return "exited").notes.join(", ")
+}
+
+pub fn next_request(edit kernel: Stage) -> Request<Int> {
+  kernel.next_request() else panic("no task has called a device")
 }
