@@ -8,6 +8,7 @@ import ./chains { Chain, Links }
 import ./table { Slot, Table }
 import ./timeline { Timeline }
 import ./timers { Period, Timer, Timers }
+import ./totals { Totals }
 
 pub type State<Message: Owned> =
   | running
@@ -24,8 +25,6 @@ pub data Queue { name: Text, capacity: Size }
 
 // A message in a queue. Each is an object of its own, so that no change copies a whole queue.
 pub data Letter<Message: Owned> { queue: QueueId, ticket: Int, message: Message }
-
-pub data Totals { time: Timeline, tickets: Int = 0, steps: Int = 0, messages: Int = 0 }
 
 type QueueIndex {
   capacity: Size,

@@ -1,0 +1,46 @@
+// The root record, which names the log of completed snapshots. A snapshot is complete once a root
+// covers it, and nothing else is ever read back.
+
+import bytes { Bytes }
+import crc
+import ./layout { Extent }
+import ./totals { Totals }
+
+// `base_size` is how many sectors the full snapshot at the start of the log takes.
+pub data Log { extent: Extent, base_size: Size, checksum: u32 }
+
+pub data Root {
+  // Of two copies, the one with the higher sequence is the newer.
+  sequence: Int,
+  sector_size: Int,
+  boot: Int,
+  log: Log?,
+  // How far the kernel had got when this was written, which may be well past the last snapshot.
+  heartbeat: Totals,
+}
+
+Root is Bytes
+
+// A sector has the magic, then a checksum of all the rest, then the record, and then zeros.
+const magic = "outlive1"
+const record_offset = magic.size + 4
+
+pub fn Root.encode(self) -> List<u8> {
+  var sector = concat([magic, [u8(0); 4], bytes.encode(self)])
+  if sector.size > @sector_size { panic("a root is smaller than any sector") }
+  sector.grow_to(@sector_size, 0)
+  sector.store_le32(magic.size, crc.crc32c(0, sector[record_offset..]))
+  sector
+}
+
+pub fn Root.decode(sector: [u8]) -> Root? {
+  if not sector.starts_with(magic) { return none }
+  if try sector.le32(magic.size) != crc.crc32c(0, sector[record_offset..]) { return none }
+  var at = record_offset
+  bytes.try_decode_at<Root>(sector, edit at)
+}
+
+// New disks and files hold zeros, and erased flash holds ones.
+pub fn is_blank(sector: [u8]) -> Bool {
+  sector.all(byte => byte == 0) or sector.all(byte => byte == 0xff)
+}

@@ -1,0 +1,4 @@
+import ./timeline { Timeline }
+
+// What the kernel has done since its first boot, leaving out any work that an outage undid.
+pub data Totals { time: Timeline, tickets: Int = 0, steps: Int = 0, messages: Int = 0 }
