@@ -3,6 +3,7 @@
 
 import bytes { Bytes }
 import crc
+import ../storage { SectorSize }
 import ./layout { Extent }
 import ./totals { Totals }
 
@@ -12,7 +13,7 @@ pub data Log { extent: Extent, base_size: Size, checksum: u32 }
 pub data Root {
   // Of two copies, the one with the higher sequence is the newer.
   sequence: Int,
-  sector_size: Int,
+  sector_size: SectorSize,
   boot: Int,
   log: Log?,
   // How far the kernel had got when this was written, which may be well past the last snapshot.
@@ -21,23 +22,26 @@ pub data Root {
 
 Root is Bytes
 
-// A sector has the magic, then a checksum of all the rest, then the record, and then zeros.
+// A root has the magic, then a checksum of the rest, then the record, and then zeros. It takes the
+// same room in a sector of any size, so that it's still recognized if that size is wrong.
+const root_size = 512
 const magic = "outlive1"
 const record_offset = magic.size + 4
 
 pub fn Root.encode(self) -> List<u8> {
   var sector = concat([magic, [u8(0); 4], bytes.encode(self)])
-  if sector.size > @sector_size { panic("a root is smaller than any sector") }
+  if sector.size > root_size { panic("a root is smaller than any sector") }
   sector.grow_to(@sector_size, 0)
-  sector.store_le32(magic.size, crc.crc32c(0, sector[record_offset..]))
+  sector.store_le32(magic.size, crc.crc32c(0, sector[record_offset..root_size]))
   sector
 }
 
 pub fn Root.decode(sector: [u8]) -> Root? {
   if not sector.starts_with(magic) { return none }
-  if try sector.le32(magic.size) != crc.crc32c(0, sector[record_offset..]) { return none }
-  var at = record_offset
-  bytes.try_decode_at<Root>(sector, edit at)
+  record = try sector.slice(record_offset, root_size)
+  if sector.le32(magic.size) != crc.crc32c(0, record) { return none }
+  var at = 0
+  bytes.try_decode_at<Root>(record, edit at)
 }
 
 // New disks and files hold zeros, and erased flash holds ones.

@@ -1,0 +1,221 @@
+// Puts snapshots on the storage so that the power may fail at any point.
+//
+// A snapshot is written as a draft, in sectors that no root covers. It's flushed, and only then
+// does a new root take it in. The root has two copies, which are written and flushed in turn, so a
+// torn write or one bad sector always leaves a good one.
+
+import arrays
+import crc
+import ../storage { Geometry, Sectors, Storage }
+import ./layout { Extent, min_sectors, room_after, room_for_new_log, root_copies }
+import ./root { Log, Root, is_blank }
+import ./totals { Totals }
+
+pub table BootError | explanation: Str {
+  storage_failed    | "the storage failed"
+  too_small         | "the storage has fewer than 4 sectors"
+  wrong_geometry    | "the storage has shrunk, or its sectors have changed size"
+  not_recognized    | "the storage holds something else, or both of its root records are damaged"
+  damaged           | "the last completed snapshot is damaged"
+}
+
+pub BootError is Shown {
+  fn text(self) -> Text { @explanation }
+}
+
+pub table SaveError | explanation: Str {
+  storage_failed    | "the storage failed"
+  no_room           | "the snapshot doesn't fit in half of the storage"
+}
+
+pub SaveError is Shown {
+  fn text(self) -> Text { @explanation }
+}
+
+type Activity = idle | writing_draft | flushing_draft | writing_root | flushing_root
+
+// What has been written so far of the next snapshot is the start of `room`, up to `end`.
+type Draft { is_full: Bool, room: Extent, end: Sectors, checksum: u32 }
+  where room.start <= end <= room.end
+
+type RootCopy = Int where 0 <= it < root_copies
+
+pub type Journal {
+  pub readonly geometry: Geometry,
+  // The latest root, which the storage may not have yet.
+  pub readonly root: Root,
+  // The copy to write next. The other one is good.
+  spare: RootCopy,
+  // How many copies may still name an earlier log or boot.
+  stale_copies: Size = root_copies,
+  draft: Draft? = none,
+  activity: Activity = :idle,
+}
+
+// Finds the newest root, for a new boot. It writes nothing.
+pub fn Journal.open(blank_heartbeat: Totals) -> Journal fails BootError {
+  geometry = Storage.geometry()
+  if geometry.sectors < min_sectors { fail :too_small }
+
+  // If the program was restarted without losing power, what it wrote last may not be durable yet.
+  if not flush_now() { fail :storage_failed }
+
+  sectors = [read_sector(geometry, 0), read_sector(geometry, 1)]
+  roots = arrays.map(sectors, sector => Root.decode(try sector))
+  newest = if is_newer(roots[1], roots[0]) { 1 } else { 0 }
+  if roots[newest] is some(root) {
+    if root.sector_size != geometry.sector_size { fail :wrong_geometry }
+    if (root.log?.extent.end else 0) > geometry.sectors { fail :wrong_geometry }
+    return Journal { geometry, root: Root { ..root, boot: root.boot + 1 }, spare: 1 - newest }
+  }
+
+  // The first boot writes copy 1 first, so copy 0 is blank until there's a good root.
+  if not is_blank(sectors[0] else fail :storage_failed) { fail :not_recognized }
+  sector_size = geometry.sector_size
+  root = Root { sequence: 0, sector_size, boot: 1, log: none, heartbeat: blank_heartbeat }
+  Journal { geometry, root, spare: 1 }
+}
+
+fn is_newer(root: Root?, other: Root?) -> Bool {
+  root is some(found)
+    and (other is none or other is some(rival) and found.sequence > rival.sequence)
+}
+
+// On some flash, a sector whose write was torn can't be read at all.
+fn read_sector(geometry: Geometry, sector: Int) -> List<u8>? {
+  var bytes = List.filled(geometry.sector_size, u8(0))
+  if Storage.read(sector, edit bytes) is :done { bytes } else { none }
+}
+
+fn flush_now() -> Bool { Storage.flush() is :started and wait_for_storage() }
+
+fn wait_for_storage() -> Bool {
+  loop {
+    status = Storage.poll()
+    if status is not :busy { return status is :done }
+  }
+}
+
+// Returns the bytes of the completed snapshots, or none if there aren't any.
+pub fn Journal.read_log(self) -> List<u8>? fails BootError {
+  log = try @root.log
+  var bytes = List.filled(log.extent.size() * @geometry.sector_size, u8(0))
+  if Storage.read(log.extent.start, edit bytes) is not :done { fail :storage_failed }
+  if crc.crc32c(0, bytes) != log.checksum { fail :damaged }
+  bytes
+}
+
+// Makes this boot's number durable, so that no later boot has the same one.
+pub fn Journal.record_boot(edit self, heartbeat: Totals) fails BootError {
+  {
+    while @needs_root() {
+      @write_root(heartbeat)
+      while not @poll() {}
+    }
+  } catch _ {
+    fail :storage_failed
+  }
+}
+
+// Whether `write_root` has to be called before there can be another draft.
+pub fn Journal.needs_root(self) -> Bool { @stale_copies > 0 }
+
+pub fn Journal.is_idle(self) -> Bool { @activity is :idle }
+
+// Returns whether the storage is free for the next write. A failure discards the draft.
+pub fn Journal.poll(edit self) -> Bool fails SaveError {
+  if @is_idle() { return true }
+  match Storage.poll() {
+    :busy => return false
+    :failed => @give_up()
+    :done => {}
+  }
+
+  match replace(edit @activity, :idle) {
+    :idle | :writing_draft => {}
+    :flushing_draft => @take_in_draft()
+    :writing_root => @start(:flushing_root, Storage.flush() is :started)
+    :flushing_root => {
+      @spare = 1 - @spare
+      if @stale_copies > 0 { @stale_copies -= 1 }
+    }
+  }
+
+  @is_idle()
+}
+
+fn Journal.start(edit self, activity: Activity, has_started: Bool) fails SaveError {
+  if not has_started { @give_up() }
+  @activity = activity
+}
+
+// After a failure, nothing that wasn't flushed can be trusted, whichever write it was that failed.
+fn Journal.give_up(edit self) -> never fails SaveError {
+  @activity = :idle
+  @draft = none
+  fail :storage_failed
+}
+
+pub fn Journal.write_root(edit self, heartbeat: Totals) fails SaveError {
+  require @is_idle()
+
+  @root.sequence += 1
+  @root.heartbeat = heartbeat
+  @start(:writing_root, Storage.write(@spare, @root.encode()) is :started)
+}
+
+// A full snapshot starts a new log, and any other is added to the one in use.
+pub fn Journal.begin_draft(edit self, is_full: Bool) {
+  require @is_idle(), not @needs_root(), is_full or @root.log is not none
+
+  @draft = if not is_full and @root.log is some(log) {
+    room = room_after(@geometry.sectors, log.extent)
+    Draft { is_full, room, end: room.start, checksum: log.checksum }
+  } else {
+    room = room_for_new_log(@geometry.sectors, @root.log?.extent)
+    Draft { is_full: true, room, end: room.start, checksum: 0 }
+  }
+}
+
+pub fn Journal.write_draft(edit self, bytes: [u8]) fails SaveError {
+  require @is_idle(), bytes.size % @geometry.sector_size == 0
+
+  edit draft = @draft else panic("there's no draft to write")
+  sector = draft.end
+  count = bytes.size / @geometry.sector_size
+  if count > draft.room.end - sector {
+    @draft = none
+    fail :no_room
+  }
+
+  draft.end += count
+  draft.checksum = crc.crc32c(draft.checksum, bytes)
+  @start(:writing_draft, Storage.write(sector, bytes) is :started)
+}
+
+// Once this flush has ended, `needs_root` is true until the snapshot is complete.
+pub fn Journal.finish_draft(edit self) fails SaveError {
+  require @is_idle(), @draft is not none
+
+  @start(:flushing_draft, Storage.flush() is :started)
+}
+
+fn Journal.take_in_draft(edit self) {
+  Draft { is_full, room, end, checksum } = @draft.take() else panic("there's no draft to take in")
+  @root.log = if not is_full and @root.log is some(log) {
+    Log { ..log, extent: Extent { start: log.extent.start, end }, checksum }
+  } else {
+    Log { extent: Extent { start: room.start, end }, base_size: end - room.start, checksum }
+  }
+
+  @stale_copies = root_copies
+}
+
+// Blanks both roots, which forgets every snapshot.
+pub fn erase() fails BootError {
+  geometry = Storage.geometry()
+  if geometry.sectors < min_sectors { fail :too_small }
+  zeros = List.filled(root_copies * geometry.sector_size, u8(0))
+  is_erased = Storage.write(0, zeros) is :started and wait_for_storage() and flush_now()
+  if not is_erased { fail :storage_failed }
+}
