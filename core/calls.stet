@@ -1,20 +1,25 @@
 // The values that pass between a task and the kernel.
 
+import bytes { Bytes }
 import ./table { Slot }
 
 // Once its task has exited, an id refers to nothing, even if the slot is used again.
 pub type TaskId { internal slot: Slot, internal serial: Int }
 pub TaskId is Equal
+pub TaskId is Bytes
 
 pub type QueueId { internal slot: Slot }
 pub QueueId is Equal
+pub QueueId is Bytes
 
 pub type TimerId { internal slot: Slot, internal serial: Int }
 pub TimerId is Equal
+pub TimerId is Bytes
 
 // An open device. It only works until the power fails.
 pub type Handle { internal device: Int, internal boot: Int }
 pub Handle is Equal
+pub Handle is Bytes
 
 pub type RequestId { internal slot: Slot, internal ticket: Int, internal boot: Int }
 pub RequestId is Equal

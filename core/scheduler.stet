@@ -58,6 +58,58 @@ pub fn Scheduler.new(boot: Int, now: Moment) -> Scheduler<Message> {
   Scheduler<Message> { boot, totals: Totals { time: Timeline { wall: now } } }
 }
 
+// Rebuilds the run queue and the wait queues from saved objects. The tasks that were calling a
+// device wake with an error, behind those that were ready already.
+pub fn Scheduler.restore(
+  boot: Int,
+  totals: Totals,
+  take tasks: List<Task<Message>?>,
+  take queues: List<Queue?>,
+  take letters: List<Letter<Message>?>,
+  take timers: List<Timer<Message>?>,
+) -> Scheduler<Message> {
+  var scheduler = Scheduler<Message> {
+    boot,
+    totals,
+    tasks: Table.restore(tasks),
+    queues: Table.restore(queues),
+    letters: Table.restore(letters),
+    timers: Timers.restore(timers),
+  }
+
+  scheduler.index_queues()
+  scheduler.index_tasks()
+  scheduler
+}
+
+fn Scheduler.index_queues(edit self) {
+  for slot in 0..u32(@queues.size()) {
+    queue = @queues.at(slot)
+    @indexes.push(QueueIndex { capacity: queue.capacity })
+    @queue_names[queue.name] = QueueId { slot }
+  }
+
+  for slot in @letters.slots_sorted_by(letter => letter.ticket) {
+    @letter_links.push(edit @indexes[@letters.at(slot).queue.slot].letters, slot)
+  }
+}
+
+fn Scheduler.index_tasks(edit self) {
+  var callers = List<Slot>()
+  for slot in @tasks.slots_sorted_by(task => task.ticket) {
+    match @tasks.at(slot).state {
+      :ready(_) => @task_links.push(edit @run_queue, slot)
+      :sending(queue, _) => @task_links.push(edit @indexes[queue.slot].senders, slot)
+      :receiving(queue) => @task_links.push(edit @indexes[queue.slot].receivers, slot)
+      :sleeping => {}
+      :calling => callers.push(slot)
+      :running => panic("a snapshot was captured in the middle of a step")
+    }
+  }
+
+  for slot in callers { @wake(slot, :device_error(:reset)) }
+}
+
 fn Scheduler.new_ticket(edit self) -> Int {
   @totals.tickets += 1
   @totals.tickets

@@ -51,6 +51,17 @@ pub fn Table.get(self, slot: Slot) -> read T? { try (try @cells.get(slot)).value
 
 pub fn Table.at(self, slot: Slot) -> read T { @get(slot) else panic("the slot is vacant") }
 
+// Lists the slots that are in use.
+pub fn Table.slots_sorted_by(self, key: fn(T) -> Int) -> List<Slot> {
+  var keyed = List<(Int, Slot)>()
+  for slot, cell in @cells {
+    if cell.value is some(value) { keyed.push((key(value), u32(slot))) }
+  }
+
+  keyed.sort_by_int(pair => pair.0)
+  keyed.map(pair => pair.1)
+}
+
 pub fn Table.add(edit self, take value: T) -> Slot {
   slot = @vacant.pop() else { @add_slot() }
   @touch(slot)

@@ -48,6 +48,15 @@ pub type Timers<Message: Owned + Copy> {
 
 pub fn Timers.new() -> Timers<Message> { Timers<Message> {} }
 
+pub fn Timers.restore(take saved: List<Timer<Message>?>) -> Timers<Message> {
+  var timers = Timers<Message> { table: Table.restore(saved) }
+  for slot in 0..u32(timers.table.size()) {
+    if timers.table.get(slot) is not none { timers.arm(slot) }
+  }
+
+  timers
+}
+
 pub fn Timers.start(edit self, take timer: Timer<Message>) -> Slot {
   slot = @table.add(timer)
   @arm(slot)

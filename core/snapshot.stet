@@ -1,0 +1,121 @@
+// What a snapshot holds, and how a kernel is rebuilt from a log of them.
+//
+// A snapshot is a run of batches. The last has a summary, and is padded to the end of its sector.
+
+import bytes { Anywhere, Bytes }
+import ./scheduler { Letter, Queue, Scheduler, Task }
+import ./table { Entry, Table }
+import ./timers { Timer }
+import ./totals { Totals }
+
+// Everything that a snapshot captures.
+pub data World<Memory: Owned + Copy, Message: Owned + Copy> {
+  memories: Table<Memory>,
+  scheduler: Scheduler<Message>,
+}
+
+pub data Summary { number: Int, totals: Totals }
+
+pub data Batch<Memory: Owned, Message: Owned> {
+  memories: List<Entry<Memory>>,
+  tasks: List<Entry<Task<Message>>>,
+  queues: List<Entry<Queue>>,
+  letters: List<Entry<Letter<Message>>>,
+  timers: List<Entry<Timer<Message>>>,
+  summary: Summary? = none,
+}
+
+pub Batch<Memory: Owned + Bytes<For>, Message: Owned + Bytes<For>> is Bytes
+
+pub fn Batch.size(self) -> Int {
+  @memories.size + @tasks.size + @queues.size + @letters.size + @timers.size
+}
+
+// No task runs between these calls, so they all see the same instant.
+pub fn World.freeze(edit self, is_full: Bool) {
+  @memories.freeze(is_full)
+  @scheduler.tasks.freeze(is_full)
+  @scheduler.queues.freeze(is_full)
+  @scheduler.letters.freeze(is_full)
+  @scheduler.timers.table.freeze(is_full)
+}
+
+pub fn World.thaw(edit self) {
+  @memories.thaw()
+  @scheduler.tasks.thaw()
+  @scheduler.queues.thaw()
+  @scheduler.letters.thaw()
+  @scheduler.timers.table.thaw()
+}
+
+// Reads out up to `limit` frozen objects. The batch that has the last of them gets the summary.
+pub fn World.next_batch(edit self, limit: Size, summary: Summary) -> Batch<Memory, Message> {
+  var budget = limit
+  memories = read_some(edit @memories, edit budget)
+  tasks = read_some(edit @scheduler.tasks, edit budget)
+  queues = read_some(edit @scheduler.queues, edit budget)
+  letters = read_some(edit @scheduler.letters, edit budget)
+  timers = read_some(edit @scheduler.timers.table, edit budget)
+
+  // Some of the budget is left only if every table ran out.
+  Batch {
+    memories,
+    tasks,
+    queues,
+    letters,
+    timers,
+    summary: if budget > 0 { summary } else { none },
+  }
+}
+
+fn read_some<T: Owned + Copy>(edit table: Table<T>, edit budget: Size) -> List<Entry<T>> {
+  var entries = List<Entry<T>>()
+  while budget > 0 and table.is_frozen() {
+    budget -= 1
+    if table.read_out() is some(entry) { entries.push(entry) }
+  }
+
+  entries
+}
+
+pub fn Batch.encode_to<Memory: Owned + Bytes<Anywhere>, Message: Owned + Bytes<Anywhere>>(
+  self,
+  edit out: List<u8>,
+  sector_size: Int,
+) {
+  bytes.encode_to(self, edit out)
+  if @summary is not none { out.grow_to(out.size.round_up(sector_size), 0) }
+}
+
+// Returns the world as it was at the last snapshot in a log, with that snapshot's summary. Returns
+// none if the log can't be read as these types.
+pub fn restore<Memory: Owned + Copy + Bytes<Anywhere>, Message: Owned + Copy + Bytes<Anywhere>>(
+  log: [u8],
+  sector_size: Int,
+  boot: Int,
+) -> (World<Memory, Message>, Summary)? {
+  var memories = List<Memory?>(), tasks = List<Task<Message>?>(), queues = List<Queue?>()
+  var letters = List<Letter<Message>?>(), timers = List<Timer<Message>?>()
+  var at = 0, last: Summary? = none
+  while at < log.size {
+    batch = try bytes.try_decode_at<Batch<Memory, Message>>(log, edit at)
+    apply(edit memories, take batch.memories)
+    apply(edit tasks, take batch.tasks)
+    apply(edit queues, take batch.queues)
+    apply(edit letters, take batch.letters)
+    apply(edit timers, take batch.timers)
+    last = batch.summary
+    if last is not none { at = at.round_up(sector_size) }
+  }
+
+  summary = try last
+  scheduler = Scheduler.restore(boot, summary.totals, tasks, queues, letters, timers)
+  (World { memories: Table.restore(memories), scheduler }, summary)
+}
+
+fn apply<T: Owned + Copy>(edit values: List<T?>, take entries: List<Entry<T>>) {
+  for Entry { slot, value } in take entries {
+    if slot >= values.size { values.grow_to(Int(slot) + 1, none) }
+    values[slot] = value
+  }
+}
