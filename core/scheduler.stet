@@ -3,7 +3,7 @@
 // The tables and the totals are the whole truth. Each task and message has a ticket, which says
 // when it joined the queue that it's in, so the chains are only an index and are never saved.
 
-import ./calls { Event, Handle, Next, QueueId, Request, RequestId, TaskId, TimerId }
+import ../calls { Event, Handle, Next, QueueId, Request, RequestId, TaskId, TimerId }
 import ./chains { Chain, Links }
 import ./table { Slot, Table }
 import ./timeline { Timeline }
@@ -265,7 +265,7 @@ pub fn Scheduler.advance(edit self, now: Moment) {
   }
 }
 
-pub fn Scheduler.set_wall_clock(edit self, now: Moment) { @totals.time.wall = now }
+pub fn Scheduler.set_time(edit self, time: Timeline) { @totals.time = time }
 
 fn Scheduler.fire_due_timer(edit self, slot: Slot) -> Bool {
   (message, times) = @timers.fire_due(slot, @totals.time.age) else return false

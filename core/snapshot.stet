@@ -3,6 +3,7 @@
 // A snapshot is a run of batches. The last has a summary, and is padded to the end of its sector.
 
 import bytes { Anywhere, Bytes }
+import ../system_calls { System }
 import ./scheduler { Letter, Queue, Scheduler, Task }
 import ./table { Entry, Table }
 import ./timers { Timer }
@@ -11,7 +12,7 @@ import ./totals { Totals }
 // Everything that a snapshot captures.
 pub data World<Memory: Owned + Copy, Message: Owned + Copy> {
   memories: Table<Memory>,
-  scheduler: Scheduler<Message>,
+  system: System<Message>,
 }
 
 pub data Summary { number: Int, totals: Totals }
@@ -31,31 +32,37 @@ pub fn Batch.size(self) -> Int {
   @memories.size + @tasks.size + @queues.size + @letters.size + @timers.size
 }
 
+pub fn World.new(boot: Int, now: Moment) -> World<Memory, Message> {
+  World { memories: Table.new(), system: System { scheduler: Scheduler.new(boot, now) } }
+}
+
+pub fn World.totals(self) -> Totals { @system.scheduler.totals }
+
 // No task runs between these calls, so they all see the same instant.
 pub fn World.freeze(edit self, is_full: Bool) {
   @memories.freeze(is_full)
-  @scheduler.tasks.freeze(is_full)
-  @scheduler.queues.freeze(is_full)
-  @scheduler.letters.freeze(is_full)
-  @scheduler.timers.table.freeze(is_full)
+  @system.scheduler.tasks.freeze(is_full)
+  @system.scheduler.queues.freeze(is_full)
+  @system.scheduler.letters.freeze(is_full)
+  @system.scheduler.timers.table.freeze(is_full)
 }
 
 pub fn World.thaw(edit self) {
   @memories.thaw()
-  @scheduler.tasks.thaw()
-  @scheduler.queues.thaw()
-  @scheduler.letters.thaw()
-  @scheduler.timers.table.thaw()
+  @system.scheduler.tasks.thaw()
+  @system.scheduler.queues.thaw()
+  @system.scheduler.letters.thaw()
+  @system.scheduler.timers.table.thaw()
 }
 
 // Reads out up to `limit` frozen objects. The batch that has the last of them gets the summary.
 pub fn World.next_batch(edit self, limit: Size, summary: Summary) -> Batch<Memory, Message> {
   var budget = limit
   memories = read_some(edit @memories, edit budget)
-  tasks = read_some(edit @scheduler.tasks, edit budget)
-  queues = read_some(edit @scheduler.queues, edit budget)
-  letters = read_some(edit @scheduler.letters, edit budget)
-  timers = read_some(edit @scheduler.timers.table, edit budget)
+  tasks = read_some(edit @system.scheduler.tasks, edit budget)
+  queues = read_some(edit @system.scheduler.queues, edit budget)
+  letters = read_some(edit @system.scheduler.letters, edit budget)
+  timers = read_some(edit @system.scheduler.timers.table, edit budget)
 
   // Some of the budget is left only if every table ran out.
   Batch {
@@ -110,7 +117,7 @@ pub fn restore<Memory: Owned + Copy + Bytes<Anywhere>, Message: Owned + Copy + B
 
   summary = try last
   scheduler = Scheduler.restore(boot, summary.totals, tasks, queues, letters, timers)
-  (World { memories: Table.restore(memories), scheduler }, summary)
+  (World { memories: Table.restore(memories), system: System { scheduler } }, summary)
 }
 
 fn apply<T: Owned + Copy>(edit values: List<T?>, take entries: List<Entry<T>>) {

@@ -1,21 +1,17 @@
-import ./calls { Event, Next }
+import ../calls { Event, Next }
 
 type Sample = World<Text, Int>
 
-fn new_world() -> Sample {
-  World { memories: Table.new(), scheduler: Scheduler.new(1, Moment.epoch()) }
-}
-
 // Spawns a task and has it take its first step, so the run queue has to be empty.
 fn start(edit world: Sample, name: Str, take next: Next<Int>) {
-  _ = world.scheduler.spawn(world.memories.add(name))
-  turn = world.scheduler.begin_turn() else panic("nothing is ready")
-  world.scheduler.end_turn(turn.slot, next)
+  _ = world.system.scheduler.spawn(world.memories.add(name))
+  turn = world.system.scheduler.begin_turn() else panic("nothing is ready")
+  world.system.scheduler.end_turn(turn.slot, next)
 }
 
 fn write_out(edit world: Sample, edit log: List<u8>, number: Int) {
   loop {
-    batch = world.next_batch(2, Summary { number, totals: world.scheduler.totals })
+    batch = world.next_batch(2, Summary { number, totals: world.totals() })
     batch.encode_to(edit log, 512)
     if batch.summary is not none { return }
   }
@@ -23,7 +19,7 @@ fn write_out(edit world: Sample, edit log: List<u8>, number: Int) {
 
 fn ready_tasks(edit world: Sample) -> List<(Text, Event<Int>)> {
   var ready = List<(Text, Event<Int>)>()
-  while world.scheduler.begin_turn() is some(turn) {
+  while world.system.scheduler.begin_turn() is some(turn) {
     ready.push((world.memories.at(turn.memory), turn.event))
   }
 
@@ -31,27 +27,27 @@ fn ready_tasks(edit world: Sample) -> List<(Text, Event<Int>)> {
 }
 
 test "run queues and wait queues come back in their order, and not in their slots' order" {
-  var world = new_world(), log = List<u8>()
-  queue = world.scheduler.add_queue("calls", 0)
+  var world = Sample.new(1, Moment.epoch()), log = List<u8>()
+  queue = world.system.scheduler.add_queue("calls", 0)
   start(edit world, "ann", :receive(queue))
   start(edit world, "bo", :receive(queue))
   world.freeze(is_full: true)
   write_out(edit world, edit log, 1)
 
   // Ann gets a message, and goes to the back of the line.
-  expect world.scheduler.try_send(queue, 1)
-  turn = world.scheduler.begin_turn() else panic("nothing is ready")
-  world.scheduler.end_turn(turn.slot, :receive(queue))
-  start(edit world, "caller", :call(world.scheduler.open(0), 5))
+  expect world.system.scheduler.try_send(queue, 1)
+  turn = world.system.scheduler.begin_turn() else panic("nothing is ready")
+  world.system.scheduler.end_turn(turn.slot, :receive(queue))
+  start(edit world, "caller", :call(world.system.scheduler.open(0), 5))
   start(edit world, "busy", :again)
   world.freeze(is_full: false)
-  expect world.scheduler.try_send(queue, 2)  // This is too late for the snapshot.
+  expect world.system.scheduler.try_send(queue, 2)  // This is too late for the snapshot.
   write_out(edit world, edit log, 2)
 
   (found, summary) = restore<Text, Int>(log, 512, 2) else panic("the log wasn't read")
   var restored = found
-  expect summary.number == 2 and restored.scheduler.find_queue("calls") == queue
-  for message in [3, 4] { expect restored.scheduler.try_send(queue, message) }
+  expect summary.number == 2 and restored.system.scheduler.find_queue("calls") == queue
+  for message in [3, 4] { expect restored.system.scheduler.try_send(queue, message) }
   expect ready_tasks(edit restored) == [
     ("busy", :resumed),
     ("caller", :device_error(:reset)),
@@ -61,7 +57,7 @@ test "run queues and wait queues come back in their order, and not in their slot
 }
 
 test "a log of other types isn't read" {
-  var world = new_world(), log = List<u8>()
+  var world = Sample.new(1, Moment.epoch()), log = List<u8>()
   start(edit world, "ann", :sleep)
   world.freeze(is_full: true)
   write_out(edit world, edit log, 1)

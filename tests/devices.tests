@@ -1,7 +1,10 @@
-import ./scripts { Actor, Stage, at, next_request, notes, step }
+import ../storage { Storage }
+import ./scripts { Actor, at, boot, new_flash, next_request, notes, step }
+
+with Storage = new_flash()
 
 test "calls reach the host in order, and can be answered in any order" {
-  var kernel = Stage.new(at(0s))
+  var kernel = boot(0s)
   first = kernel.spawn(Actor { script: [:open(4), :call(10), :sleep] })
   second = kernel.spawn(Actor { script: [:open(5), :call(20), :sleep] })
   kernel.run(at(0s), step)
@@ -17,7 +20,7 @@ test "calls reach the host in order, and can be answered in any order" {
 }
 
 test "a second answer isn't taken for the answer to the next call" {
-  var kernel = Stage.new(at(0s))
+  var kernel = boot(0s)
   task = kernel.spawn(Actor { script: [:open(4), :call(1), :call(2), :sleep] })
   kernel.run(at(0s), step)
   request = next_request(edit kernel)

@@ -1,7 +1,10 @@
-import ./scripts { Actor, Line, Stage, at, notes, step }
+import ../storage { Storage }
+import ./scripts { Actor, Line, at, boot, new_flash, notes, step }
+
+with Storage = new_flash()
 
 test "ready tasks take turns" {
-  var kernel = Stage.new(at(0s))
+  var kernel = boot(0s)
   first = kernel.spawn(Actor { script: [:again, :again, :exit] })
   second = kernel.spawn(Actor { script: [:again, :again, :exit] })
   kernel.run(at(0s), step, max_steps: 3)
@@ -9,7 +12,7 @@ test "ready tasks take turns" {
 }
 
 test "the id of a task that has exited doesn't find the next one" {
-  var kernel = Stage.new(at(0s))
+  var kernel = boot(0s)
   first = kernel.spawn(Actor { script: [:exit] })
   kernel.run(at(0s), step)
   second = kernel.spawn(Actor { script: [] })
@@ -17,7 +20,7 @@ test "the id of a task that has exited doesn't find the next one" {
 }
 
 test "senders wait for room, and are served in order" {
-  var kernel = Stage.new(at(0s))
+  var kernel = boot(0s)
   capacity = each(0, 1, 2)
   queue = kernel.add_queue("readings", capacity)
   never_used = kernel.add_queue("never used", 1)
@@ -36,7 +39,7 @@ test "senders wait for room, and are served in order" {
 }
 
 test "the receiver that has waited longest gets the message" {
-  var kernel = Stage.new(at(0s))
+  var kernel = boot(0s)
   queue = kernel.add_queue("calls", 0)
   first = kernel.spawn(Actor { script: [:receive(queue), :receive(queue)] })
   second = kernel.spawn(Actor { script: [:receive(queue), :receive(queue)] })

@@ -1,6 +1,9 @@
 // Tasks for the tests. Each follows a script, and notes every event that it's given.
 
-import outlive { Event, Handle, Kernel, Next, QueueId, Request, System, TaskId, TimerId }
+import bytes { Bytes }
+import outlive { Event, Handle, Kernel, Next, Options, QueueId, Request, System, TaskId, TimerId }
+import ../simulated_storage { SimulatedStorage }
+import ../storage { Geometry }
 
 pub type Line =
   | again
@@ -25,9 +28,19 @@ pub data Actor {
   handle: Handle? = none,
 }
 
+pub Actor is Bytes
+
 pub type Stage = Kernel<Actor, Int>
 
 pub fn at(time: Duration) -> Moment { Moment.from_seconds(1_800_000_000) + time }
+
+pub fn new_flash(seed: Int = 0, sectors: u16 = 64) -> SimulatedStorage {
+  SimulatedStorage.new(Geometry { sector_size: 512, sectors }, seed)
+}
+
+pub fn boot(time: Duration, options: Options = Options {}) -> Stage {
+  Stage.boot(at(time), (edit _) => {}, options)
+}
 
 pub fn describe(event: Event<Int>) -> Text {
   match event {

@@ -1,10 +1,14 @@
-import ./scripts { Actor, Stage, at, notes, step }
+import ../storage { Storage }
+import ./scripts { Actor, at, boot, new_flash, notes, step }
+
+with Storage = new_flash()
 
 test "a one-shot timer fires at its deadline, and not again" {
-  var kernel = Stage.new(at(0s))
+  var kernel = boot(0s)
   task = kernel.spawn(Actor { script: [:after(5s, 1), :sleep, :cancel, :sleep] })
   kernel.run(at(0s), step)
   kernel.run(at(5s - 1us), step)
+  kernel.save_now()
   expect notes(kernel, task) == "started" and kernel.idle_time() == 1us
   for time in [5s, 1h] {
     kernel.run(at(time), step)
@@ -13,14 +17,14 @@ test "a one-shot timer fires at its deadline, and not again" {
 }
 
 test "a repeating timer counts the periods that it missed, and stays in step" {
-  var kernel = Stage.new(at(0s))
+  var kernel = boot(0s)
   task = kernel.spawn(Actor { script: [:repeat(10s, 1), :sleep, :sleep, :sleep] })
   for time in [0s, 35s, 39s, 40s] { kernel.run(at(time), step) }
   expect notes(kernel, task) == "started, timer 1 x3, timer 1"
 }
 
 test "a timer ends a receive, and the next message stays in the queue" {
-  var kernel = Stage.new(at(0s))
+  var kernel = boot(0s)
   queue = kernel.add_queue("calls", 1)
   task = kernel.spawn(Actor { script: [:after(1s, 1), :receive(queue), :sleep] })
   for time in [0s, 1s] { kernel.run(at(time), step) }
@@ -29,7 +33,7 @@ test "a timer ends a receive, and the next message stays in the queue" {
 }
 
 test "a timer waits for a task that's sending, and can be canceled meanwhile" {
-  var kernel = Stage.new(at(0s))
+  var kernel = boot(0s)
   queue = kernel.add_queue("calls", 0)
   task = kernel.spawn(Actor {
     script: [:after(1s, 1), :after(1s, 2), :send(queue, 7), :cancel, :sleep, :sleep],
@@ -43,7 +47,7 @@ test "a timer waits for a task that's sending, and can be canceled meanwhile" {
 }
 
 test "a task's timers end with it" {
-  var kernel = Stage.new(at(0s))
+  var kernel = boot(0s)
   _ = kernel.spawn(Actor { script: [:repeat(1s, 1), :exit] })
   kernel.run(at(0s), step)
   heir = kernel.spawn(Actor { script: [:sleep] })
@@ -52,7 +56,7 @@ test "a task's timers end with it" {
 }
 
 test "a wall clock that goes back or is set neither delays a timer nor hurries it" {
-  var kernel = Stage.new(at(0s))
+  var kernel = boot(0s)
   task = kernel.spawn(Actor { script: [:after(10s, 1), :sleep, :sleep] })
   for time in [0s, -99h, -99h + 4s] { kernel.run(at(time), step) }
   kernel.clock_was_set(at(1h))

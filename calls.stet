@@ -1,7 +1,9 @@
 // The values that pass between a task and the kernel.
 
+pub module
+
 import bytes { Bytes }
-import ./table { Slot }
+import ./core/table { Slot }
 
 // Once its task has exited, an id refers to nothing, even if the slot is used again.
 pub type TaskId { internal slot: Slot, internal serial: Int }

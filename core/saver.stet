@@ -1,0 +1,181 @@
+// Captures snapshots, and saves them in the background, a slice at a time.
+
+import bytes { Anywhere, Bytes }
+import ./journal { Journal, SaveError }
+import ./snapshot { Summary, World }
+import ./timers { Period }
+
+pub type SliceSize = Int where 1 <= it <= 1 << 56
+
+pub data Options {
+  // An outage loses at most this much work, plus the time that a snapshot takes to save.
+  snapshot_every: Period = 10s,
+  // How often the kernel notes that it's still running, so that it can later say what was lost. It
+  // also waits this long after the storage has failed.
+  heartbeat_every: Period = 1s,
+  // The most objects that one call of `save` writes. A smaller number makes shorter pauses.
+  objects_per_slice: SliceSize = 256,
+}
+
+pub data SnapshotReport {
+  // Snapshots are numbered as they're captured, so one that failed leaves a gap.
+  number: Int,
+  // Whether it has every object, and not just those that changed since the last one.
+  is_full: Bool,
+  objects: Int = 0,
+  bytes: Int = 0,
+}
+
+type Stage = reading_out | written | committing
+
+type Attempt { stage: Stage = :reading_out, summary: Summary, report: SnapshotReport }
+
+// Its times are on the kernel's own clock.
+pub type Saver {
+  journal: Journal,
+  options: Options,
+  attempt: Attempt? = none,
+  // Bytes of the snapshot that don't fill a sector yet.
+  buffer: List<u8> = [],
+  last_captured: Int,
+  pub readonly last_completed: Int,
+  must_be_full: Bool = false,
+  is_snapshot_requested: Bool = true,
+  next_snapshot: Duration = 0s,
+  next_heartbeat: Duration,
+  has_just_beaten: Bool = false,
+  retry_at: Duration = 0s,
+}
+
+pub fn Saver.new(take journal: Journal, options: Options, last_completed: Int) -> Saver {
+  next_heartbeat = journal.root.heartbeat.time.age + options.heartbeat_every
+  Saver { journal, options, last_captured: last_completed, last_completed, next_heartbeat }
+}
+
+// Returns the number that the next snapshot will have.
+pub fn Saver.request_snapshot(edit self) -> Int {
+  @is_snapshot_requested = true
+  @retry_at = 0s
+  @last_captured + 1
+}
+
+// How long it is until `step` has something to do.
+pub fn Saver.idle_time(self, now: Duration) -> Duration {
+  if now < @retry_at { return @retry_at - now }
+  if not @journal.is_idle() or @has_snapshot_work(now) { return 0s }
+  max(min(@next_snapshot, @next_heartbeat) - now, 0s)
+}
+
+fn Saver.has_snapshot_work(self, now: Duration) -> Bool {
+  @attempt is not none or @is_snapshot_requested or now >= @next_snapshot
+}
+
+// Does one slice of the work, which starts at most one write or flush. Returns a snapshot's report
+// when it's complete.
+pub fn Saver.step<Memory: Owned + Copy + Bytes<Anywhere>, Message: Owned + Copy + Bytes<Anywhere>>(
+  edit self,
+  edit world: World<Memory, Message>,
+) -> SnapshotReport? fails SaveError {
+  now = world.totals().time.age
+  if now < @retry_at { return none }
+  @advance(edit world, now) catch error {
+    was_full = @attempt?.report.is_full else true
+    @drop_attempt(edit world)
+
+    // A log that has no room left isn't a failure, since a full snapshot starts a new one.
+    if error is :no_room and not was_full {
+      @is_snapshot_requested = true
+      return none
+    }
+
+    if error is :storage_failed {
+      @retry_at = now + @options.heartbeat_every
+      @is_snapshot_requested = true
+    }
+
+    fail error
+  }
+}
+
+// A snapshot whose root may have reached the storage is never dropped, since the next one would
+// then be written over it. Its root is written again until that works.
+fn Saver.drop_attempt<Memory: Owned + Copy, Message: Owned + Copy>(
+  edit self,
+  edit world: World<Memory, Message>,
+) {
+  if @attempt is none or @journal.needs_root() { return }
+  world.thaw()
+  @attempt = none
+  @buffer.clear()
+  @must_be_full = true
+}
+
+fn Saver.advance<Memory: Owned + Copy + Bytes<Anywhere>, Message: Owned + Copy + Bytes<Anywhere>>(
+  edit self,
+  edit world: World<Memory, Message>,
+  now: Duration,
+) -> SnapshotReport? fails SaveError {
+  if not @journal.poll() { return none }
+
+  // On slow storage a heartbeat may always be due, so it takes turns with the snapshot.
+  has_work = @has_snapshot_work(now)
+  is_heartbeat_due = now >= @next_heartbeat and not (has_work and @has_just_beaten)
+  @has_just_beaten = is_heartbeat_due or @journal.needs_root()
+  if @has_just_beaten {
+    @next_heartbeat = now + @options.heartbeat_every
+    @journal.write_root(world.totals())
+    return none
+  }
+
+  edit attempt = @attempt else {
+    if has_work { @capture(edit world, now) }
+    return none
+  }
+
+  match attempt.stage {
+    :reading_out => {
+      batch = world.next_batch(@options.objects_per_slice, attempt.summary)
+      if batch.summary is not none { attempt.stage = :written }
+      batch.encode_to(edit @buffer, @journal.geometry.sector_size)
+      attempt.report.objects += batch.size()
+      attempt.report.bytes += write_whole_sectors(edit @journal, edit @buffer)
+    }
+    :written => {
+      attempt.stage = :committing
+      @journal.finish_draft()
+    }
+    :committing => {
+      @last_completed = attempt.report.number
+      return @attempt.take()?.report
+    }
+  }
+
+  none
+}
+
+fn Saver.capture<Memory: Owned + Copy, Message: Owned + Copy>(
+  edit self,
+  edit world: World<Memory, Message>,
+  now: Duration,
+) {
+  // Starting a new log once the changes outweigh its base keeps the time to boot in proportion.
+  is_log_long = @journal.root.log.map(log => log.extent.size() >= 2 * log.base_size) else true
+  is_full = @must_be_full or is_log_long
+  world.freeze(is_full)
+  @journal.begin_draft(is_full)
+
+  @last_captured += 1
+  summary = Summary { number: @last_captured, totals: world.totals() }
+  @attempt = Attempt { summary, report: SnapshotReport { number: @last_captured, is_full } }
+  @must_be_full = false
+  @is_snapshot_requested = false
+  @next_snapshot = now + @options.snapshot_every
+}
+
+// Returns how many bytes it wrote.
+fn write_whole_sectors(edit journal: Journal, edit buffer: List<u8>) -> Int fails SaveError {
+  size = buffer.size - buffer.size % journal.geometry.sector_size
+  if size > 0 { journal.write_draft(buffer[..size]) }
+  buffer.remove_range(0, size)
+  size
+}

@@ -1,0 +1,97 @@
+import outlive { Options }
+import ../storage { Storage }
+import ./scripts { Actor, Line, Stage, at, boot, new_flash, next_request, notes, step }
+
+with Storage = new_flash()
+
+test "tasks are set up until there's a snapshot of them, and never after" {
+  var set_ups = 0
+  for is_saved in [false, true, false] {
+    var kernel = Stage.boot(at(0s), (edit _) => { set_ups += 1 })
+    if is_saved { kernel.save_now() }
+    Storage.cut_power()
+  }
+
+  expect set_ups == 2
+}
+
+test "a message that's sent while a snapshot is saved is unsent, and then sent once" {
+  var kernel = boot(0s, Options { objects_per_slice: 1 })
+  queue = kernel.add_queue("calls", 1)
+  sender = kernel.spawn(Actor { script: [:after(1s, 0), :sleep, :send(queue, 7), :sleep] })
+  receiver = kernel.spawn(Actor { script: [:receive(queue), :receive(queue)] })
+  kernel.run(at(0s), step)
+
+  // The send comes after the capture, and after any number of slices.
+  for _ in 0..each(1..8) { expect kernel.save() is none }
+  kernel.run(at(1s), step)
+  expect notes(kernel, receiver) == "started, message 7"
+  while kernel.save() is none {}
+
+  Storage.cut_power()
+  kernel = boot(1h)
+  expect notes(kernel, sender) == "started" and notes(kernel, receiver) == "started"
+  expect kernel.queue_size(queue) == 0
+  kernel.run(at(1h), step)
+  expect notes(kernel, sender) == "started, timer 0, sent"
+  expect notes(kernel, receiver) == "started, message 7"
+}
+
+test "a task that was calling a device wakes with a reset, and has to open it again" {
+  var kernel = boot(0s)
+  task = kernel.spawn(Actor { script: [:open(3), :call(1), :call(2), :open(3), :call(3), :sleep] })
+  kernel.run(at(0s), step)
+  before = next_request(edit kernel)
+  kernel.save_now()
+
+  Storage.cut_power()
+  kernel = boot(1h)
+  expect not kernel.reply(before.id, 9)
+  kernel.run(at(1h), step)
+  expect notes(kernel, task) == "started, reset, stale_handle"
+  expect next_request(edit kernel).message == 3 and kernel.next_request() is none
+}
+
+test "an answer to a call that an outage undid isn't taken for its repeat" {
+  var kernel = boot(0s)
+  _ = kernel.spawn(Actor { script: [:open(3), :call(1), :sleep] })
+  kernel.save_now()
+
+  Storage.cut_power()
+  kernel = boot(1h)
+  kernel.run(at(1h), step)
+  undone = next_request(edit kernel)
+  Storage.cut_power()
+  kernel = boot(2h)
+  kernel.run(at(2h), step)
+  expect not kernel.reply(undone.id, 9) and kernel.reply(next_request(edit kernel).id, 9)
+}
+
+test "an overdue one-shot timer fires once, and one that isn't keeps its deadline" {
+  var kernel = boot(0s)
+  script = [Line.after(1m, 1), :after(3h, 2), :repeat(50m, 3)].list() + List.filled(9, Line.sleep)
+  task = kernel.spawn(Actor { script })
+  kernel.run(at(0s), step)
+  kernel.save_now()
+
+  Storage.cut_power()
+  kernel = boot(2h)
+  kernel.run(at(2h), step)
+  expect notes(kernel, task) == "started, timer 1, timer 3 x2"
+  kernel.save_now()
+
+  Storage.cut_power()
+  kernel = boot(3h - 1us)
+  kernel.run(at(3h - 1us), step)
+  expect notes(kernel, task) == "started, timer 1, timer 3 x2, timer 3"
+  kernel.run(at(3h), step)
+  expect notes(kernel, task) == "started, timer 1, timer 3 x2, timer 3, timer 2"
+}
+
+test "a snapshot of other types is refused, and left as it was" {
+  var kernel = boot(0s)
+  task = kernel.spawn(Actor { script: [] })
+  kernel.save_now()
+  expect outlive.Kernel<Int, Int>.boot(at(0s), (edit _) => {}) fails :unreadable
+  expect boot(0s).memory(task) is not none
+}
