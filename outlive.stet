@@ -7,6 +7,9 @@ pub module
 import bytes { Anywhere, Bytes }
 import ./calls
 import ./core/journal { Journal }
+import ./core/pauses
+import ./core/recovery
+import ./core/root { Heartbeat }
 import ./core/saver { Saver }
 import ./core/snapshot { World }
 import ./core/timeline { Timeline }
@@ -29,12 +32,18 @@ pub type Options = saver.Options
 pub type Period = timers.Period
 pub type SliceSize = saver.SliceSize
 pub type SnapshotReport = saver.SnapshotReport
+pub type Pauses = pauses.Pauses
+pub type Recovery<Message: Owned> = recovery.Recovery<Message>
+pub type LostWork = recovery.LostWork
+pub type OverdueTimer<Message: Owned> = recovery.OverdueTimer<Message>
 pub type BootError = journal.BootError
 pub type SaveError = journal.SaveError
 
 pub type Kernel<Memory: Owned + Copy, Message: Owned + Copy> {
   world: World<Memory, Message>,
   saver: Saver,
+  // What the outage before this boot cost, or none if there was no snapshot to carry on from.
+  pub readonly recovery: Recovery<Message>?,
 }
 
 // Carries on from the last completed snapshot in the Storage. If there isn't one, it calls `set_up`
@@ -44,21 +53,29 @@ pub fn Kernel.boot<Memory: Owned + Copy + Bytes<Anywhere>, Message: Owned + Copy
   set_up: fn(edit Kernel<Memory, Message>),
   options: Options = Options {},
 ) -> Kernel<Memory, Message> fails BootError uses Clock, Storage {
-  var store = Journal.open(Totals { time: Timeline { wall: now } })
+  var store = Journal.open(Heartbeat { totals: Totals { time: Timeline { wall: now } } })
+  boot = store.root.boot
   log = store.read_log() else {
-    world = World<Memory, Message>.new(store.root.boot, now)
-    store.record_boot(world.totals())
-    var kernel = Kernel { world, saver: Saver.new(store, options, 0) }
+    var kernel = Kernel.start(store, World<Memory, Message>.new(boot, now), options, none)
     set_up(edit kernel)
     return kernel
   }
 
-  var (world, summary) = snapshot.restore<Memory, Message>(
-    log, store.geometry.sector_size, store.root.boot,
-  ) else fail :unreadable
-  world.system.scheduler.set_time(store.root.heartbeat.time.at(now))
-  store.record_boot(world.totals())
-  Kernel { world, saver: Saver.new(store, options, summary.number) }
+  var (world, summary) =
+    snapshot.restore<Memory, Message>(log, store.geometry.sector_size, boot) else fail :unreadable
+  world.system.scheduler.set_time(store.root.heartbeat.totals.time.at(now))
+  report = recovery.assess(world.system.scheduler, summary, store.root.heartbeat)
+  Kernel.start(store, world, options, report)
+}
+
+fn Kernel.start(
+  take store: Journal,
+  take world: World<Memory, Message>,
+  options: Options,
+  take recovery: Recovery<Message>?,
+) -> Kernel<Memory, Message> fails BootError {
+  store.record_boot(Heartbeat { totals: world.totals() })
+  Kernel { world, saver: Saver.new(store, options, recovery?.snapshot else 0), recovery }
 }
 
 // Forgets every snapshot in the Storage, so that the next boot is a first one. No kernel may be
@@ -146,7 +163,7 @@ pub fn Kernel.run(
 // After a failure the tasks can go on running, and the kernel tries again by itself.
 pub fn Kernel.save<Memory: Owned + Copy + Bytes<Anywhere>, Message: Owned + Copy + Bytes<Anywhere>>(
   edit self,
-) -> SnapshotReport? fails SaveError uses Storage {
+) -> SnapshotReport? fails SaveError uses Storage, Clock {
   @saver.step(edit @world)
 }
 
@@ -157,10 +174,13 @@ pub fn Kernel.request_snapshot(edit self) -> ignorable Int { @saver.request_snap
 // The number of the last completed snapshot, or 0 if there's none.
 pub fn Kernel.last_snapshot(self) -> Int { @saver.last_completed }
 
+// The longest pauses since this boot.
+pub fn Kernel.longest_pauses(self) -> Pauses { @saver.longest_pauses }
+
 // Returns once all that has happened so far is safe, as before a planned shutdown.
 pub fn Kernel.save_now<Memory: Owned + Copy + Bytes<Anywhere>, Message: Owned + Copy + Bytes<Anywhere>>(
   edit self,
-) -> ignorable SnapshotReport fails SaveError uses Storage {
+) -> ignorable SnapshotReport fails SaveError uses Storage, Clock {
   number = @request_snapshot()
   loop {
     if @save() is some(report) and report.number >= number { return report }

@@ -8,8 +8,7 @@ import arrays
 import crc
 import ../storage { Geometry, Sectors, Storage }
 import ./layout { Extent, min_sectors, room_after, room_for_new_log, root_copies }
-import ./root { Log, Root, is_blank }
-import ./totals { Totals }
+import ./root { Heartbeat, Log, Root, is_blank }
 
 pub table BootError | explanation: Str {
   storage_failed    | "the storage failed"
@@ -54,7 +53,7 @@ pub type Journal {
 }
 
 // Finds the newest root, for a new boot. It writes nothing.
-pub fn Journal.open(blank_heartbeat: Totals) -> Journal fails BootError {
+pub fn Journal.open(blank_heartbeat: Heartbeat) -> Journal fails BootError {
   geometry = Storage.geometry()
   if geometry.sectors < min_sectors { fail :too_small }
 
@@ -107,7 +106,7 @@ pub fn Journal.read_log(self) -> List<u8>? fails BootError {
 }
 
 // Makes this boot's number durable, so that no later boot has the same one.
-pub fn Journal.record_boot(edit self, heartbeat: Totals) fails BootError {
+pub fn Journal.record_boot(edit self, heartbeat: Heartbeat) fails BootError {
   {
     while @needs_root() {
       @write_root(heartbeat)
@@ -157,7 +156,7 @@ fn Journal.give_up(edit self) -> never fails SaveError {
   fail :storage_failed
 }
 
-pub fn Journal.write_root(edit self, heartbeat: Totals) fails SaveError {
+pub fn Journal.write_root(edit self, heartbeat: Heartbeat) fails SaveError {
   require @is_idle()
 
   @root.sequence += 1

@@ -1,8 +1,9 @@
 import ../simulated_storage { SimulatedStorage }
 import ./timeline { Timeline }
+import ./totals { Totals }
 
 const geometry = Geometry { sector_size: 512, sectors: 12 }
-const heartbeat = Totals { time: Timeline { wall: Moment.epoch() } }
+const heartbeat = Heartbeat { totals: Totals { time: Timeline { wall: Moment.epoch() } } }
 
 fn boot() -> Journal {
   var journal = Journal.open(heartbeat)

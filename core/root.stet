@@ -5,10 +5,14 @@ import bytes { Bytes }
 import crc
 import ../storage { SectorSize }
 import ./layout { Extent }
+import ./pauses { Pauses }
 import ./totals { Totals }
 
 // `base_size` is how many sectors the full snapshot at the start of the log takes.
 pub data Log { extent: Extent, base_size: Size, checksum: u32 }
+
+// How far the kernel had got when a root was written, which may be well past the last snapshot.
+pub data Heartbeat { totals: Totals, pauses: Pauses = Pauses {} }
 
 pub data Root {
   // Of two copies, the one with the higher sequence is the newer.
@@ -16,8 +20,7 @@ pub data Root {
   sector_size: SectorSize,
   boot: Int,
   log: Log?,
-  // How far the kernel had got when this was written, which may be well past the last snapshot.
-  heartbeat: Totals,
+  heartbeat: Heartbeat,
 }
 
 Root is Bytes

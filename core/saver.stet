@@ -2,6 +2,8 @@
 
 import bytes { Anywhere, Bytes }
 import ./journal { Journal, SaveError }
+import ./pauses { Pauses }
+import ./root { Heartbeat }
 import ./snapshot { Summary, World }
 import ./timers { Period }
 
@@ -23,7 +25,10 @@ pub data SnapshotReport {
   // Whether it has every object, and not just those that changed since the last one.
   is_full: Bool,
   objects: Int = 0,
+  // How many objects were copied because they changed before they had been written.
+  copied: Int = 0,
   bytes: Int = 0,
+  pauses: Pauses = Pauses {},
 }
 
 type Stage = reading_out | written | committing
@@ -37,8 +42,9 @@ pub type Saver {
   attempt: Attempt? = none,
   // Bytes of the snapshot that don't fill a sector yet.
   buffer: List<u8> = [],
-  last_captured: Int,
+  pub readonly last_captured: Int,
   pub readonly last_completed: Int,
+  pub readonly longest_pauses: Pauses = Pauses {},
   must_be_full: Bool = false,
   is_snapshot_requested: Bool = true,
   next_snapshot: Duration = 0s,
@@ -48,7 +54,7 @@ pub type Saver {
 }
 
 pub fn Saver.new(take journal: Journal, options: Options, last_completed: Int) -> Saver {
-  next_heartbeat = journal.root.heartbeat.time.age + options.heartbeat_every
+  next_heartbeat = journal.root.heartbeat.totals.time.age + options.heartbeat_every
   Saver { journal, options, last_captured: last_completed, last_completed, next_heartbeat }
 }
 
@@ -78,7 +84,9 @@ pub fn Saver.step<Memory: Owned + Copy + Bytes<Anywhere>, Message: Owned + Copy 
 ) -> SnapshotReport? fails SaveError {
   now = world.totals().time.age
   if now < @retry_at { return none }
-  @advance(edit world, now) catch error {
+  start = Clock.monotonic()
+  report = @advance(edit world, now) catch error {
+    @note(Pauses { slice: Clock.monotonic() - start })
     was_full = @attempt?.report.is_full else true
     @drop_attempt(edit world)
 
@@ -95,6 +103,14 @@ pub fn Saver.step<Memory: Owned + Copy + Bytes<Anywhere>, Message: Owned + Copy 
 
     fail error
   }
+
+  @note(Pauses { slice: Clock.monotonic() - start })
+  report
+}
+
+fn Saver.note(edit self, pauses: Pauses) {
+  @longest_pauses.include(pauses)
+  if edit @attempt is some(attempt) { attempt.report.pauses.include(pauses) }
 }
 
 // A snapshot whose root may have reached the storage is never dropped, since the next one would
@@ -123,7 +139,7 @@ fn Saver.advance<Memory: Owned + Copy + Bytes<Anywhere>, Message: Owned + Copy +
   @has_just_beaten = is_heartbeat_due or @journal.needs_root()
   if @has_just_beaten {
     @next_heartbeat = now + @options.heartbeat_every
-    @journal.write_root(world.totals())
+    @journal.write_root(Heartbeat { totals: world.totals(), pauses: @longest_pauses })
     return none
   }
 
@@ -134,11 +150,14 @@ fn Saver.advance<Memory: Owned + Copy + Bytes<Anywhere>, Message: Owned + Copy +
 
   match attempt.stage {
     :reading_out => {
+      copying = world.copying()
       batch = world.next_batch(@options.objects_per_slice, attempt.summary)
       if batch.summary is not none { attempt.stage = :written }
       batch.encode_to(edit @buffer, @journal.geometry.sector_size)
       attempt.report.objects += batch.size()
+      attempt.report.copied = copying.count
       attempt.report.bytes += write_whole_sectors(edit @journal, edit @buffer)
+      @note(Pauses { first_change: copying.longest })
     }
     :written => {
       attempt.stage = :committing
@@ -161,12 +180,15 @@ fn Saver.capture<Memory: Owned + Copy, Message: Owned + Copy>(
   // Starting a new log once the changes outweigh its base keeps the time to boot in proportion.
   is_log_long = @journal.root.log.map(log => log.extent.size() >= 2 * log.base_size) else true
   is_full = @must_be_full or is_log_long
+  start = Clock.monotonic()
   world.freeze(is_full)
+  pause = Clock.monotonic() - start
   @journal.begin_draft(is_full)
 
   @last_captured += 1
   summary = Summary { number: @last_captured, totals: world.totals() }
   @attempt = Attempt { summary, report: SnapshotReport { number: @last_captured, is_full } }
+  @note(Pauses { capture: pause })
   @must_be_full = false
   @is_snapshot_requested = false
   @next_snapshot = now + @options.snapshot_every

@@ -122,6 +122,10 @@ pub fn Scheduler.spawn(edit self, memory: Slot) -> TaskId {
   TaskId { slot, serial }
 }
 
+pub fn Scheduler.task_id(self, slot: Slot) -> TaskId {
+  TaskId { slot, serial: @tasks.at(slot).serial }
+}
+
 pub fn Scheduler.memory_of(self, id: TaskId) -> Slot? {
   task = try @tasks.get(id.slot)
   if task.serial == id.serial { task.memory } else { none }
@@ -253,7 +257,9 @@ pub fn Scheduler.cancel_timer(edit self, id: TimerId) -> Bool {
 
 // Moves the clock on, and wakes the tasks that were waiting for a timer that has expired.
 pub fn Scheduler.advance(edit self, now: Moment) {
-  @totals.time = @totals.time.at(now)
+  time = @totals.time.at(now)
+  @totals.running_time += time.age - @totals.time.age
+  @totals.time = time
   while @timers.expire_next(@totals.time.age) is some(owner) {
     match @tasks.at(owner).state {
       :sleeping => {}
@@ -290,4 +296,17 @@ pub fn Scheduler.end_call(edit self, id: RequestId, take event: Event<Message>) 
   if id.boot != @boot or @tasks.get(id.slot)?.ticket != id.ticket { return false }
   @wake(id.slot, event)
   true
+}
+
+// Lists the tasks that are about to wake with a reset error, in the order they'll run.
+pub fn Scheduler.reset_tasks(self) -> List<TaskId> {
+  var slots = List<Slot>()
+  for slot in 0..u32(@tasks.size()) {
+    if @tasks.get(slot) is some(task) and task.state is :ready(:device_error(:reset)) {
+      slots.push(slot)
+    }
+  }
+
+  slots.sort_by_int(slot => @tasks.at(slot).ticket)
+  slots.map(slot => @task_id(slot))
 }

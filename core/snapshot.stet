@@ -5,7 +5,7 @@
 import bytes { Anywhere, Bytes }
 import ../system_calls { System }
 import ./scheduler { Letter, Queue, Scheduler, Task }
-import ./table { Entry, Table }
+import ./table { Copying, Entry, Table }
 import ./timers { Timer }
 import ./totals { Totals }
 
@@ -53,6 +53,22 @@ pub fn World.thaw(edit self) {
   @system.scheduler.queues.thaw()
   @system.scheduler.letters.thaw()
   @system.scheduler.timers.table.thaw()
+}
+
+pub fn World.copying(self) -> Copying {
+  scheduler = @system.scheduler
+  parts = [
+    @memories.copying,
+    scheduler.tasks.copying,
+    scheduler.queues.copying,
+    scheduler.letters.copying,
+    scheduler.timers.table.copying,
+  ]
+
+  Copying {
+    count: parts.sum(part => part.count),
+    longest: parts.map(part => part.longest).max() else 0s,
+  }
 }
 
 // Reads out up to `limit` frozen objects. The batch that has the last of them gets the summary.

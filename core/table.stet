@@ -13,6 +13,8 @@ type Cell<T: Owned> { stamp: Int, value: T? }
 
 const unchanged = -1
 
+pub data Copying { count: Int = 0, longest: Duration = 0s }
+
 pub type Table<T: Owned + Copy> {
   cells: List<Cell<T>> = [],
   vacant: List<Slot> = [],
@@ -25,9 +27,8 @@ pub type Table<T: Owned + Copy> {
   pending: List<Slot> = [],
   copies: List<Entry<T>> = [],
 
-  // These describe the copying since the table was last frozen.
-  pub readonly copy_count: Int = 0,
-  pub readonly longest_copy: Duration = 0s,
+  // What has been copied since the table was last frozen.
+  pub readonly copying: Copying = Copying {},
 }
 
 pub fn Table.new() -> Table<T> { Table<T> {} }
@@ -95,8 +96,8 @@ fn Table.note_first_change(edit self, slot: Slot) {
   if @owes(slot) {
     start = Clock.monotonic()
     @copies.push(Entry { slot, value: @cells[slot].value })
-    @copy_count += 1
-    @longest_copy = max(@longest_copy, Clock.monotonic() - start)
+    @copying.count += 1
+    @copying.longest = max(@copying.longest, Clock.monotonic() - start)
   }
 
   @cells[slot].stamp = @epoch
@@ -116,8 +117,7 @@ pub fn Table.freeze(edit self, is_full: Bool) {
   if is_full { @full_end = @cells.size } else { swap(edit @changed, edit @pending) }
   @changed.clear()
   @epoch += 1
-  @copy_count = 0
-  @longest_copy = 0s
+  @copying = Copying {}
 }
 
 pub fn Table.is_frozen(self) -> Bool {

@@ -12,7 +12,7 @@ test "an object is copied on its first change after a freeze, and only then" {
   fan = table.add("fan off")
   pump = table.add("pump off")
   table.freeze(is_full: true)
-  expect table.copy_count == 0
+  expect table.copying.count == 0
 
   for text in ["fan low", "fan high"] {
     edit value = table.change(fan)
@@ -20,11 +20,11 @@ test "an object is copied on its first change after a freeze, and only then" {
   }
 
   _ = table.add("too late")
-  expect table.copy_count == 1 and table.at(fan) == "fan high"
+  expect table.copying.count == 1 and table.at(fan) == "fan high"
   expect read_all(edit table) == [(fan, "fan off"), (pump, "pump off")]
 
   _ = table.remove(pump)
-  expect table.copy_count == 1
+  expect table.copying.count == 1
 }
 
 test "a freeze that isn't full has only what has changed" {

@@ -84,6 +84,13 @@ pub fn Timers.cancel_all(edit self, owner: Slot) {
 
 pub fn Timers.next_deadline(self) -> Duration? { @heap.first()?.deadline }
 
+// Lists the armed timers whose deadlines have come, in the order that they expire.
+pub fn Timers.expired_by(self, now: Duration) -> List<Slot> {
+  var keys = @heap.filter(key => key.deadline <= now)
+  keys.sort_with((a, b) => a.is_before(b))
+  keys.map(key => key.slot)
+}
+
 // Makes the earliest timer due if it has expired, and returns its owner.
 pub fn Timers.expire_next(edit self, now: Duration) -> Slot? {
   Key { deadline, slot, .. } = try @heap.first()

@@ -1,0 +1,78 @@
+// What the kernel reports when it carries on after an outage.
+//
+// Nothing can be written once the power has gone, so the outage is taken to start at the last
+// heartbeat.
+
+import ../calls { TaskId, TimerId }
+import ./pauses { Pauses }
+import ./root { Heartbeat }
+import ./scheduler { Scheduler }
+import ./snapshot { Summary }
+import ./timers { expiries }
+
+// What was done between the snapshot and the last heartbeat. A little more may have been lost.
+pub data LostWork { time: Duration, steps: Int, messages: Int }
+
+pub data OverdueTimer<Message: Owned> {
+  id: TimerId,
+  task: TaskId,
+  message: Message,
+  late_by: Duration,
+  // How many times it has expired since it last fired, which is 1 for a one-shot timer.
+  times: Int,
+}
+
+pub data Recovery<Message: Owned> {
+  // The number of the snapshot that was restored.
+  snapshot: Int,
+  // It's none if the wall clock has gone back, and then timers act as if no time had passed.
+  outage: Duration?,
+  lost: LostWork,
+  // The longest pauses between the previous boot and the outage.
+  pauses: Pauses,
+  // The timers that expired during the outage, earliest deadline first. Each is about to fire.
+  expired_in_outage: List<OverdueTimer<Message>> = [],
+  // The other timers that are about to fire. They may have fired already, in the work that was
+  // lost.
+  expired_before_outage: List<OverdueTimer<Message>> = [],
+  // The tasks that are about to wake with `:device_error(:reset)`, in the order they'll run.
+  reset_tasks: List<TaskId> = [],
+}
+
+pub fn assess<Message: Owned + Copy>(
+  restored: Scheduler<Message>,
+  summary: Summary,
+  heartbeat: Heartbeat,
+) -> Recovery<Message> {
+  (saved, last_seen, now) = (summary.totals, heartbeat.totals, restored.totals.time)
+  var recovery = Recovery<Message> {
+    snapshot: summary.number,
+    outage: if now.wall >= last_seen.time.wall { now.wall - last_seen.time.wall } else { none },
+    lost: LostWork {
+      time: last_seen.running_time - saved.running_time,
+      steps: last_seen.steps - saved.steps,
+      messages: last_seen.messages - saved.messages,
+    },
+    pauses: heartbeat.pauses,
+    reset_tasks: restored.reset_tasks(),
+  }
+
+  for slot in restored.timers.expired_by(now.age) {
+    timer = restored.timers.table.at(slot)
+    overdue = OverdueTimer {
+      id: TimerId { slot, serial: timer.serial },
+      task: restored.task_id(timer.owner),
+      message: timer.message,
+      late_by: now.age - timer.deadline,
+      times: expiries(timer.deadline, timer.period, now.age),
+    }
+
+    if overdue.times > expiries(timer.deadline, timer.period, last_seen.time.age) {
+      recovery.expired_in_outage.push(overdue)
+    } else {
+      recovery.expired_before_outage.push(overdue)
+    }
+  }
+
+  recovery
+}

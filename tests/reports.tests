@@ -1,0 +1,91 @@
+import clock { FakeClock }
+import outlive { LostWork, Options, OverdueTimer, Pauses, Recovery, SnapshotReport }
+import ../storage { Storage }
+import ./scripts { Actor, Line, Stage, at, boot, new_flash, notes, step }
+
+with Storage = new_flash()
+
+fn recovery(kernel: Stage) -> Recovery<Int> { kernel.recovery else panic("it was a first boot") }
+
+fn summarize(timers: [OverdueTimer<Int>]) -> List<(Int, Duration, Int)> {
+  timers.map(timer => (timer.message, timer.late_by, timer.times))
+}
+
+fn run_and_save(edit kernel: Stage, time: Duration) {
+  kernel.run(at(time), step)
+  while kernel.idle_time() == 0s { _ = kernel.save() }
+}
+
+fn finish_snapshot(edit kernel: Stage) -> SnapshotReport {
+  loop {
+    if kernel.save() is some(report) { return report }
+  }
+}
+
+test "the report has the outage, the work up to the last heartbeat, and the calls that were cut" {
+  var kernel = boot(0s)
+  expect kernel.recovery is none
+  queue = kernel.add_queue("ticks", 99)
+  ticks = List.filled(9, [Line.sleep, :send(queue, 0)]).flat_map(lines => lines.list())
+  _ = kernel.spawn(Actor { script: [Line.repeat(1s, 0)].list() + ticks })
+  caller = kernel.spawn(Actor { script: [:open(1), :call(0)] })
+  for time in [0s, 1s, 2s, 3s, 3.5s] { run_and_save(edit kernel, time) }
+
+  Storage.cut_power()
+  report = recovery(boot(1h))
+  expect report.snapshot == 1 and report.outage == 1h - 3s and report.reset_tasks == [caller]
+  expect report.lost == LostWork { time: 3s, steps: 6, messages: 3 }
+
+  // A second outage doesn't count the same work again, or the first outage as work.
+  Storage.cut_power()
+  expect recovery(boot(3h)).lost == LostWork { time: 0s, steps: 0, messages: 0 }
+}
+
+test "timers that expired in the outage are told apart from those that expired before it" {
+  var kernel = boot(0s)
+  timers: List<Line> = [
+    :after(1h, 1),
+    :after(2s, 2),
+    :after(1m, 3),
+    :after(1h + 1us, 4),
+    :repeat(2s, 5),
+  ]
+  task = kernel.spawn(Actor { script: timers + List.filled(9, Line.sleep) })
+  for time in [0s, 2s] { run_and_save(edit kernel, time) }
+
+  Storage.cut_power()
+  report = recovery(boot(1h))
+  expect summarize(report.expired_in_outage) == [(5, 1h - 2s, 1800), (3, 59m, 1), (1, 0s, 1)]
+  expect summarize(report.expired_before_outage) == [(2, 1h - 2s, 1)]
+  expect report.expired_in_outage.all(timer => timer.task == task)
+}
+
+test "if the wall clock was reset, the outage is unknown and timers keep the time they had left" {
+  var kernel = boot(0s)
+  task = kernel.spawn(Actor { script: [:after(1m, 1), :sleep, :sleep] })
+  for time in [0s, 20s] { run_and_save(edit kernel, time) }
+
+  Storage.cut_power()
+  kernel = boot(-9000h)
+  expect recovery(kernel).outage is none and recovery(kernel).expired_in_outage.is_empty()
+  kernel.run(at(-9000h + 39s), step)
+  expect notes(kernel, task) == "started"
+  kernel.run(at(-9000h + 40s), step)
+  expect notes(kernel, task) == "started, timer 1"
+}
+
+// This clock moves on by a millisecond each time that it's read.
+test "each kind of pause is measured, and is still known after an outage"
+    with Clock = FakeClock { step: 1, frozen: true } {
+  var kernel = boot(0s, Options { objects_per_slice: 1 })
+  _ = kernel.spawn(Actor { script: [:sleep] })
+  expect kernel.save() is none
+  kernel.run(at(0s), step)
+  report = finish_snapshot(edit kernel)
+
+  expect report.objects == 2 and report.copied == 2 and report.bytes == 512 and report.is_full
+  expect report.pauses == Pauses { capture: 1ms, first_change: 1ms, slice: 3ms }
+  expect kernel.longest_pauses() == report.pauses
+  Storage.cut_power()
+  expect recovery(boot(1h)).pauses == report.pauses
+}
