@@ -1,0 +1,109 @@
+import outlive { Options, SnapshotReport }
+import ../storage { Storage }
+import ./scripts { Actor, Line, Stage, at, boot, new_flash, notes, step }
+
+with Storage = new_flash()
+
+fn sleeper() -> Actor { Actor { script: [:sleep] } }
+
+// Calls `save` once for every `tick`, from `start` until `end`, and returns the reports.
+fn keep_saving(
+  edit kernel: Stage,
+  start: Duration,
+  end: Duration,
+  tick: Duration,
+) -> List<SnapshotReport> {
+  var reports = List<SnapshotReport>(), time = start
+  while time < end {
+    kernel.run(at(time), step)
+    if kernel.save() is some(report) { reports.push(report) }
+    time += tick
+  }
+
+  reports
+}
+
+test "a snapshot is taken in each period, and most have only what has changed" {
+  var kernel = boot(0s)
+  for _ in 0..100 { _ = kernel.spawn(sleeper()) }
+  _ = kernel.spawn(Actor { script: [Line.repeat(5s, 0)].list() + List.filled(9, Line.sleep) })
+  reports = keep_saving(edit kernel, 0s, 35s, 100ms)
+  expect reports.map(report => (report.is_full, report.objects))
+    == [(true, 203), (false, 3), (false, 3), (false, 3)]
+}
+
+test "tasks run while the storage is busy" {
+  var kernel = boot(0s)
+  task = kernel.spawn(Actor { script: [:after(2s, 1), :sleep, :sleep] })
+  Storage.latency = 1000
+  expect keep_saving(edit kernel, 0s, 3s, 100ms).is_empty()
+  expect notes(kernel, task) == "started, timer 1"
+}
+
+test "heartbeats don't crowd out snapshots on slow storage" {
+  var kernel = boot(0s, Options { heartbeat_every: 1ms })
+  Storage.latency = 3
+  expect not keep_saving(edit kernel, 0s, 100s, 1s).is_empty()
+}
+
+test "a failure at any point is reported, and the kernel recovers by itself" {
+  var kernel = boot(0s)
+  task = kernel.spawn(sleeper())
+  Storage.failing.add(Storage.operations + each(1..=6))
+  expect kernel.save_now() fails :storage_failed
+  kernel.run(at(0s), step)
+  expect kernel.last_snapshot() == 0 and kernel.idle_time() == 1s
+
+  expect not keep_saving(edit kernel, 1s, 3s, 100ms).is_empty()
+  Storage.cut_power()
+  expect notes(boot(1h), task) == "started"
+}
+
+test "a write that can't even be started is a failure too" {
+  var kernel = boot(0s)
+  Storage.write.answer_next(each(:failed, :timed_out, :canceled, :malformed))
+  expect kernel.save_now() fails :storage_failed
+  expect kernel.save_now() succeeds
+}
+
+test "a snapshot that doesn't fit is refused, and the last one is kept" {
+  var kernel = boot(0s)
+  first = kernel.spawn(sleeper())
+  kernel.save_now()
+  huge = kernel.spawn(Actor { script: [], notes: ["x".repeat(31 * 512)] })
+  expect kernel.save_now() fails :no_room
+
+  Storage.cut_power()
+  kernel = boot(1h)
+  expect kernel.memory(first) is not none and kernel.memory(huge) is none
+}
+
+test "when the changes don't fit after the log, a new log is started" {
+  var kernel = boot(0s)
+  task = kernel.spawn(Actor { script: [:sleep], notes: ["x".repeat(20 * 512)] })
+  kernel.save_now()
+  kernel.run(at(0s), step)
+  expect kernel.save_now().is_full
+
+  Storage.cut_power()
+  expect notes(boot(1h), task).ends_with("started")
+}
+
+test "a root that can't be read is made up for by the other, but isn't taken for blank" {
+  Storage.read.answer_next(:failed)
+  expect boot(0s) fails :storage_failed
+
+  var kernel = boot(0s)
+  kernel.save_now()
+  Storage.read.answer_next(:failed)
+  expect boot(0s).last_snapshot() == 1
+}
+
+test "a damaged snapshot stops the boot until the storage is erased" {
+  var kernel = boot(0s)
+  kernel.save_now()
+  Storage.medium[2 * 512] ^= 1
+  expect boot(0s) fails :damaged
+  outlive.erase()
+  expect boot(0s).recovery is none
+}
