@@ -1,7 +1,6 @@
 // Runs random tasks on the kernel and on a plain model, through outages and storage failures.
 
 import random
-import ./simulated_storage { SimulatedStorage }
 import ./tests/model { Model, ModelQueue }
 import ./tests/scripts { Actor, Line, Stage, at, boot, new_flash, notes, step }
 

@@ -1,0 +1,32 @@
+import sim
+import system { FakeDisk }
+import ./tests/scripts { Actor, at, boot, notes, step }
+
+with Fs, Disk, FileInfo, FileControl = FakeDisk.new()
+
+fn open() -> FileStorage { FileStorage.new(io.open_to_write("tasks"), sectors: 8) }
+
+test "a snapshot that was reported survives a failing disk and a loss of power" {
+  var kernel = with Storage = open() { boot(0s) }
+  task = kernel.spawn(Actor { script: [:again, :sleep] })
+  with Storage = open() { kernel.save_now() }
+  kernel.run(at(0s), step)
+
+  is_saved = simulate(() => {
+    with Storage = (open() catch _ { return false }) {
+      kernel.save_now() catch _ { return false }
+    }
+
+    true
+  })
+
+  Disk.restart(Sim.below(9))
+  found = with Storage = open() { notes(boot(1h), task) }
+  expect found == "started, resumed" or (found == "" and not is_saved)
+}
+
+test "a file that holds something else is left alone" {
+  io.save("tasks", "Call the dentist")
+  with Storage = open() { expect boot(0s) fails :not_recognized }
+  expect io.read_text("tasks") == "Call the dentist"
+}
