@@ -144,14 +144,14 @@ pub fn Kernel.clock_was_set(edit self, now: Moment) {
 pub fn Kernel.run(
   edit self,
   now: Moment,
-  step: fn(edit Memory, take Event<Message>, edit System<Message>) -> Next<Message>,
+  step: fn(edit Memory, Event<Message>, edit System<Message>) -> Next<Message>,
   max_steps: Size = 1000,
 ) uses Clock {
   @world.system.scheduler.advance(now)
   for _ in 0..max_steps {
     turn = @world.system.scheduler.begin_turn() else return
     @world.system.task = turn.slot
-    next = step(edit @world.memories.change(turn.memory), take turn.event, edit @world.system)
+    next = step(edit @world.memories.change(turn.memory), turn.event, edit @world.system)
     if next is :exit { _ = @world.memories.remove(turn.memory) }
     @world.system.scheduler.end_turn(turn.slot, next)
   }

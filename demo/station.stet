@@ -32,11 +32,7 @@ pub fn set_up(edit kernel: Kernel<Job, Message>) {
   _ = kernel.spawn(:fuel_meter(FuelMeter {}))
 }
 
-pub fn step(
-  edit job: Job,
-  take event: Event<Message>,
-  edit system: System<Message>,
-) -> Next<Message> {
+pub fn step(edit job: Job, event: Event<Message>, edit system: System<Message>) -> Next<Message> {
   match edit job {
     :fridge_watch(watch) => watch.step(event, edit system)
     :reminder(reminder) => reminder.step(event, edit system)

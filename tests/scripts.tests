@@ -54,7 +54,7 @@ pub fn describe(event: Event<Int>) -> Text {
   }
 }
 
-pub fn step(edit actor: Actor, take event: Event<Int>, edit system: System<Int>) -> Next<Int> {
+pub fn step(edit actor: Actor, event: Event<Int>, edit system: System<Int>) -> Next<Int> {
   actor.notes.push(describe(event))
   while actor.script.get(actor.position) is some(line) {
     actor.position += 1
