@@ -26,6 +26,7 @@ pub type Table<T: Owned + Copy> {
   full_end: Size = 0,
   pending: List<Slot> = [],
   copies: List<Entry<T>> = [],
+  reserved: Size = 0,
 
   // What has been copied since the table was last frozen.
   pub readonly copying: Copying = Copying {},
@@ -42,6 +43,7 @@ pub fn Table.restore(take values: List<T?>) -> Table<T> {
     table.cells.push(Cell { stamp: unchanged, value })
   }
 
+  table.reserve_for(table.cells.size)
   table
 }
 
@@ -73,7 +75,17 @@ pub fn Table.add(edit self, take value: T) -> Slot {
 fn Table.add_slot(edit self) -> Slot {
   slot = u32(@cells.size)
   @cells.push(Cell { stamp: unchanged, value: none })
+  if @cells.size > @reserved { @reserve_for(2 * @cells.size) }
   slot
+}
+
+// These lists never have more items than the table has slots. Making room for them as the table
+// grows means that a first change never has to wait for a long list to move.
+fn Table.reserve_for(edit self, slots: Size) {
+  @changed.reserve(slots - @changed.size)
+  @pending.reserve(slots - @pending.size)
+  @copies.reserve(slots - @copies.size)
+  @reserved = slots
 }
 
 pub fn Table.change(edit self, slot: Slot) -> edit T {
