@@ -51,6 +51,18 @@ pub type Journal {
   draft: Draft? = none,
   activity: Activity = :idle,
 }
+  claim @geometry.sectors >= min_sectors and (@root.log?.extent.end else 0) <= @geometry.sectors
+  claim @root.sector_size == @geometry.sector_size
+
+  // There's only a draft while both roots name the log in use, and it never overlaps that log.
+  claim if @draft is some(draft) {
+    @stale_copies == 0
+      and draft.room.end <= @geometry.sectors
+      and if @root.log is some(log) {
+        draft.room.is_apart_from(log.extent)
+          and (draft.is_full or draft.room.start == log.extent.end)
+      }
+  }
 
 // Finds the newest root, for a new boot. It writes nothing.
 pub fn Journal.open(blank_heartbeat: Heartbeat) -> Journal fails BootError {
@@ -98,6 +110,13 @@ fn wait_for_storage() -> Bool {
 
 // Returns the bytes of the completed snapshots, or none if there aren't any.
 pub fn Journal.read_log(self) -> List<u8>? fails BootError {
+  // It reads just what the root covers, so it never sees a draft.
+  claim before Storage.read(sector, into) {
+    @root.log is some(named)
+      and sector == named.extent.start
+      and into.size == named.extent.size() * @geometry.sector_size
+  }
+
   log = try @root.log
   var bytes = List.filled(log.extent.size() * @geometry.sector_size, u8(0))
   if Storage.read(log.extent.start, edit bytes) is not :done { fail :storage_failed }
@@ -124,6 +143,13 @@ pub fn Journal.is_idle(self) -> Bool { @activity is :idle }
 
 // Returns whether the storage is free for the next write. A failure discards the draft.
 pub fn Journal.poll(edit self) -> Bool fails SaveError {
+  // A root takes in a draft only once the draft's flush has ended well.
+  claim @root.log == old @root.log
+    or (old @activity is :flushing_draft and Storage.poll returned :done)
+
+  // The good copy of the root isn't given up until the other's flush has ended well.
+  claim @spare == old @spare or (old @activity is :flushing_root and Storage.poll returned :done)
+
   if @is_idle() { return true }
   match Storage.poll() {
     :busy => return false
@@ -158,6 +184,9 @@ fn Journal.give_up(edit self) -> never fails SaveError {
 
 pub fn Journal.write_root(edit self, heartbeat: Heartbeat) fails SaveError {
   require @is_idle()
+  claim before Storage.write(sector, bytes) {
+    sector == old @spare and bytes.size == old @geometry.sector_size
+  }
 
   @root.sequence += 1
   @root.heartbeat = heartbeat
@@ -179,6 +208,14 @@ pub fn Journal.begin_draft(edit self, is_full: Bool) {
 
 pub fn Journal.write_draft(edit self, bytes: [u8]) fails SaveError {
   require @is_idle(), bytes.size % @geometry.sector_size == 0
+
+  // An unfinished snapshot never harms a completed one, or a root.
+  claim before Storage.write(first, written) {
+    last = first + written.size / old @geometry.sector_size
+    root_copies <= first
+      and last <= old @geometry.sectors
+      and if old @root.log is some(log) { last <= log.extent.start or log.extent.end <= first }
+  }
 
   edit draft = @draft else panic("there's no draft to write")
   sector = draft.end

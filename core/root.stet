@@ -32,6 +32,8 @@ const magic = "outlive1"
 const record_offset = magic.size + 4
 
 pub fn Root.encode(self) -> List<u8> {
+  claim result.size == @sector_size
+
   var sector = concat([magic, [u8(0); 4], bytes.encode(self)])
   if sector.size > root_size { panic("a root is smaller than any sector") }
   sector.grow_to(@sector_size, 0)

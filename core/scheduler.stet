@@ -282,6 +282,9 @@ fn Scheduler.fire_due_timer(edit self, slot: Slot) -> Bool {
 pub fn Scheduler.open(self, device: Int) -> Handle { Handle { device, boot: @boot } }
 
 fn Scheduler.call(edit self, slot: Slot, handle: Handle, take message: Message) {
+  // A handle from another boot never reaches a device, and one from this boot always does.
+  claim @requests.size == old @requests.size + if handle.boot == @boot { 1 } else { 0 }
+
   if handle.boot != @boot { return @wake(slot, :device_error(:stale_handle)) }
   @set_state(slot, :calling)
   id = RequestId { slot, ticket: @tasks.at(slot).ticket, boot: @boot }
@@ -293,6 +296,8 @@ pub fn Scheduler.next_request(edit self) -> Request<Message>? { @requests.pop_fr
 // Tickets that were given out after the last snapshot are given out again after an outage, so the
 // boot has to match too.
 pub fn Scheduler.end_call(edit self, id: RequestId, take event: Event<Message>) -> Bool {
+  claim if id.boot != old @boot { not result and identical(self, old self) }
+
   if id.boot != @boot or @tasks.get(id.slot)?.ticket != id.ticket { return false }
   @wake(id.slot, event)
   true

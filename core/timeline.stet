@@ -5,5 +5,7 @@
 pub data Timeline { age: Duration = 0s, wall: Moment }
 
 pub fn Timeline.at(self, now: Moment) -> Timeline {
+  claim result.age >= @age
+
   Timeline { age: @age + max(now - @wall, 0s), wall: now }
 }

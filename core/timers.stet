@@ -18,6 +18,9 @@ pub data Timer<Message: Owned> {
 
 // How many times a timer has expired by `now`.
 pub fn expiries(deadline: Duration, period: Period?, now: Duration) -> Int {
+  claim (result == 0) == (now < deadline)
+  claim if period is none { result <= 1 }
+
   if now < deadline { return 0 }
   1 + (now - deadline) / (period else return 1)
 }
@@ -93,6 +96,8 @@ pub fn Timers.expired_by(self, now: Duration) -> List<Slot> {
 
 // Makes the earliest timer due if it has expired, and returns its owner.
 pub fn Timers.expire_next(edit self, now: Duration) -> Slot? {
+  claim (result is not none) == ((old self).next_deadline() is some(first) and first <= now)
+
   Key { deadline, slot, .. } = try @heap.first()
   if deadline > now { return none }
   @remove_from_heap(slot)
