@@ -4,10 +4,10 @@
 // heartbeat.
 
 import ../calls { TaskId, TimerId }
+import ./batch { Summary }
 import ./pauses { Pauses }
 import ./root { Heartbeat }
 import ./scheduler { Scheduler }
-import ./snapshot { Summary }
 import ./timers { expiries }
 
 // What was done between the snapshot and the last heartbeat. A little more may have been lost.

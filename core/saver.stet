@@ -1,10 +1,11 @@
 // Captures snapshots, and saves them in the background, a slice at a time.
 
 import bytes { Anywhere, Bytes }
+import ./batch { Summary }
 import ./journal { Journal, SaveError }
 import ./pauses { Pauses }
 import ./root { Heartbeat }
-import ./snapshot { Summary, World }
+import ./snapshot { World }
 import ./timers { Period }
 
 pub type SliceSize = Int where 1 <= it <= 1 << 56

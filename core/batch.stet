@@ -1,0 +1,133 @@
+// The format of a batch of saved objects.
+//
+// A batch is written as its outline, which has a hole for each value of the user's types, and then
+// those values in order. Writing it as one generic record would be shorter, but the check that runs
+// when the package is added to a project rejects that.
+
+import bytes { Anywhere, Bytes }
+import ../calls { Event }
+import ./scheduler { Letter, Queue, State, Task }
+import ./table { Entry }
+import ./timers { Timer }
+import ./totals { Totals }
+
+pub data Summary { number: Int, totals: Totals }
+
+pub data Batch<Memory: Owned, Message: Owned> {
+  memories: List<Entry<Memory>>,
+  tasks: List<Entry<Task<Message>>>,
+  queues: List<Entry<Queue>>,
+  letters: List<Entry<Letter<Message>>>,
+  timers: List<Entry<Timer<Message>>>,
+  // Only a snapshot's last batch has this.
+  summary: Summary? = none,
+}
+
+data Hole {}
+data Outline { batch: Batch<Hole, Hole> }
+data Unreadable {}
+
+Outline is Bytes
+
+pub fn Batch.size(self) -> Int {
+  @memories.size + @tasks.size + @queues.size + @letters.size + @timers.size
+}
+
+// A snapshot's last batch is padded to the end of its sector.
+pub fn Batch.encode_to<Memory: Owned + Bytes<Anywhere>, Message: Owned + Bytes<Anywhere>>(
+  self,
+  edit out: List<u8>,
+  sector_size: Int,
+) {
+  var values = List<u8>()
+  memories = map_entries(@memories, memory => cut_out(memory, edit values))
+  outline = rebuild(self, memories, message => cut_out(message, edit values))
+  write_outline(Outline { batch: outline }, edit out)
+  out.extend(values)
+  if @summary is not none { out.grow_to(out.size.round_up(sector_size), 0) }
+}
+
+// Reads the batch at `at`, and moves `at` to the next one.
+pub fn decode_at<Memory: Owned + Bytes<Anywhere>, Message: Owned + Bytes<Anywhere>>(
+  log: [u8],
+  edit at: Int,
+  sector_size: Int,
+) -> Batch<Memory, Message>? {
+  outline = (try read_outline(log, edit at)).batch
+  memories = map_entries(outline.memories, _ => fill_in<Memory>(log, edit at)) catch _ {
+    return none
+  }
+
+  filled = rebuild(outline, memories, _ => fill_in<Message>(log, edit at)) catch _ { return none }
+  if filled.summary is not none { at = at.round_up(sector_size) }
+  filled
+}
+
+fn write_outline(outline: Outline, edit out: List<u8>) { bytes.encode_to(outline, edit out) }
+
+fn read_outline(log: [u8], edit at: Int) -> Outline? { bytes.try_decode_at<Outline>(log, edit at) }
+
+fn cut_out<T: Bytes<Anywhere>>(value: T, edit out: List<u8>) -> Hole {
+  bytes.encode_to(value, edit out)
+  Hole {}
+}
+
+fn fill_in<T: Owned + Bytes<Anywhere>>(log: [u8], edit at: Int) -> T fails Unreadable {
+  bytes.try_decode_at<T>(log, edit at) else fail Unreadable {}
+}
+
+// Returns a batch with other memories, and with each message replaced by what `f` returns.
+fn rebuild<OldMemory: Owned, Memory: Owned, Old: Owned, New: Owned, E>(
+  batch: Batch<OldMemory, Old>,
+  take memories: List<Entry<Memory>>,
+  f: fn(Old) -> New fails E,
+) -> Batch<Memory, New> fails E {
+  tasks = map_entries(batch.tasks, (Task { serial, memory, ticket, state }) => {
+    Task { serial, memory, ticket, state: map_state(state, f) }
+  })
+
+  letters = map_entries(batch.letters, (Letter { queue, ticket, message }) => {
+    Letter { queue, ticket, message: f(message) }
+  })
+
+  timers = map_entries(batch.timers, (Timer { serial, owner, deadline, period, message }) => {
+    Timer { serial, owner, deadline, period, message: f(message) }
+  })
+
+  Batch { memories, tasks, queues: batch.queues, letters, timers, summary: batch.summary }
+}
+
+fn map_entries<Old: Owned, New: Owned, E>(
+  entries: [Entry<Old>],
+  f: fn(Old) -> New fails E,
+) -> List<Entry<New>> fails E {
+  entries.map(entry => Entry<New> {
+    slot: entry.slot,
+    value: if entry.value is some(value) { f(value) } else { none },
+  })
+}
+
+fn map_state<Old: Owned, New: Owned, E>(state: State<Old>, f: fn(Old) -> New fails E) -> State<New>
+    fails E {
+  match state {
+    :running => :running
+    :ready(event) => :ready(map_event(event, f))
+    :sending(queue, message) => :sending(queue, f(message))
+    :receiving(queue) => :receiving(queue)
+    :sleeping => :sleeping
+    :calling => :calling
+  }
+}
+
+fn map_event<Old: Owned, New: Owned, E>(event: Event<Old>, f: fn(Old) -> New fails E) -> Event<New>
+    fails E {
+  match event {
+    :started => :started
+    :resumed => :resumed
+    :sent => :sent
+    :message(message) => :message(f(message))
+    :timer(message, times) => :timer(f(message), times)
+    :reply(message) => :reply(f(message))
+    :device_error(error) => :device_error(error)
+  }
+}
