@@ -39,7 +39,8 @@ pub type OverdueTimer<Message: Owned> = recovery.OverdueTimer<Message>
 pub type BootError = journal.BootError
 pub type SaveError = journal.SaveError
 
-pub type Kernel<Memory: Owned + Copy, Message: Owned + Copy> {
+// It can't be copied, since two kernels on one Storage would write over each other.
+pub unique type Kernel<Memory: Owned + Copy, Message: Owned + Copy> {
   world: World<Memory, Message>,
   saver: Saver,
   // What the outage before this boot cost, or none if there was no snapshot to carry on from.

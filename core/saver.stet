@@ -11,7 +11,7 @@ import ./timers { Period }
 pub type SliceSize = Int where 1 <= it <= 1 << 56
 
 pub data Options {
-  // An outage loses at most this much work, plus the time that a snapshot takes to save.
+  // An outage loses up to about this much work, plus the time that a snapshot takes to save.
   snapshot_every: Period = 10s,
   // How often the kernel notes that it's still running, so that it can later say what was lost. It
   // also waits this long after the storage has failed.
