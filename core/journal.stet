@@ -4,7 +4,6 @@
 // does a new root take it in. The root has two copies, which are written and flushed in turn, so a
 // torn write or one bad sector always leaves a good one.
 
-import arrays
 import crc
 import ../storage { Geometry, Sectors, Storage }
 import ./layout { Extent, min_sectors, room_after, room_for_new_log, root_copies }
@@ -73,7 +72,7 @@ pub fn Journal.open(blank_heartbeat: Heartbeat) -> Journal fails BootError {
   if not flush_now() { fail :storage_failed }
 
   sectors = [read_sector(geometry, 0), read_sector(geometry, 1)]
-  roots = arrays.map(sectors, sector => Root.decode(try sector))
+  roots = sectors.map(sector => Root.decode(try sector))
   newest = if is_newer(roots[1], roots[0]) { 1 } else { 0 }
   if roots[newest] is some(root) {
     if root.sector_size != geometry.sector_size { fail :wrong_geometry }

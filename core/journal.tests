@@ -56,6 +56,22 @@ test "wherever the power is cut, the log is whole, and it's the new one once a r
   expect log == before or log == after
 }
 
+test "a restart with a root unflushed, and then a power cut as it boots, leaves a good root" {
+  var flash = flash_with_snapshot(seed: each(0..16))
+  with Storage = edit flash {
+    var journal = boot()
+    journal.save(is_full: true, 2, limit: 4)
+    expect Storage.poll() is :done
+  }
+
+  flash.failing.add(flash.operations + each(1..=4))
+  with Storage = edit flash {
+    expect boot() fails :storage_failed
+    log = boot().read_log()
+    expect log == sector_of(1) + sector_of(1) or log == sector_of(2) + sector_of(2)
+  }
+}
+
 test "no two boots have the same number, even if one root goes bad" {
   var flash = SimulatedStorage.new(geometry)
   for number in 1..=4 {
