@@ -12,3 +12,17 @@
 4. A task that was waiting on a device wakes with a reset error, and a handle from before the outage never reaches a device.
 5. A one-shot timer that's overdue fires once, and no timer fires early.
 6. Tasks keep running while a snapshot is saved, and capturing one doesn't take longer as they grow in number.
+
+## Other rules that a user would notice
+- Ready tasks, waiting senders and waiting receivers are each served first come, first served, and keep their places through an outage.
+- After a boot, the tasks that were ready run first, then those whose calls were reset, and then those woken by overdue timers.
+- A reply that reached a task before the snapshot is kept, even if the task hadn't run yet.
+- A timer belongs to the task that started it. It waits while that task is ready, sending or calling a device, and goes ahead of a waiting message.
+- Timers with the same deadline fire in the order they were started. One whose delay is zero or less fires in the next `run`.
+- An overdue repeating timer fires once, says how many periods went by, and stays in step with its first deadline.
+- Time without power counts toward timers. If the wall clock has gone back, no time is counted, and the outage's length is reported as unknown. If it jumps forward and the host doesn't call `clock_was_set`, that's taken for time that has passed.
+- An outage is taken to start at the last heartbeat. Overdue timers that didn't expire after that are listed separately.
+- A snapshot is started right after each boot. If the power fails before the very first is complete, the tasks are set up afresh and there's no report.
+- A snapshot whose root reached the storage just as the power failed counts as complete, though it was never reported.
+- When saving fails, the tasks keep running and the last snapshot is kept. The kernel tries again after one heartbeat if the storage failed, or at the next period if there was no room.
+- Storage that's damaged, holds something else, has shrunk below its snapshots or was saved with other types stops the boot, and isn't written to. `erase` starts afresh.
