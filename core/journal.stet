@@ -15,7 +15,7 @@ pub table BootError | explanation: Str {
   wrong_geometry    | "the storage has shrunk, or its sectors have changed size"
   not_recognized    | "the storage holds something else, or both of its root records are damaged"
   damaged           | "the last completed snapshot is damaged"
-  unreadable        | "the snapshot was saved with other types of task or message"
+  unreadable        | "the snapshot can't be read as these types of task and message"
 }
 
 pub BootError is Shown {

@@ -63,3 +63,29 @@ test "a log of other types isn't read" {
   write_out(edit world, edit log, 1)
   expect restore<Int, Int>(log, 512, 2) is none
 }
+
+test "a log whose objects don't fit together isn't read" {
+  var world = Sample.new(1, Moment.epoch()), log = List<u8>()
+  start(edit world, "ann", :receive(world.system.scheduler.add_queue("calls", 1)))
+  start(edit world, "bo", :sleep)
+  _ = world.system.scheduler.start_timer(1, 1s, none, 7)
+  expect world.system.scheduler.try_send(world.system.scheduler.add_queue("mail", 1), 7)
+  world.freeze(is_full: true)
+
+  // A full batch lists each table from its last slot to its first.
+  var saved = world.next_batch(99, Summary { number: 1, totals: world.totals() })
+  flaw = each(0..=7)
+  match flaw {
+    0 => {}
+    1 => saved.queues.clear()
+    2 => _ = saved.queues.remove(0)
+    3 => _ = saved.queues.remove(1)
+    4 => _ = saved.memories.remove(0)
+    5 => _ = saved.tasks.remove(0)
+    6 => saved.tasks[0].value = saved.tasks[1].value
+    else => saved.timers[0].slot = 0xffff_ffff
+  }
+
+  saved.encode_to(edit log, 512)
+  expect (restore<Text, Int>(log, 512, 2) is none) == (flaw > 0)
+}
