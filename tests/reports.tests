@@ -74,6 +74,23 @@ test "if the wall clock was reset, the outage is unknown and timers keep the tim
   expect notes(kernel, task) == "started, timer 1"
 }
 
+test "a change of the wall clock between the snapshot and the last heartbeat isn't counted as time" {
+  var kernel = boot(0s)
+  task = kernel.spawn(Actor { script: [:after(1m, 1), :sleep, :sleep] })
+  run_and_save(edit kernel, 0s)
+  (shift, is_told) = each((5h, true), (-5h, true), (-5h, false))
+  if is_told { kernel.clock_was_set(at(shift)) }
+  for time in [shift, shift + 5s] { run_and_save(edit kernel, time) }
+
+  Storage.cut_power()
+  kernel = boot(shift + 20s)
+  expect recovery(kernel).snapshot == 1 and recovery(kernel).outage == 15s
+  kernel.run(at(shift + 1m - 1us), step)
+  expect notes(kernel, task) == "started"
+  kernel.run(at(shift + 1m), step)
+  expect notes(kernel, task) == "started, timer 1"
+}
+
 // This clock moves on by a millisecond each time that it's read.
 test "each kind of pause is measured, and is still known after an outage"
     with Clock = FakeClock { step: 1, frozen: true } {

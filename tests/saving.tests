@@ -107,3 +107,20 @@ test "a damaged snapshot stops the boot until the storage is erased" {
   outlive.erase()
   expect boot(0s).recovery is none
 }
+
+test "work is safe once the snapshot that was asked for is complete, even if another was being saved" {
+  var kernel = boot(0s, Options { objects_per_slice: 1 })
+  _ = kernel.spawn(sleeper())
+
+  // This stops at each point of the first snapshot, from before its capture until after its report.
+  for _ in 0..each(0..14) { _ = kernel.save() }
+  late = kernel.spawn(sleeper())
+  number = kernel.request_snapshot()
+  for _ in 0..99 {
+    if kernel.last_snapshot() < number { _ = kernel.save() }
+  }
+
+  expect kernel.last_snapshot() == number
+  Storage.cut_power()
+  expect boot(1h).memory(late) is not none
+}

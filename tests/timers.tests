@@ -65,3 +65,23 @@ test "a wall clock that goes back or is set neither delays a timer nor hurries i
   kernel.run(at(1h + 6s), step)
   expect notes(kernel, task) == "started, timer 1"
 }
+
+test "a timer whose delay is zero or less fires in the next run, in the order it was started" {
+  var kernel = boot(0s)
+  task = kernel.spawn(Actor {
+    script: [
+      :after(0s, 1),
+      :after(each(-1us, -1h), 2),
+      :after(0s, 3),
+      :sleep,
+      :sleep,
+      :sleep,
+      :sleep,
+    ],
+  })
+
+  kernel.run(at(5s), step)
+  expect notes(kernel, task) == "started"
+  kernel.run(at(5s), step)
+  expect notes(kernel, task) == "started, timer 1, timer 2, timer 3"
+}
