@@ -132,6 +132,12 @@ fn Saver.advance<Memory: Owned + Copy + Bytes<Anywhere>, Message: Owned + Copy +
   edit world: World<Memory, Message>,
   now: Duration,
 ) -> SnapshotReport? fails SaveError {
+  // However far a snapshot has got, one call writes no more than a slice of it.
+  claim if @attempt is some(attempt) {
+    attempt.report.objects
+      <= ((old @attempt)?.report.objects else 0) + old @options.objects_per_slice
+  }
+
   if not @journal.poll() { return none }
 
   // On slow storage a heartbeat may always be due, so it takes turns with the snapshot.

@@ -24,6 +24,10 @@ pub fn World.totals(self) -> Totals { @system.scheduler.totals }
 
 // No task runs between these calls, so they all see the same instant.
 pub fn World.freeze(edit self, is_full: Bool) {
+  // A capture copies nothing to the heap, and drops nothing from it.
+  claim never allocates
+  claim never frees
+
   @memories.freeze(is_full)
   @system.scheduler.tasks.freeze(is_full)
   @system.scheduler.queues.freeze(is_full)
@@ -57,6 +61,8 @@ pub fn World.copying(self) -> Copying {
 
 // Reads out up to `limit` frozen objects. The batch that has the last of them gets the summary.
 pub fn World.next_batch(edit self, limit: Size, summary: Summary) -> Batch<Memory, Message> {
+  claim result.size() <= limit
+
   var budget = limit
   memories = read_some(edit @memories, edit budget)
   tasks = read_some(edit @system.scheduler.tasks, edit budget)

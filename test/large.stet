@@ -1,6 +1,6 @@
 // Runs a ring of tasks that pass coins to each other while snapshots are saved, and cuts the power.
-// It checks that no coin is lost or doubled, and prints how long everything took. Its argument is
-// the number of tasks.
+// It checks that no coin is lost or doubled and that capturing stays quick, and prints how long
+// everything took. Its argument is the number of tasks.
 
 import bytes { Bytes }
 import outlive { Event, Kernel, Next, QueueId, SnapshotReport, System, TaskId }
@@ -66,6 +66,12 @@ fn print_report(report: SnapshotReport, time: Duration) {
   )
 }
 
+// Copying every object takes milliseconds at this size. The shorter pause is the one that's judged,
+// since the machine may have been busy during the other.
+fn check_captures(pauses: [Duration]) {
+  if pauses.all(pause => pause > 100us) { panic("a capture took time for each task") }
+}
+
 // Returns the tasks, at a point when a snapshot is half written.
 fn run_until_outage(count: Int, now: Moment) -> List<TaskId> {
   var traders = List<TaskId>()
@@ -76,12 +82,15 @@ fn run_until_outage(count: Int, now: Moment) -> List<TaskId> {
   kernel.run(now, trade, max_steps: 20 * count)
   Console.print("{count} tasks: {20 * count} steps in {Clock.monotonic() - start}")
 
+  var captures = List<Duration>()
   for _ in 0..2 {
     start = Clock.monotonic()
     report = trade_until_saved(edit kernel, now)
     print_report(report, Clock.monotonic() - start)
+    captures.push(report.pauses.capture)
   }
 
+  check_captures(captures)
   kernel.request_snapshot()
   for _ in 0..count / 256 {
     kernel.run(now, trade, max_steps: 50)
