@@ -6,11 +6,13 @@ pub module
 
 import bytes { Anywhere, Bytes }
 import ./calls
+import ./core/batch { Summary }
 import ./core/journal { Journal }
 import ./core/pauses
 import ./core/recovery
 import ./core/root { Heartbeat }
 import ./core/saver { Saver }
+import ./core/signature { Signature }
 import ./core/snapshot { World }
 import ./core/timeline { Timeline }
 import ./core/timers
@@ -57,7 +59,7 @@ pub fn Kernel.boot<Memory: Owned + Copy + Bytes<Anywhere>, Message: Owned + Copy
   var store = Journal.open(Heartbeat { totals: Totals { time: Timeline { wall: now } } })
   boot = store.root.boot
   log = store.read_log() else {
-    var kernel = Kernel.start(store, World<Memory, Message>.new(boot, now), options, none)
+    var kernel = Kernel.start(store, World<Memory, Message>.new(boot, now), options, none, none)
     set_up(edit kernel)
     return kernel
   }
@@ -66,17 +68,19 @@ pub fn Kernel.boot<Memory: Owned + Copy + Bytes<Anywhere>, Message: Owned + Copy
     snapshot.restore<Memory, Message>(log, store.geometry.sector_size, boot) else fail :unreadable
   world.system.scheduler.set_time(store.root.heartbeat.totals.time.at(now))
   report = recovery.assess(world.system.scheduler, summary, store.root.heartbeat)
-  Kernel.start(store, world, options, report)
+  Kernel.start(store, world, options, summary, report)
 }
 
-fn Kernel.start(
+fn Kernel.start<Memory: Owned + Copy + Bytes<Anywhere>, Message: Owned + Copy + Bytes<Anywhere>>(
   take store: Journal,
   take world: World<Memory, Message>,
   options: Options,
+  restored: Summary?,
   take recovery: Recovery<Message>?,
 ) -> Kernel<Memory, Message> fails BootError {
   store.record_boot(Heartbeat { totals: world.totals() })
-  Kernel { world, saver: Saver.new(store, options, recovery?.snapshot else 0), recovery }
+  signature = Signature.of<Memory, Message>()
+  Kernel { world, saver: Saver.new(store, options, signature, restored), recovery }
 }
 
 // Forgets every snapshot in the Storage, so that the next boot is a first one. No kernel may be

@@ -7,11 +7,13 @@
 import bytes { Anywhere, Bytes }
 import ../calls { Event }
 import ./scheduler { Letter, Queue, State, Task }
+import ./signature { Signature }
 import ./table { Entry }
 import ./timers { Timer }
 import ./totals { Totals }
 
-pub data Summary { number: Int, totals: Totals }
+// A full snapshot has the signature of the types that its whole log is written with.
+pub data Summary { number: Int, totals: Totals, signature: Signature? = none }
 
 pub data Batch<Memory: Owned, Message: Owned> {
   memories: List<Entry<Memory>>,

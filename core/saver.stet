@@ -5,6 +5,7 @@ import ./batch { Summary }
 import ./journal { Journal, SaveError }
 import ./pauses { Pauses }
 import ./root { Heartbeat }
+import ./signature { Signature }
 import ./snapshot { World }
 import ./timers { Period }
 
@@ -40,13 +41,14 @@ type Attempt { stage: Stage = :reading_out, summary: Summary, report: SnapshotRe
 pub type Saver {
   journal: Journal,
   options: Options,
+  signature: Signature,
   attempt: Attempt? = none,
   // Bytes of the snapshot that don't fill a sector yet.
   buffer: List<u8> = [],
   pub readonly last_captured: Int,
   pub readonly last_completed: Int,
   pub readonly longest_pauses: Pauses = Pauses {},
-  must_be_full: Bool = false,
+  must_be_full: Bool,
   is_snapshot_requested: Bool = true,
   next_snapshot: Duration = 0s,
   next_heartbeat: Duration,
@@ -54,9 +56,23 @@ pub type Saver {
   retry_at: Duration = 0s,
 }
 
-pub fn Saver.new(take journal: Journal, options: Options, last_completed: Int) -> Saver {
-  next_heartbeat = journal.root.heartbeat.totals.time.age + options.heartbeat_every
-  Saver { journal, options, last_captured: last_completed, last_completed, next_heartbeat }
+// If the types have changed since the snapshot that was `restored`, the next one starts a new log.
+pub fn Saver.new(
+  take journal: Journal,
+  options: Options,
+  take signature: Signature,
+  restored: Summary?,
+) -> Saver {
+  last = restored?.number else 0
+  Saver {
+    next_heartbeat: journal.root.heartbeat.totals.time.age + options.heartbeat_every,
+    must_be_full: restored?.signature != signature,
+    journal,
+    options,
+    signature,
+    last_captured: last,
+    last_completed: last,
+  }
 }
 
 // Returns the number that the next snapshot will have.
@@ -193,7 +209,8 @@ fn Saver.capture<Memory: Owned + Copy, Message: Owned + Copy>(
   @journal.begin_draft(is_full)
 
   @last_captured += 1
-  summary = Summary { number: @last_captured, totals: world.totals() }
+  signature = if is_full { @signature } else { none }
+  summary = Summary { number: @last_captured, totals: world.totals(), signature }
   @attempt = Attempt { summary, report: SnapshotReport { number: @last_captured, is_full } }
   @note(Pauses { capture: pause })
   @must_be_full = false

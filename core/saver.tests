@@ -9,7 +9,7 @@ test "however large a snapshot is, no step writes more than a slice of it" {
   objects_per_slice = each(7, 256)
   var journal = Journal.open(Heartbeat { totals: world.totals() })
   journal.record_boot(Heartbeat { totals: world.totals() })
-  var saver = Saver.new(journal, Options { objects_per_slice }, 0), written = 0
+  var saver = Saver.new(journal, Options { objects_per_slice }, Signature {}, none), written = 0
 
   while saver.step(edit world) is none {
     so_far = saver.attempt?.report.objects else 0

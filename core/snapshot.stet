@@ -6,6 +6,7 @@ import bytes { Anywhere, Bytes }
 import ../system_calls { System }
 import ./batch { Batch, Summary, decode_at }
 import ./scheduler { Letter, Queue, Scheduler, Task }
+import ./signature { Signature }
 import ./table { Copying, Entry, Slot, Table }
 import ./timers { Timer }
 import ./totals { Totals }
@@ -100,23 +101,30 @@ type Objects<Memory: Owned, Message: Owned> {
   timers: List<Timer<Message>?> = [],
 }
 
-// Returns the world as it was at the last snapshot in a log, with that snapshot's summary. Returns
-// none if the log can't be read as these types, or if its objects don't fit together.
+// Returns the world as it was at the last snapshot in a log, with that snapshot's summary and the
+// log's signature. Returns none if the log can't be read as these types, or if its objects don't
+// fit together.
 pub fn restore<Memory: Owned + Copy + Bytes<Anywhere>, Message: Owned + Copy + Bytes<Anywhere>>(
   log: [u8],
   sector_size: Int,
   boot: Int,
 ) -> (World<Memory, Message>, Summary)? {
   var objects = Objects<Memory, Message> {}, at = 0, last: Summary? = none
+  var signature: Signature? = none
   while at < log.size {
     batch = try decode_at<Memory, Message>(log, edit at, sector_size)
     last = batch.summary
+    if last?.signature is some(found) { signature = found }
 
     // A log lists every slot at least once, so it has more bytes than any table has slots.
     if not objects.apply(batch, max_slots: log.size) { return none }
   }
 
-  summary = try last
+  summary = Summary { ..try last, signature }
+  if signature is some(saved) and not Signature.of<Memory, Message>().agrees_with(saved) {
+    return none
+  }
+
   if not objects.fit_together() { return none }
   Objects { memories, tasks, queues, letters, timers } = take objects
   scheduler = Scheduler.restore(boot, summary.totals, tasks, queues, letters, timers)

@@ -1,0 +1,114 @@
+// A new release of a program boots from what the last one saved, with types that may have changed.
+
+import bytes { Anywhere, Bytes }
+import outlive { Kernel, TaskId }
+import ../storage { Storage }
+import ./scripts { at, new_flash }
+
+with Storage = new_flash()
+
+data Fan<T: Owned> { run_for: T }
+Fan<T: Owned + Bytes<For>> is Bytes
+
+data QuietFan<T: Owned> { run_for: Int, rest_for: T? = none, is_quiet: Bool = true }
+QuietFan<T: Owned + Bytes<For>> is Bytes
+
+type Order<T: Owned> = stop | start(T)
+Order<T: Owned + Bytes<For>> is Bytes
+
+type LaterOrder = stop | start(Int) | reverse_for(Duration)
+LaterOrder is Bytes
+
+type Tenths = Decimal(1)
+type Hundredths = Decimal(2)
+
+fn boot<Memory: Owned + Copy + Bytes<Anywhere>, Message: Owned + Copy + Bytes<Anywhere>>() -> Kernel<Memory, Message> {
+  Kernel<Memory, Message>.boot(at(0s), (edit _) => {})
+}
+
+// The other tasks make it so large that the next snapshots could be added to its log.
+fn save<Memory: Owned + Copy + Bytes<Anywhere>>(memory: Memory) -> TaskId {
+  var kernel = boot<Memory, Int>()
+  for _ in 0..40 { _ = kernel.spawn(memory) }
+  task = kernel.spawn(memory)
+  kernel.save_now()
+  task
+}
+
+fn is_refused<Old: Owned + Copy + Bytes<Anywhere>, New: Owned + Copy + Bytes<Anywhere>>(
+  memory: Old,
+) -> Bool {
+  outlive.erase()
+  _ = save(Fan { run_for: memory })
+  _ = boot<Fan<New>, Int>() catch error { return error is :unreadable }
+  false
+}
+
+test "a field that has become another kind of value stops the boot, and nothing is written" {
+  task = save(Fan { run_for: 90 })
+  before = Storage.medium
+  expect boot<Fan<Duration>, Int>() fails :unreadable
+  Storage.cut_power()
+  expect Storage.medium == before and boot<Fan<Int>, Int>().memory(task)?.run_for == 90
+}
+
+test "no value is read as another kind that has the same bytes, however deep it is" {
+  expect is_refused<Int, Moment>(90) and is_refused<Int, Char>(90) and is_refused<Int, Bool>(1)
+  expect is_refused<Duration, Int>(90s) and is_refused<Duration, Moment>(90s)
+  expect is_refused<Int, Tenths>(90) and is_refused<Tenths, Hundredths>(9.5)
+  expect is_refused<Int, Duration?>(90) and is_refused<Text, List<u8>>("90")
+  expect is_refused<List<Int>, List<Duration>>([90]) and is_refused<List<Int>, (Int, Int)>([9, 0])
+  expect is_refused<Map<Text, Int>, Map<Text, Duration>>(Map.of_pairs([("fan", 90)]))
+  expect is_refused<Order<Int>, Order<Duration>>(:start(90))
+}
+
+test "a message that has become another kind of value stops the boot" {
+  var kernel = boot<Int, Order<Int>>()
+  expect kernel.try_send(kernel.add_queue("orders", 1), :start(90))
+  kernel.save_now()
+  expect boot<Int, Order<Duration>>() fails :unreadable
+}
+
+test "a change that leaves every value as it was is welcome" {
+  expect not is_refused<u8, Int>(90) and not is_refused<F32, F64>(0.5)
+  expect not is_refused<Int, Int?>(90) and not is_refused<Order<Int>, LaterOrder>(:start(90))
+}
+
+test "a new field gets its default, and can't change its kind later" {
+  task = save(Fan { run_for: 90 })
+  var kernel = boot<QuietFan<Int>, Int>()
+  expect kernel.memory(task) == QuietFan<Int> { run_for: 90, is_quiet: true }
+  _ = kernel.spawn(QuietFan { run_for: 1, rest_for: 90 })
+  kernel.save_now()
+
+  // A boot with the same types adds to the log, and what that began with still counts.
+  kernel = boot<QuietFan<Int>, Int>()
+  expect not kernel.save_now().is_full
+  expect boot<QuietFan<Duration>, Int>() fails :unreadable
+}
+
+data FanV1 { run_for: Int }
+FanV1 is Bytes
+
+data FanV2 { run_for: Duration }
+
+FanV2 is Bytes {
+  version = 2
+  is_saved = true
+
+  fn upgrade(take old: FanV1) -> FanV2 { FanV2 { run_for: Duration.from_seconds(old.run_for) } }
+}
+
+test "a field can change its kind if the record has a new version and an upgrade" {
+  task = save(Fan { run_for: 90 })
+  for _ in 0..2 {
+    var kernel = boot<FanV2, Int>()
+    expect kernel.memory(task)?.run_for == 90s
+    kernel.save_now()
+  }
+}
+
+test "an upgrade isn't given another kind of value than it takes" {
+  _ = save(Fan { run_for: 90s })
+  expect boot<FanV2, Int>() fails :unreadable
+}
