@@ -21,6 +21,7 @@
 - Timers with the same deadline fire in the order they were started. One whose delay is zero or less fires in the next `run`.
 - An overdue repeating timer fires once, says how many periods went by, and stays in step with its first deadline.
 - Time without power counts toward timers. If the wall clock has gone back, no time is counted, and the outage's length is reported as unknown. If it jumps forward and the host doesn't call `clock_was_set`, that's taken for time that has passed.
+- `clock_was_set` makes a heartbeat due at once. If the power fails before that's saved, a jump forward is taken for part of the outage.
 - An outage is taken to start at the last heartbeat. Overdue timers that didn't expire after that are listed separately.
 - A snapshot is started right after each boot. If the power fails before the very first is complete, the tasks are set up afresh and there's no report.
 - A snapshot whose root reached the storage just as the power failed counts as complete, though it was never reported.

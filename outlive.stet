@@ -142,6 +142,9 @@ pub fn Kernel.idle_time(self) -> Duration {
 // has passed.
 pub fn Kernel.clock_was_set(edit self, now: Moment) {
   @world.system.scheduler.set_time(Timeline { ..@world.totals().time, wall: now })
+
+  // Until a heartbeat has the new time, a boot would count the jump as part of the outage.
+  @saver.request_heartbeat()
 }
 
 // Fires the timers that have expired by `now`, and then runs the ready tasks in turn, until none is

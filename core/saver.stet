@@ -82,6 +82,8 @@ pub fn Saver.request_snapshot(edit self) -> Int {
   @last_captured + 1
 }
 
+pub fn Saver.request_heartbeat(edit self) { @next_heartbeat = 0s }
+
 // How long it is until `step` has something to do.
 pub fn Saver.idle_time(self, now: Duration) -> Duration {
   if now < @retry_at { return @retry_at - now }

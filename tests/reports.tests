@@ -91,6 +91,19 @@ test "a change of the wall clock between the snapshot and the last heartbeat isn
   expect notes(kernel, task) == "started, timer 1"
 }
 
+test "a correction of the wall clock is saved at once, so an outage doesn't take it for time" {
+  var kernel = boot(0s)
+  task = kernel.spawn(Actor { script: [:after(1m, 1), :sleep, :sleep] })
+  run_and_save(edit kernel, 0s)
+  kernel.clock_was_set(at(5h))
+  run_and_save(edit kernel, 5h)
+
+  Storage.cut_power()
+  kernel = boot(5h + 20s)
+  kernel.run(at(5h + 20s), step)
+  expect recovery(kernel).outage == 20s and notes(kernel, task) == "started"
+}
+
 // This clock moves on by a millisecond each time that it's read.
 test "each kind of pause is measured, and is still known after an outage"
     with Clock = FakeClock { step: 1, frozen: true } {
