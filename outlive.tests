@@ -1,7 +1,8 @@
 // Runs random tasks on the kernel and on a plain model, through outages and storage failures.
 
 import random
-import ./tests/model { Model, ModelQueue }
+import ./core/root { Root }
+import ./tests/model { Model, ModelQueue, ModelTimer, Progress }
 import ./tests/scripts { Actor, Line, Stage, at, boot, new_flash, notes, step }
 
 type Trial {
@@ -15,6 +16,9 @@ type Trial {
   old_requests: List<RequestId> = [],
   // The model as it was at each snapshot's capture.
   captures: Map<Int, Model> = Map(),
+  // How far the model had got when each root was written, by the root's sequence.
+  heartbeats: Map<Int, Progress> = Map(),
+  saves_without_room: Int = 0,
 }
 
 fn Trial.new(seed: Int) -> Trial {
@@ -30,7 +34,16 @@ fn Trial.new(seed: Int) -> Trial {
   }
 
   kernel.save_now()
-  Trial { rng, options, kernel, model, captures: Map.of_pairs([(1, model)]) }
+  var trial = Trial { rng, options, kernel, model }
+  trial.note_saves()
+  trial
+}
+
+fn Trial.note_saves(edit self) {
+  number = @kernel.saver.last_captured
+  if not @captures.has(number) { @captures[number] = @model }
+  sequence = @kernel.saver.journal.root.sequence
+  if not @heartbeats.has(sequence) { @heartbeats[sequence] = @model.progress }
 }
 
 fn Trial.any_queue(edit self) -> QueueId { @model.queues[@rng.below(3)].id }
@@ -42,7 +55,7 @@ fn Trial.any_line(edit self) -> Line {
     1..=3 => :send(@any_queue(), n)
     4 => :try_send(@any_queue(), n)
     5..=7 => :receive(@any_queue())
-    8 | 9 => :after(1s * (1 + @rng.below(8)), n)
+    8 | 9 => :after(1s * (@rng.below(12) - 3), n)
     10 => :repeat(1s * (2 + @rng.below(20)), n)
     11 => :cancel
     12 => :sleep
@@ -58,11 +71,21 @@ fn Trial.spawn(edit self) {
   @model.spawn(script)
 }
 
+// Now and then the wall clock has gone back.
+fn Trial.wall_after(edit self, time: Duration) -> Duration {
+  @model.progress.wall + if @rng.below(8) == 0 { 0s - 5 * time } else { time }
+}
+
+fn Trial.set_clock(edit self) {
+  @model.progress.wall += 1s * (@rng.below(41) - 20)
+  @kernel.clock_was_set(at(@model.progress.wall))
+}
+
 fn Trial.run(edit self) {
-  now = @model.now + 500ms * @rng.below(3)
+  wall = @wall_after(500ms * @rng.below(3))
   max_steps = @rng.below(6)
-  @kernel.run(at(now), step, max_steps)
-  @model.run(now, max_steps)
+  @kernel.run(at(wall), step, max_steps)
+  @model.run(wall, max_steps)
   while @kernel.next_request() is some(request) {
     call = @model.calls[@requests.size]
     expect request.device == call.device and request.message == call.message
@@ -73,40 +96,90 @@ fn Trial.run(edit self) {
 }
 
 fn Trial.answer_call(edit self) {
-  if @rng.choice(@old_requests) is some(id) { expect not @kernel.reply(id, 0) }
+  if @rng.choice(@old_requests) is some(id) {
+    expect not @kernel.reply(id, 0) and not @kernel.fail_request(id)
+  }
+
   if @requests.is_empty() { return }
   position = @rng.below(@requests.size)
   id = @requests.remove(position)
-  expect @kernel.reply(id, position)
-  @model.end_call(position, "reply {position}")
+  if @rng.below(4) == 0 {
+    expect @kernel.fail_request(id)
+    @model.end_call(position, "failed")
+  } else {
+    expect @kernel.reply(id, position)
+    @model.end_call(position, "reply {position}")
+  }
+
   @old_requests.push(id)
 }
 
-fn Trial.save(edit self) {
-  _ = @kernel.save() catch error { expect error is :storage_failed }
-  number = @kernel.saver.last_captured
-  if not @captures.has(number) { @captures[number] = @model }
+// No snapshot that was captured before now may count as the one that was asked for.
+fn Trial.request_snapshot(edit self) {
+  requested = @kernel.request_snapshot()
+  expect @captures.all((number, _) => number < requested)
 }
 
-fn Trial.restart(edit self) {
-  now = @model.now + 1s * @rng.below(10)
+fn Trial.save(edit self) {
+  last_reported = @kernel.last_snapshot()
+  report = @kernel.save() catch error {
+    if error is :no_room { @saves_without_room += 1 }
+    none
+  }
+
+  expect @kernel.last_snapshot() == (report?.number else last_reported)
+  @note_saves()
+}
+
+fn Trial.restart(edit self, medium: [u8]) {
+  wall = @wall_after(1s * @rng.below(10))
   last_reported = @kernel.last_snapshot()
   being_saved = @kernel.saver.last_captured
-  @kernel = boot(now, @options)
+  @kernel = boot(wall, @options)
 
   // A snapshot's root can reach the storage before the kernel hears that it has.
   report = @kernel.recovery else panic("every snapshot was lost")
   expect report.snapshot == last_reported or report.snapshot == being_saved
   @captures.retain((number, _) => number == report.snapshot)
   @model = @captures.get(report.snapshot) else panic("that snapshot was never captured")
-  @model.restart(now)
+  heartbeat = copy @heartbeats.get(newest_root(medium)) else panic("that root was never written")
+  @model.restart(heartbeat, wall)
   @tasks.truncate(@model.tasks.size)
   @old_requests.append(replace(edit @requests, []))
+  @heartbeats.clear()
+  @note_saves()
+  @compare_report(report, heartbeat)
+}
 
-  overdue = (report.expired_in_outage + report.expired_before_outage).map(timer => timer.message)
-  expect overdue.sorted() == @model.overdue_messages().sorted()
+fn newest_root(medium: [u8]) -> Int {
+  [medium[..512], medium[512..]].map(sector => Root.decode(sector)?.sequence else 0).max() else 0
+}
+
+fn Trial.compare_report(self, report: Recovery<Int>, heartbeat: Progress) {
+  Progress { now, wall, .. } = @model.progress
+  expect report.outage == if wall >= heartbeat.wall { wall - heartbeat.wall } else { none }
+  expect report.lost == heartbeat.work_since(@model.progress)
   reset = @model.ready.filter(ready => ready.1 == "reset").map(ready => @tasks[ready.0])
   expect report.reset_tasks == reset
+
+  overdue = @model.overdue_timers()
+  in_outage = overdue.filter(timer => timer.times_by(now) != timer.times_by(heartbeat.now))
+  @compare_timers(report.expired_in_outage, in_outage)
+  @compare_timers(report.expired_before_outage, overdue.filter(timer => not in_outage.has(timer)))
+}
+
+fn Trial.compare_timers(self, found: [OverdueTimer<Int>], expected: [ModelTimer]) {
+  now = @model.progress.now
+  expect found.map(timer => (timer.task, timer.message, timer.late_by, timer.times))
+    == expected.map(
+      timer => (@tasks[timer.task], timer.message, now - timer.deadline, timer.times_by(now))
+    )
+
+  // A task only remembers the id of the timer that it started last.
+  for index, timer in expected {
+    has_same_id = @kernel.memory(@tasks[timer.task])?.timer == found[index].id
+    expect has_same_id == (@model.tasks[timer.task].last_timer == timer.number)
+  }
 }
 
 fn Trial.compare(self) {
@@ -120,8 +193,8 @@ fn Trial.compare(self) {
   }
 }
 
-test "through outages and failing storage, the kernel agrees with a plain model" (seed: u32) {
-  var flash = new_flash(seed, sectors: 160)
+fn run_trial(seed: Int, sectors: u16) -> Trial {
+  var flash = new_flash(seed, sectors)
   var trial = with Storage = edit flash { Trial.new(seed) }
   flash.latency = trial.rng.below(2)
   for _ in 0..600 {
@@ -132,9 +205,10 @@ test "through outages and failing storage, the kernel agrees with a plain model"
       flash.cut_power()
     }
 
+    roots = copy flash.medium[..2 * 512]
     with Storage = edit flash {
       match choice {
-        1 | 2 => trial.restart()
+        1 | 2 => trial.restart(roots)
         3..=7 => trial.spawn()
         8..=10 => {
           queue = trial.any_queue()
@@ -142,10 +216,27 @@ test "through outages and failing storage, the kernel agrees with a plain model"
         }
         11..=17 => trial.answer_call()
         18..=37 => trial.run()
+        38 => trial.set_clock()
+        39 | 40 => trial.request_snapshot()
         else => trial.save()
       }
     }
 
     trial.compare()
   }
+
+  trial
+}
+
+test "through outages and failing storage, the kernel agrees with a plain model" (seed: u32) {
+  expect run_trial(seed, sectors: 160).saves_without_room == 0
+}
+
+test "the kernel agrees with the model on storage that's often too small" (seed: u32) {
+  _ = run_trial(seed, sectors: 4 + u16(seed % 8))
+}
+
+test "some of those trials run out of room, and complete other snapshots" {
+  trial = run_trial(each(1, 2, 3), sectors: 6)
+  expect trial.saves_without_room > 0 and trial.kernel.last_snapshot() > 2
 }

@@ -39,7 +39,7 @@ type Attempt { stage: Stage = :reading_out, summary: Summary, report: SnapshotRe
 
 // Its times are on the kernel's own clock.
 pub type Saver {
-  journal: Journal,
+  pub readonly journal: Journal,
   options: Options,
   signature: Signature,
   attempt: Attempt? = none,

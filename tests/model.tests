@@ -1,7 +1,7 @@
 // A slow, plain kernel to compare the real one with. It keeps its queues as lists, and its snapshot
 // is simply a copy of it. It calls none of the kernel's code.
 
-import outlive { QueueId }
+import outlive { LostWork, QueueId }
 import ./scripts { Line }
 
 pub data ModelTask {
@@ -22,13 +22,48 @@ pub data ModelQueue {
   receivers: List<Int> = [],
 }
 
-data ModelTimer { number: Int, task: Int, deadline: Duration, period: Duration?, message: Int }
+// A timer can only fire once a run has begun at or after its deadline.
+pub data ModelTimer {
+  number: Int,
+  task: Int,
+  deadline: Duration,
+  period: Duration?,
+  message: Int,
+  has_expired: Bool = false,
+}
+
+pub fn ModelTimer.times_by(self, now: Duration) -> Int {
+  var times = 0, deadline = @deadline
+  while deadline <= now {
+    times += 1
+    deadline += @period else return times
+  }
+
+  times
+}
+
+// `now` is the time that has passed for timers, and `wall` is what the wall clock last said.
+pub data Progress {
+  now: Duration = 0s,
+  wall: Duration = 0s,
+  time_with_power: Duration = 0s,
+  steps: Int = 0,
+  messages: Int = 0,
+}
+
+pub fn Progress.work_since(self, earlier: Progress) -> LostWork {
+  LostWork {
+    time: @time_with_power - earlier.time_with_power,
+    steps: @steps - earlier.steps,
+    messages: @messages - earlier.messages,
+  }
+}
 
 pub data ModelCall { task: Int, device: Int, message: Int }
 
 // A task is known by its position in `tasks`.
 pub data Model {
-  now: Duration = 0s,
+  progress: Progress = Progress {},
   tasks: List<ModelTask> = [],
   queues: List<ModelQueue> = [],
   ready: List<(Int, Text)> = [],
@@ -43,8 +78,14 @@ pub fn Model.spawn(edit self, script: [Line]) {
   @tasks.push(ModelTask { script })
 }
 
-pub fn Model.run(edit self, now: Duration, max_steps: Int) {
-  @now = now
+pub fn Model.run(edit self, wall: Duration, max_steps: Int) {
+  if wall > @progress.wall {
+    @progress.now += wall - @progress.wall
+    @progress.time_with_power += wall - @progress.wall
+  }
+
+  @progress.wall = wall
+  for edit timer in @timers { timer.has_expired = timer.deadline <= @progress.now }
   for timer in @overdue_timers() {
     is_receiving = @queues.any(queue => queue.receivers.has(timer.task))
     if is_receiving or @sleepers.has(timer.task) {
@@ -57,6 +98,7 @@ pub fn Model.run(edit self, now: Duration, max_steps: Int) {
   for _ in 0..max_steps {
     if @ready.is_empty() { return }
     (task, event) = @ready.remove(0)
+    @progress.steps += 1
     @tasks[task].notes.push(event)
     while not @follow_line(task) {}
   }
@@ -117,6 +159,7 @@ pub fn Model.try_send(edit self, id: QueueId, message: Int) -> Bool {
     return false
   }
 
+  @progress.messages += 1
   true
 }
 
@@ -124,6 +167,7 @@ fn Model.receive(edit self, task: Int, id: QueueId) {
   if not @queue(id).senders.is_empty() {
     (sender, message) = @queue(id).senders.remove(0)
     @queue(id).messages.push(message)
+    @progress.messages += 1
     @ready.push((sender, "sent"))
   }
 
@@ -137,7 +181,7 @@ fn Model.start_timer(edit self, task: Int, delay: Duration, period: Duration?, m
   @timers.push(ModelTimer {
     number: @timers_started,
     task,
-    deadline: @now + delay,
+    deadline: if delay > 0s { @progress.now + delay } else { @progress.now },
     period,
     message,
   })
@@ -145,21 +189,20 @@ fn Model.start_timer(edit self, task: Int, delay: Duration, period: Duration?, m
   @tasks[task].last_timer = @timers_started
 }
 
-fn Model.overdue_timers(self) -> List<ModelTimer> {
-  @timers.filter(timer => timer.deadline <= @now).sorted_by(timer => timer.deadline)
+pub fn Model.overdue_timers(self) -> List<ModelTimer> {
+  @timers.filter(timer => timer.deadline <= @progress.now).sorted_by(timer => timer.deadline)
 }
 
-pub fn Model.overdue_messages(self) -> List<Int> { @overdue_timers().map(timer => timer.message) }
-
-// A timer with no delay doesn't expire until the next run, so the scripts don't start one.
 fn Model.fire_timer(edit self, task: Int) -> Bool {
-  timer = copy @overdue_timers().first_where(timer => timer.task == task) else return false
+  expired = @overdue_timers().filter(timer => timer.has_expired)
+  timer = copy expired.first_where(timer => timer.task == task) else return false
   at = @timers.find(timer) else panic("no such timer")
-  var times = 0
+  times = timer.times_by(@progress.now)
   if timer.period is some(period) {
-    while @timers[at].deadline <= @now {
-      @timers[at].deadline += period
-      times += 1
+    @timers[at] = ModelTimer {
+      ..timer,
+      deadline: timer.deadline + period * times,
+      has_expired: false,
     }
   } else {
     _ = @timers.remove(at)
@@ -174,8 +217,10 @@ pub fn Model.end_call(edit self, at: Int, event: Str) {
   @ready.push((@calls.remove(at).task, event))
 }
 
-pub fn Model.restart(edit self, now: Duration) {
-  @now = now
+// The model is as it was at a snapshot, and had got to `heartbeat` before the outage.
+pub fn Model.restart(edit self, heartbeat: Progress, wall: Duration) {
+  @progress.now = heartbeat.now + if wall > heartbeat.wall { wall - heartbeat.wall } else { 0s }
+  @progress.wall = wall
   while not @calls.is_empty() { @end_call(0, "reset") }
   for edit task in @tasks { task.is_handle_stale = true }
 }
