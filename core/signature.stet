@@ -40,9 +40,9 @@ pub fn Signature.agrees_with(self, saved: Signature) -> Bool {
 
 fn Signature.add_root(edit self, layout: Layout, path: Str) { @add(layout, layout.root, path) }
 
-// This ends, since a type that contains itself can't be saved.
 fn Signature.add(edit self, layout: Layout, part: Written, path: Str) {
   match part {
+    // allow(may-not-terminate): a type that contains itself can't be saved.
     :named(index) => @add_declared(layout, layout.types[index].laid, path)
     :optional(_) | :boxed(_) | :frozen(_) => for inner in part.parts() { @add(layout, inner, path) }
     else => {

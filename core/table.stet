@@ -13,6 +13,25 @@ type Cell<T: Owned> { stamp: Int, value: T? }
 
 const unchanged = -1
 
+// A list of slots is taken to go on with vacant ones.
+pub spec fn value_at<T: Owned + Copy>(values: [T?], slot: Int) -> T? {
+  if 0 <= slot < values.size { values[slot] } else { none }
+}
+
+pub spec fn are_same<T: Owned + Copy>(values: [T?], others: [T?]) -> Bool {
+  every slot in 0..max(values.size, others.size) {
+    identical(value_at(values, slot), value_at(others, slot))
+  }
+}
+
+pub spec fn with_entry<T: Owned + Copy>(values: [T?], entry: Entry<T>) -> [T?] {
+  claim result.size == max(values.size, entry.slot + 1)
+
+  range_list(0, max(values.size, entry.slot + 1)).map(slot => {
+    if slot == entry.slot { entry.value } else { value_at(values, slot) }
+  })
+}
+
 pub data Copying { count: Int = 0, longest: Duration = 0s }
 
 pub type Table<T: Owned + Copy> {
@@ -30,19 +49,71 @@ pub type Table<T: Owned + Copy> {
 
   // What has been copied since the table was last frozen.
   pub readonly copying: Copying = Copying {},
+
+  // For proofs: what the slots held at the last freeze, and what all the entries that have been
+  // read out since the last full freeze add up to.
+  pub readonly captured: ProofOnly<List<T?>> = proof_only([]),
+  pub readonly saved: ProofOnly<List<T?>> = proof_only([]),
+  pub readonly was_thawed: ProofOnly<Bool> = proof_only(false),
 }
+  claim @cells.size <= 1 << 32 and @captured.size <= @cells.size and @saved.size <= @cells.size
+
+  // A cell is as it was captured, unless it's known to have changed.
+  claim every slot in 0..@cells.size {
+    if @cells[slot].stamp == @epoch {
+      @changed.any(changed => changed == slot)
+    } else {
+      @cells[slot].stamp < @epoch and identical(@cells[slot].value, value_at(@captured, slot))
+    }
+  }
+
+  claim every entry in @copies {
+    entry.slot < @cells.size and identical(entry.value, value_at(@captured, entry.slot))
+  }
+
+  // Each slot has been saved as it was captured, or has a copy waiting, or is yet to be reached.
+  claim @was_thawed or every slot in 0..@cells.size {
+    identical(value_at(@saved, slot), value_at(@captured, slot))
+      or @copies.any(entry => entry.slot == slot)
+      or (@cells[slot].stamp != @epoch and slot < @full_end)
+      or (@cells[slot].stamp == @epoch - 1 and @pending.any(pending => pending == slot))
+  }
+
+  // Adding an object never overwrites another.
+  claim every slot in @vacant { slot < @cells.size and @cells[slot].value is none }
+  claim every j in 0..@vacant.size {
+    every i in 0..j { @vacant[i] != @vacant[j] }
+  }
+
+pub spec fn Table.contents(self) -> [T?] { @cells.map(cell => cell.value) }
 
 pub fn Table.new() -> Table<T> { Table<T> {} }
 
 // Makes a table in which nothing has changed yet.
 pub fn Table.restore(take values: List<T?>) -> Table<T> {
-  var table = Table<T> {}
-  table.cells.reserve(values.size)
-  for value in take values {
-    if value is none { table.vacant.push(u32(table.cells.size)) }
-    table.cells.push(Cell { stamp: unchanged, value })
+  claim identical(result.contents(), values) and identical(result.saved, values)
+  claim identical(result.captured, values) and not result.was_thawed and not result.is_frozen()
+
+  spec known = values
+  var cells = List<Cell<T>>(), vacant = List<Slot>()
+  cells.reserve(values.size)
+  for index, value in take values {
+    invariant cells.size == index and index <= 1 << 32
+    invariant every i in 0..index {
+      cells[i].stamp == unchanged and identical(cells[i].value, known[i])
+    }
+
+    invariant every slot in vacant { slot < index and cells[slot].value is none }
+    invariant every j in 0..vacant.size {
+      every i in 0..j { vacant[i] != vacant[j] }
+    }
+
+    slot = u32(index)
+    if value is none { vacant.push(slot) }
+    cells.push(Cell { stamp: unchanged, value })
   }
 
+  var table = Table<T> { cells, vacant, captured: proof_only(known), saved: proof_only(known) }
   table.reserve_for(table.cells.size)
   table
 }
@@ -66,6 +137,9 @@ pub fn Table.slots_sorted_by(self, key: fn(T) -> Int) -> List<Slot> {
 }
 
 pub fn Table.add(edit self, take value: T) -> Slot {
+  claim value_at((old self).contents(), result) is none
+  claim identical(@contents(), with_entry((old self).contents(), Entry { slot: result, value }))
+
   slot = @vacant.pop() else { @add_slot() }
   @touch(slot)
   @cells[slot].value = value
@@ -94,6 +168,9 @@ pub fn Table.change(edit self, slot: Slot) -> edit T {
 }
 
 pub fn Table.remove(edit self, slot: Slot) -> T {
+  claim identical(value_at((old self).contents(), slot), some(result))
+  claim identical(@contents(), (old self).contents().with_item_at(slot, none))
+
   @touch(slot)
   @vacant.push(slot)
   @cells[slot].value.take() else panic("the slot is vacant")
@@ -101,10 +178,15 @@ pub fn Table.remove(edit self, slot: Slot) -> T {
 
 // Every change to a cell comes after this.
 inline fn Table.touch(edit self, slot: Slot) {
+  claim slot < @cells.size and @cells[slot].stamp == @epoch
+  claim identical(@contents(), (old self).contents())
+
   if @cells[slot].stamp != @epoch { @note_first_change(slot) }
 }
 
 fn Table.note_first_change(edit self, slot: Slot) {
+  proved require slot < @cells.size and @cells[slot].stamp != @epoch
+
   if @owes(slot) {
     start = Clock.monotonic()
     @copies.push(Entry { slot, value: @cells[slot].value })
@@ -125,7 +207,13 @@ fn Table.owes(self, slot: Slot) -> Bool {
 // since the last freeze.
 pub fn Table.freeze(edit self, is_full: Bool) {
   require not @is_frozen()
+  claim identical(@captured, (old self).contents()) and identical(@contents(), @captured)
+  claim identical(@saved, if is_full { [] } else { old @saved })
+  claim @was_thawed == (old @was_thawed and not is_full)
 
+  @captured = proof_only(@contents())
+  @saved = proof_only(if is_full { [] } else { @saved })
+  @was_thawed = proof_only(@was_thawed and not is_full)
   if is_full { @full_end = @cells.size } else { swap(edit @changed, edit @pending) }
   @changed.clear()
   @epoch += 1
@@ -133,24 +221,39 @@ pub fn Table.freeze(edit self, is_full: Bool) {
 }
 
 pub fn Table.is_frozen(self) -> Bool {
+  // Once it has all been read out, what was saved is the table as it was when it was frozen.
+  claim result or @was_thawed or are_same(@saved, @captured)
+
   @full_end > 0 or not @pending.is_empty() or not @copies.is_empty()
 }
 
 // Does one step of reading out, and returns a frozen slot unless the step found one that it already
 // has a copy of. Copies go first, so that their memory is given back soon.
 pub fn Table.read_out(edit self) -> Entry<T>? {
-  if @copies.pop() is some(entry) { return entry }
-  slot = try @next_owed()
+  claim identical(
+    @saved,
+    if result is some(entry) { with_entry(old @saved, entry) } else { old @saved },
+  )
+  claim identical(@contents(), (old self).contents())
+
+  if @copies.pop() is some(entry) {
+    @saved = proof_only(with_entry(@saved, entry))
+    return entry
+  }
+
+  slot = try next_owed(edit @full_end, edit @pending)
   edit cell = @cells[slot]
   if cell.stamp == @epoch { return none }
   cell.stamp = unchanged
-  Entry { slot, value: cell.value }
+  entry = Entry { slot, value: cell.value }
+  @saved = proof_only(with_entry(@saved, entry))
+  entry
 }
 
-fn Table.next_owed(edit self) -> Slot? {
-  if @full_end == 0 { return @pending.pop() }
-  @full_end -= 1
-  u32(@full_end)
+fn next_owed(edit full_end: Size, edit pending: List<Slot>) -> Slot? {
+  if full_end == 0 { return pending.pop() }
+  full_end -= 1
+  u32(full_end)
 }
 
 // Gives up on reading out. That forgets which slots had changed, so the next freeze has to be full.
@@ -158,4 +261,5 @@ pub fn Table.thaw(edit self) {
   @full_end = 0
   @pending.clear()
   @copies.clear()
+  @was_thawed = proof_only(true)
 }
