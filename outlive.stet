@@ -47,7 +47,16 @@ pub unique type Kernel<Memory: Owned + Copy, Message: Owned + Copy> {
   saver: Saver,
   // What the outage before this boot cost, or none if there was no snapshot to carry on from.
   pub readonly recovery: Recovery<Message>?,
+  // For proofs. A step can only make this true by swapping its System for another kernel's, since
+  // all of System's methods leave the snapshot alone.
+  was_system_swapped: ProofOnly<Bool> = proof_only(false),
 }
+  claim @was_system_swapped or @saver.is_in_step_with(@world)
+
+  // Nothing that the tasks or the host do changes the snapshot that's being saved.
+  claim every method except [save, save_now] {
+    @was_system_swapped or @world.has_same_snapshot((old self).world)
+  }
 
 // Carries on from the last completed snapshot in the Storage. If there isn't one, it calls `set_up`
 // to add the first queues and tasks.
@@ -78,6 +87,8 @@ fn Kernel.start<Memory: Owned + Copy + Bytes<Anywhere>, Message: Owned + Copy + 
   restored: Summary?,
   take recovery: Recovery<Message>?,
 ) -> Kernel<Memory, Message> fails BootError {
+  proved require not world.was_thawed()
+
   store.record_boot(Heartbeat { totals: world.totals() })
   signature = Signature.of<Memory, Message>()
   Kernel { world, saver: Saver.new(store, options, signature, restored), recovery }
@@ -157,9 +168,15 @@ pub fn Kernel.run(
 ) uses Clock {
   @world.system.scheduler.advance(now)
   for _ in 0..max_steps {
+    invariant @was_system_swapped
+      or (not old @was_system_swapped and @world.has_same_snapshot((old self).world))
+
     turn = @world.system.scheduler.begin_turn() else return
     @world.system.task = turn.slot
+    spec before = @world.system.scheduler
     next = step(edit @world.memories.change(turn.memory), turn.event, edit @world.system)
+    @was_system_swapped =
+      proof_only(@was_system_swapped or not @world.system.scheduler.has_same_snapshot(before))
     if next is :exit { _ = @world.memories.remove(turn.memory) }
     @world.system.scheduler.end_turn(turn.slot, next)
   }
@@ -172,6 +189,11 @@ pub fn Kernel.run(
 pub fn Kernel.save<Memory: Owned + Copy + Bytes<Anywhere>, Message: Owned + Copy + Bytes<Anywhere>>(
   edit self,
 ) -> SnapshotReport? fails SaveError uses Storage, Clock {
+  // A snapshot is only reported if its log adds up to exactly what was captured.
+  claim if succeeds and result is not none and not @was_system_swapped {
+    @world.saved().is_same_as(@world.captured())
+  }
+
   @saver.step(edit @world)
 }
 

@@ -1,4 +1,5 @@
-// The calls that a task can make during a step.
+// The calls that a task can make during a step. None of them changes the snapshot that's being
+// saved.
 
 pub module
 
@@ -6,8 +7,10 @@ import ./calls { Handle, QueueId, TimerId }
 import ./core/scheduler { Scheduler }
 import ./core/table { Slot }
 
-// What a task can ask of the kernel during a step, without waiting.
-pub type System<Message: Owned + Copy> {
+// What a task can ask of the kernel during a step, without waiting. It can't be copied, since
+// putting a copy back would take the queues and timers back to another instant than the tasks'
+// memories.
+pub unique type System<Message: Owned + Copy> {
   internal scheduler: Scheduler<Message>,
   internal task: Slot = 0,
 }
@@ -19,6 +22,8 @@ pub fn System.now(self) -> Moment { @scheduler.totals.time.wall }
 // the next of those if the task is busy.
 pub fn System.after(edit self, delay: Duration, take message: Message) -> ignorable TimerId
     uses Clock {
+  claim @scheduler.has_same_snapshot((old self).scheduler)
+
   @scheduler.start_timer(@task, delay, none, message)
 }
 
@@ -27,17 +32,22 @@ pub fn System.after(edit self, delay: Duration, take message: Message) -> ignora
 pub fn System.repeat(edit self, period: Duration, take message: Message) -> ignorable TimerId
     uses Clock {
   require period > 0s
+  claim @scheduler.has_same_snapshot((old self).scheduler)
 
   @scheduler.start_timer(@task, period, period, message)
 }
 
 // Stops a timer. Returns false if it was already over.
 pub fn System.cancel(edit self, timer: TimerId) -> ignorable Bool uses Clock {
+  claim @scheduler.has_same_snapshot((old self).scheduler)
+
   @scheduler.cancel_timer(timer)
 }
 
 // Sends a message if the queue has room, and returns whether it did.
 pub fn System.try_send(edit self, queue: QueueId, take message: Message) -> Bool uses Clock {
+  claim @scheduler.has_same_snapshot((old self).scheduler)
+
   @scheduler.try_send(queue, message)
 }
 

@@ -55,6 +55,21 @@ pub type Saver {
   has_just_beaten: Bool = false,
   retry_at: Duration = 0s,
 }
+  claim @last_completed <= @last_captured
+  claim if @attempt is some(attempt) {
+    attempt.report.number == @last_captured and attempt.summary.number == @last_captured
+  }
+
+// What has to hold between the calls of `step`. Changes are only added to a log that has every
+// earlier change, and a snapshot only goes on to be committed once all of it has been read out.
+pub spec fn Saver.is_in_step_with<Memory: Owned + Copy, Message: Owned + Copy>(
+  self,
+  world: World<Memory, Message>,
+) -> Bool {
+  attempt = @attempt else return @must_be_full or not world.was_thawed()
+  not world.was_thawed()
+    and (attempt.stage is :reading_out or world.saved().is_same_as(world.captured()))
+}
 
 // If the types have changed since the snapshot that was `restored`, the next one starts a new log.
 pub fn Saver.new(
@@ -77,6 +92,9 @@ pub fn Saver.new(
 
 // Returns the number that the next snapshot will have.
 pub fn Saver.request_snapshot(edit self) -> Int {
+  // It's never the number of one that has been captured already.
+  claim result == @last_captured + 1 and @is_snapshot_requested
+
   @is_snapshot_requested = true
   @retry_at = 0s
   @last_captured + 1
@@ -101,6 +119,25 @@ pub fn Saver.step<Memory: Owned + Copy + Bytes<Anywhere>, Message: Owned + Copy 
   edit self,
   edit world: World<Memory, Message>,
 ) -> SnapshotReport? fails SaveError {
+  claim if (old self).is_in_step_with(old world) { @is_in_step_with(world) }
+  claim identical(world.contents(), (old world).contents())
+
+  // A snapshot gets its number at the instant that it's captured.
+  claim if @last_captured == old @last_captured {
+    identical(world.captured(), (old world).captured())
+  } else {
+    @last_captured == old @last_captured + 1 and identical(world.captured(), world.contents())
+  }
+
+  // It only counts as complete once it has all been read out.
+  claim if succeeds and result is some(report) {
+    report.number == old @last_captured
+      and @last_completed == report.number
+      and if (old self).is_in_step_with(old world) { world.saved().is_same_as(world.captured()) }
+  } else {
+    @last_completed == old @last_completed
+  }
+
   now = world.totals().time.age
   if now < @retry_at { return none }
   start = Clock.monotonic()
@@ -150,6 +187,25 @@ fn Saver.advance<Memory: Owned + Copy + Bytes<Anywhere>, Message: Owned + Copy +
   edit world: World<Memory, Message>,
   now: Duration,
 ) -> SnapshotReport? fails SaveError {
+  claim if (old self).is_in_step_with(old world) { @is_in_step_with(world) }
+  claim identical(world.contents(), (old world).contents())
+
+  // A snapshot gets its number at the instant that it's captured.
+  claim if @last_captured == old @last_captured {
+    identical(world.captured(), (old world).captured())
+  } else {
+    @last_captured == old @last_captured + 1 and identical(world.captured(), world.contents())
+  }
+
+  // It only counts as complete once it has all been read out.
+  claim if succeeds and result is some(report) {
+    report.number == old @last_captured
+      and @last_completed == report.number
+      and if (old self).is_in_step_with(old world) { world.saved().is_same_as(world.captured()) }
+  } else {
+    @last_completed == old @last_completed
+  }
+
   // However far a snapshot has got, one call writes no more than a slice of it.
   claim if @attempt is some(attempt) {
     attempt.report.objects

@@ -51,6 +51,13 @@ pub type Scheduler<Message: Owned + Copy> {
   letter_links: Links = Links.new(),
 }
 
+pub spec fn Scheduler.has_same_snapshot(self, other: Scheduler<Message>) -> Bool {
+  @tasks.has_same_snapshot(other.tasks)
+    and @queues.has_same_snapshot(other.queues)
+    and @letters.has_same_snapshot(other.letters)
+    and @timers.table.has_same_snapshot(other.timers.table)
+}
+
 // A task that has been chosen to take a step.
 pub data Turn<Message: Owned> { slot: Slot, memory: Slot, event: Event<Message> }
 

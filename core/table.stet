@@ -32,6 +32,11 @@ pub spec fn with_entry<T: Owned + Copy>(values: [T?], entry: Entry<T>) -> [T?] {
   })
 }
 
+pub spec fn with_entries<T: Owned + Copy>(values: [T?], entries: [Entry<T>]) -> [T?] {
+  last = entries.last() else return values
+  with_entry(with_entries(values, entries[..entries.size - 1]), last)
+}
+
 pub data Copying { count: Int = 0, longest: Duration = 0s }
 
 pub type Table<T: Owned + Copy> {
@@ -86,6 +91,12 @@ pub type Table<T: Owned + Copy> {
   }
 
 pub spec fn Table.contents(self) -> [T?] { @cells.map(cell => cell.value) }
+
+pub spec fn Table.has_same_snapshot(self, other: Table<T>) -> Bool {
+  identical(@captured, other.captured)
+    and identical(@saved, other.saved)
+    and @was_thawed == other.was_thawed
+}
 
 pub fn Table.new() -> Table<T> { Table<T> {} }
 
