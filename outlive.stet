@@ -13,7 +13,7 @@ import ./core/recovery
 import ./core/root { Heartbeat }
 import ./core/saver { Saver }
 import ./core/signature { Signature }
-import ./core/snapshot { World }
+import ./core/snapshot { State, World }
 import ./core/timeline { Timeline }
 import ./core/timers
 import ./core/totals { Totals }
@@ -66,13 +66,34 @@ pub fn Kernel.boot<Memory: Owned + Copy + Bytes<Anywhere>, Message: Owned + Copy
   options: Options = Options {},
 ) -> Kernel<Memory, Message> fails BootError uses Clock, Storage {
   var store = Journal.open(Heartbeat { totals: Totals { time: Timeline { wall: now } } })
-  boot = store.root.boot
   log = store.read_log() else {
-    var kernel = Kernel.start(store, World<Memory, Message>.new(boot, now), options, none, none)
+    world = World<Memory, Message>.new(store.root.boot, now)
+    var kernel = Kernel.start(store, world, options, none, none)
     set_up(edit kernel)
     return kernel
   }
 
+  Kernel<Memory, Message>.carry_on(store, log, now, options)
+}
+
+fn Kernel.carry_on<Memory: Owned + Copy + Bytes<Anywhere>, Message: Owned + Copy + Bytes<Anywhere>>(
+  take store: Journal,
+  log: [u8],
+  now: Moment,
+  options: Options,
+) -> Kernel<Memory, Message> fails BootError {
+  // Every object is what the log adds up to, except that the calls to devices have been reset.
+  claim if succeeds {
+    snapshot.replay(State<Memory, Message> {}, log, 0, store.geometry.sector_size) is some(saved)
+      and result.world.carries_on_from(saved)
+  }
+
+  // The clock goes on from the last heartbeat, which may be later than the snapshot.
+  claim if succeeds {
+    result.world.totals().time == store.root.heartbeat.totals.time.at(now)
+  }
+
+  boot = store.root.boot
   var (world, summary) =
     snapshot.restore<Memory, Message>(log, store.geometry.sector_size, boot) else fail :unreadable
   world.system.scheduler.set_time(store.root.heartbeat.totals.time.at(now))

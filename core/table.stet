@@ -98,12 +98,15 @@ pub spec fn Table.has_same_snapshot(self, other: Table<T>) -> Bool {
     and @was_thawed == other.was_thawed
 }
 
+pub spec fn Table.is_restored_from(self, values: [T?]) -> Bool {
+  identical(@saved, values) and identical(@captured, values) and not @was_thawed
+}
+
 pub fn Table.new() -> Table<T> { Table<T> {} }
 
 // Makes a table in which nothing has changed yet.
 pub fn Table.restore(take values: List<T?>) -> Table<T> {
-  claim identical(result.contents(), values) and identical(result.saved, values)
-  claim identical(result.captured, values) and not result.was_thawed and not result.is_frozen()
+  claim result.is_restored_from(values) and identical(result.contents(), values)
 
   spec known = values
   var cells = List<Cell<T>>(), vacant = List<Slot>()
@@ -138,8 +141,14 @@ pub fn Table.at(self, slot: Slot) -> read T { @get(slot) else panic("the slot is
 
 // Lists the slots that are in use.
 pub fn Table.slots_sorted_by(self, key: fn(T) -> Int) -> List<Slot> {
+  claim every slot in 0..@cells.size {
+    @contents()[slot] is none or result.any(listed => listed == slot)
+  }
+
   var keyed = List<(Int, Slot)>()
   for slot, cell in @cells {
+    invariant every i in 0..slot { @cells[i].value is none or keyed.any(pair => pair.1 == i) }
+
     if cell.value is some(value) { keyed.push((key(value), u32(slot))) }
   }
 

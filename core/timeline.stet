@@ -6,6 +6,7 @@ pub data Timeline { age: Duration = 0s, wall: Moment }
 
 pub fn Timeline.at(self, now: Moment) -> Timeline {
   claim result.age >= @age
+  claim result.wall == now and result.age == if now > @wall { @age + (now - @wall) } else { @age }
 
   Timeline { age: @age + max(now - @wall, 0s), wall: now }
 }

@@ -52,6 +52,8 @@ pub type Timers<Message: Owned + Copy> {
 pub fn Timers.new() -> Timers<Message> { Timers<Message> {} }
 
 pub fn Timers.restore(take saved: List<Timer<Message>?>) -> Timers<Message> {
+  claim result.table.is_restored_from(saved) and identical(result.table.contents(), saved)
+
   var timers = Timers<Message> { table: Table.restore(saved) }
   for slot in 0..u32(timers.table.size()) {
     if timers.table.get(slot) is not none { timers.arm(slot) }
