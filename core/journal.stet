@@ -6,6 +6,7 @@
 
 import crc
 import ../storage { Geometry, Sectors, Storage }
+import ./disk { Disk, RootSector }
 import ./layout { Extent, min_sectors, room_after, room_for_new_log, root_copies }
 import ./root { Heartbeat, Log, Root, is_blank }
 
@@ -49,6 +50,7 @@ pub type Journal {
   stale_copies: Size = root_copies,
   draft: Draft? = none,
   activity: Activity = :idle,
+  pub readonly disk: Disk,
 }
   claim @geometry.sectors >= min_sectors and (@root.log?.extent.end else 0) <= @geometry.sectors
   claim @root.sector_size == @geometry.sector_size
@@ -63,6 +65,57 @@ pub type Journal {
       }
   }
 
+  // Whenever the power is cut, one copy of the root is untouched. It has a root unless none has
+  // ever been flushed.
+  claim @disk.roots[1 - @spare].tried.is_empty()
+  claim @disk.roots[1 - @spare].settled is not none
+    or (@stale_copies == root_copies and @root.log is none)
+
+  // Any root that a boot could find then names only sectors that were flushed, and not touched
+  // since.
+  claim every index in 0..root_copies { is_sound(@disk.roots[index], @disk) }
+  claim if @root.log is some(log) { @disk.is_steady(log.extent) }
+
+  // Once no more roots are needed, any that it could find has this boot's number and the latest
+  // log.
+  claim @stale_copies <= root_copies
+  claim if @stale_copies < root_copies { is_current(@disk.roots[1 - @spare], @root) }
+  claim if @stale_copies == 0 { is_current(@disk.roots[@spare], @root) }
+
+  // The journal knows what the storage is doing, and gives up a draft that may have been spoiled.
+  claim @disk.sectors.size == @geometry.sectors
+  claim match @activity {
+    :idle => @disk.operation is :idle
+    :writing_draft | :writing_root => @disk.operation is :writing
+    :flushing_draft | :flushing_root => @disk.operation is :flushing
+  }
+
+  claim if @activity is :writing_root | :flushing_root {
+    @disk.sectors[@spare] is :unflushed and @disk.roots[@spare].tried.last() == @root
+  } else {
+    @disk.sectors[@spare] is not :unflushed
+  }
+
+  claim if @draft is some(draft) {
+    every sector in draft.room.start..draft.end { @disk.sectors[sector] is not :spoiled }
+  }
+
+  claim every method { @root.boot == old @root.boot }
+
+spec fn is_sound(sector: RootSector, disk: Disk) -> Bool {
+  (if sector.settled?.log is some(log) { disk.is_steady(log.extent) })
+    and every root in sector.tried {
+      if root.log is some(log) { disk.is_steady(log.extent) }
+    }
+}
+
+spec fn is_current(sector: RootSector, latest: Root) -> Bool {
+  sector.settled is some(settled)
+    and settled.boot == latest.boot
+    and settled.log == latest.log
+    and every root in sector.tried { root.boot == latest.boot and root.log == latest.log }
+}
+
 // Finds the newest root, for a new boot. It writes nothing.
 pub fn Journal.open(blank_heartbeat: Heartbeat) -> Journal fails BootError {
   geometry = Storage.geometry()
@@ -73,18 +126,19 @@ pub fn Journal.open(blank_heartbeat: Heartbeat) -> Journal fails BootError {
 
   sectors = [read_sector(geometry, 0), read_sector(geometry, 1)]
   roots = sectors.map(sector => Root.decode(try sector))
+  disk = Disk.found(geometry.sectors, roots[0], roots[1])
   newest = if is_newer(roots[1], roots[0]) { 1 } else { 0 }
   if roots[newest] is some(root) {
     if root.sector_size != geometry.sector_size { fail :wrong_geometry }
     if (root.log?.extent.end else 0) > geometry.sectors { fail :wrong_geometry }
-    return Journal { geometry, root: Root { ..root, boot: root.boot + 1 }, spare: 1 - newest }
+    return Journal { geometry, root: Root { ..root, boot: root.boot + 1 }, spare: 1 - newest, disk }
   }
 
   // The first boot writes copy 1 first, so copy 0 is blank until there's a good root.
   if not is_blank(sectors[0] else fail :storage_failed) { fail :not_recognized }
   sector_size = geometry.sector_size
   root = Root { sequence: 0, sector_size, boot: 1, log: none, heartbeat: blank_heartbeat }
-  Journal { geometry, root, spare: 1 }
+  Journal { geometry, root, spare: 1, disk }
 }
 
 fn is_newer(root: Root?, other: Root?) -> Bool {
@@ -150,16 +204,22 @@ pub fn Journal.poll(edit self) -> Bool fails SaveError {
   claim @spare == old @spare or (old @activity is :flushing_root and Storage.poll returned :done)
 
   if @is_idle() { return true }
-  match Storage.poll() {
-    :busy => return false
-    :failed => @give_up()
-    :done => {}
-  }
+  status = @disk.poll()
+  if status is :busy { return false }
+  activity = replace(edit @activity, :idle)
+  if status is :failed { give_up(edit @draft) }
 
-  match replace(edit @activity, :idle) {
+  match activity {
     :idle | :writing_draft => {}
-    :flushing_draft => @take_in_draft()
-    :writing_root => @start(:flushing_root, Storage.flush() is :started)
+    :flushing_draft => {
+      draft = @draft.take() else panic("there's no draft to take in")
+      @root.log = draft.added_to(@root.log)
+      @stale_copies = root_copies
+    }
+    :writing_root => {
+      if not @disk.flush() { give_up(edit @draft) }
+      @activity = :flushing_root
+    }
     :flushing_root => {
       @spare = 1 - @spare
       if @stale_copies > 0 { @stale_copies -= 1 }
@@ -169,15 +229,9 @@ pub fn Journal.poll(edit self) -> Bool fails SaveError {
   @is_idle()
 }
 
-fn Journal.start(edit self, activity: Activity, has_started: Bool) fails SaveError {
-  if not has_started { @give_up() }
-  @activity = activity
-}
-
 // After a failure, nothing that wasn't flushed can be trusted, whichever write it was that failed.
-fn Journal.give_up(edit self) -> never fails SaveError {
-  @activity = :idle
-  @draft = none
+fn give_up(edit draft: Draft?) -> never fails SaveError {
+  draft = none
   fail :storage_failed
 }
 
@@ -189,7 +243,8 @@ pub fn Journal.write_root(edit self, heartbeat: Heartbeat) fails SaveError {
 
   @root.sequence += 1
   @root.heartbeat = heartbeat
-  @start(:writing_root, Storage.write(@spare, @root.encode()) is :started)
+  if not @disk.write_root(@spare, @root) { give_up(edit @draft) }
+  @activity = :writing_root
 }
 
 // A full snapshot starts a new log, and any other is added to the one in use.
@@ -226,25 +281,25 @@ pub fn Journal.write_draft(edit self, bytes: [u8]) fails SaveError {
 
   draft.end += count
   draft.checksum = crc.crc32c(draft.checksum, bytes)
-  @start(:writing_draft, Storage.write(sector, bytes) is :started)
+  if not @disk.write_log(sector, bytes, @geometry.sector_size) { give_up(edit @draft) }
+  @activity = :writing_draft
 }
 
 // Once this flush has ended, `needs_root` is true until the snapshot is complete.
 pub fn Journal.finish_draft(edit self) fails SaveError {
   require @is_idle(), @draft is not none
 
-  @start(:flushing_draft, Storage.flush() is :started)
+  if not @disk.flush() { give_up(edit @draft) }
+  @activity = :flushing_draft
 }
 
-fn Journal.take_in_draft(edit self) {
-  Draft { is_full, room, end, checksum } = @draft.take() else panic("there's no draft to take in")
-  @root.log = if not is_full and @root.log is some(log) {
+fn Draft.added_to(self, in_use: Log?) -> Log {
+  Draft { is_full, room, end, checksum } = self
+  if not is_full and in_use is some(log) {
     Log { ..log, extent: Extent { start: log.extent.start, end }, checksum }
   } else {
     Log { extent: Extent { start: room.start, end }, base_size: end - room.start, checksum }
   }
-
-  @stale_copies = root_copies
 }
 
 // Blanks both roots, which forgets every snapshot.
