@@ -51,6 +51,7 @@ pub unique type Kernel<Memory: Owned + Copy, Message: Owned + Copy> {
   // all of System's methods leave the snapshot alone.
   was_system_swapped: ProofOnly<Bool> = proof_only(false),
 }
+  claim @saver.is_in_order()
   claim @was_system_swapped or @saver.is_in_step_with(@world)
 
   // Nothing that the tasks or the host do changes the snapshot that's being saved.
@@ -82,6 +83,8 @@ fn Kernel.carry_on<Memory: Owned + Copy + Bytes<Anywhere>, Message: Owned + Copy
   now: Moment,
   options: Options,
 ) -> Kernel<Memory, Message> fails BootError {
+  proved require store.is_idle() and not store.has_draft()
+
   // Every object is what the log adds up to, except that the calls to devices have been reset.
   claim if succeeds {
     snapshot.replay(State<Memory, Message> {}, log, 0, store.geometry.sector_size) is some(saved)
@@ -108,7 +111,13 @@ fn Kernel.start<Memory: Owned + Copy + Bytes<Anywhere>, Message: Owned + Copy + 
   restored: Summary?,
   take recovery: Recovery<Message>?,
 ) -> Kernel<Memory, Message> fails BootError {
-  proved require not world.was_thawed()
+  proved require not world.was_thawed() and store.is_idle() and not store.has_draft()
+
+  // No task runs until both roots have this boot's number, which is the one that its handles get.
+  proved require world.system.scheduler.boot == store.root.boot
+  claim if succeeds {
+    not result.saver.journal.needs_root() and result.saver.journal.root.boot == store.root.boot
+  }
 
   store.record_boot(Heartbeat { totals: world.totals() })
   signature = Signature.of<Memory, Message>()
@@ -210,9 +219,10 @@ pub fn Kernel.run(
 pub fn Kernel.save<Memory: Owned + Copy + Bytes<Anywhere>, Message: Owned + Copy + Bytes<Anywhere>>(
   edit self,
 ) -> SnapshotReport? fails SaveError uses Storage, Clock {
-  // A snapshot is only reported if its log adds up to exactly what was captured.
-  claim if succeeds and result is not none and not @was_system_swapped {
-    @world.saved().is_same_as(@world.captured())
+  // A snapshot is only reported once it's safe, and its log adds up to exactly what was captured.
+  claim if succeeds and result is not none {
+    @saver.journal.has_committed()
+      and (@was_system_swapped or @world.saved().is_same_as(@world.captured()))
   }
 
   @saver.step(edit @world)

@@ -41,6 +41,8 @@ pub fn Batch.encode_to<Memory: Owned + Bytes<Anywhere>, Message: Owned + Bytes<A
   edit out: List<u8>,
   sector_size: Int,
 ) {
+  claim if @summary is not none and sector_size > 0 { out.size % sector_size == 0 }
+
   var values = List<u8>()
   memories = map_entries(@memories, memory => cut_out(memory, edit values))
   outline = rebuild(self, memories, message => cut_out(message, edit values))

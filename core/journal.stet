@@ -51,6 +51,7 @@ pub type Journal {
   draft: Draft? = none,
   activity: Activity = :idle,
   pub readonly disk: Disk,
+  is_draft_taken_in: ProofOnly<Bool> = proof_only(false),
 }
   claim @geometry.sectors >= min_sectors and (@root.log?.extent.end else 0) <= @geometry.sectors
   claim @root.sector_size == @geometry.sector_size
@@ -116,8 +117,33 @@ spec fn is_current(sector: RootSector, latest: Root) -> Bool {
     and every root in sector.tried { root.boot == latest.boot and root.log == latest.log }
 }
 
+// Whether a journal carries on from one of the roots that it found, or starts afresh for want of
+// any.
+pub spec fn Journal.is_just_opened(self) -> Bool {
+  if @found() is some(found) {
+    @root.boot == found.boot + 1 and @root.log == found.log
+  } else {
+    @disk.roots.all(sector => sector.settled is none) and @root.log is none
+  }
+}
+
+pub spec fn Journal.found(self) -> Root? { @disk.roots[1 - @spare].settled }
+
+// Once a boot or a snapshot has been recorded, it doesn't matter when the power fails or which root
+// is read. The next boot has a higher number, and the same log.
+pub proof fn next_boot_follows_on(earlier: Journal, later: Journal) {
+  require not earlier.needs_root(), later.is_just_opened()
+  require later.found() is some(root) and earlier.disk.may_hold(root)
+
+  claim later.root.boot > earlier.root.boot and later.root.log == earlier.root.log
+}
+
 // Finds the newest root, for a new boot. It writes nothing.
 pub fn Journal.open(blank_heartbeat: Heartbeat) -> Journal fails BootError {
+  claim if succeeds { result.is_just_opened() }
+  claim before read_sector(_, _) { flush_now returned true }
+  claim never uses Storage.write
+
   geometry = Storage.geometry()
   if geometry.sectors < min_sectors { fail :too_small }
 
@@ -179,10 +205,18 @@ pub fn Journal.read_log(self) -> List<u8>? fails BootError {
 
 // Makes this boot's number durable, so that no later boot has the same one.
 pub fn Journal.record_boot(edit self, heartbeat: Heartbeat) fails BootError {
+  proved require @is_idle() and not @has_draft()
+  claim never uses Storage except [Disk.write_root, Disk.flush, Disk.poll]
+  claim if succeeds { not @needs_root() and @root.log == old @root.log }
+
   {
     while @needs_root() {
+      invariant @is_idle() and @draft is none and @root.log == old @root.log
+
       @write_root(heartbeat)
-      while not @poll() {}
+      while not @poll() {
+        invariant @activity is not :flushing_draft and @draft is none and @root.log == old @root.log
+      }
     }
   } catch _ {
     fail :storage_failed
@@ -193,6 +227,20 @@ pub fn Journal.record_boot(edit self, heartbeat: Heartbeat) fails BootError {
 pub fn Journal.needs_root(self) -> Bool { @stale_copies > 0 }
 
 pub fn Journal.is_idle(self) -> Bool { @activity is :idle }
+
+pub spec fn Journal.has_draft(self) -> Bool { @draft is not none }
+
+pub spec fn Journal.is_drafting(self, is_full: Bool) -> Bool {
+  @draft?.is_full == is_full and @activity is not :flushing_draft
+}
+
+// Whether the last draft that was begun is being flushed, or has been taken into the log.
+pub spec fn Journal.is_committing(self) -> Bool {
+  @is_draft_taken_in or (@has_draft() and @activity is :flushing_draft)
+}
+
+// Whether the last draft that was begun is in the log that every root names.
+pub spec fn Journal.has_committed(self) -> Bool { @is_draft_taken_in and not @needs_root() }
 
 // Returns whether the storage is free for the next write. A failure discards the draft.
 pub fn Journal.poll(edit self) -> Bool fails SaveError {
@@ -215,6 +263,7 @@ pub fn Journal.poll(edit self) -> Bool fails SaveError {
       draft = @draft.take() else panic("there's no draft to take in")
       @root.log = draft.added_to(@root.log)
       @stale_copies = root_copies
+      @is_draft_taken_in = proof_only(true)
     }
     :writing_root => {
       if not @disk.flush() { give_up(edit @draft) }
@@ -251,6 +300,7 @@ pub fn Journal.write_root(edit self, heartbeat: Heartbeat) fails SaveError {
 pub fn Journal.begin_draft(edit self, is_full: Bool) {
   require @is_idle(), not @needs_root(), is_full or @root.log is not none
 
+  @is_draft_taken_in = proof_only(false)
   @draft = if not is_full and @root.log is some(log) {
     room = room_after(@geometry.sectors, log.extent)
     Draft { is_full, room, end: room.start, checksum: log.checksum }
@@ -294,6 +344,11 @@ pub fn Journal.finish_draft(edit self) fails SaveError {
 }
 
 fn Draft.added_to(self, in_use: Log?) -> Log {
+  // A full snapshot is a log by itself, and any other goes on the end of the one in use.
+  claim result.extent.end == @end and result.checksum == @checksum
+  claim result.extent.start
+    == if not @is_full and in_use is some(log) { log.extent.start } else { @room.start }
+
   Draft { is_full, room, end, checksum } = self
   if not is_full and in_use is some(log) {
     Log { ..log, extent: Extent { start: log.extent.start, end }, checksum }

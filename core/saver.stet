@@ -1,7 +1,9 @@
 // Captures snapshots, and saves them in the background, a slice at a time.
 
 import bytes { Anywhere, Bytes }
+import ../storage { Storage }
 import ./batch { Summary }
+import ./disk { Disk }
 import ./journal { Journal, SaveError }
 import ./pauses { Pauses }
 import ./root { Heartbeat }
@@ -71,6 +73,16 @@ pub spec fn Saver.is_in_step_with<Memory: Owned + Copy, Message: Owned + Copy>(
     and (attempt.stage is :reading_out or world.saved().is_same_as(world.captured()))
 }
 
+// A snapshot's draft is only finished once it has all of its bytes.
+pub spec fn Saver.is_in_order(self) -> Bool {
+  attempt = @attempt else return @buffer.is_empty()
+  match attempt.stage {
+    :reading_out => @journal.is_drafting(attempt.report.is_full)
+    :written => @journal.is_drafting(attempt.report.is_full) and @buffer.is_empty()
+    :committing => @journal.is_committing() and @buffer.is_empty()
+  }
+}
+
 // If the types have changed since the snapshot that was `restored`, the next one starts a new log.
 pub fn Saver.new(
   take journal: Journal,
@@ -119,6 +131,9 @@ pub fn Saver.step<Memory: Owned + Copy + Bytes<Anywhere>, Message: Owned + Copy 
   edit self,
   edit world: World<Memory, Message>,
 ) -> SnapshotReport? fails SaveError {
+  proved require @is_in_order()
+  claim @is_in_order()
+  claim never uses Storage except [Disk.write_root, Disk.write_log, Disk.flush, Disk.poll]
   claim if (old self).is_in_step_with(old world) { @is_in_step_with(world) }
   claim identical(world.contents(), (old world).contents())
 
@@ -129,10 +144,11 @@ pub fn Saver.step<Memory: Owned + Copy + Bytes<Anywhere>, Message: Owned + Copy 
     @last_captured == old @last_captured + 1 and identical(world.captured(), world.contents())
   }
 
-  // It only counts as complete once it has all been read out.
+  // It only counts as complete once it has all been read out, and both roots name it.
   claim if succeeds and result is some(report) {
     report.number == old @last_captured
       and @last_completed == report.number
+      and @journal.has_committed()
       and if (old self).is_in_step_with(old world) { world.saved().is_same_as(world.captured()) }
   } else {
     @last_completed == old @last_completed
@@ -187,6 +203,8 @@ fn Saver.advance<Memory: Owned + Copy + Bytes<Anywhere>, Message: Owned + Copy +
   edit world: World<Memory, Message>,
   now: Duration,
 ) -> SnapshotReport? fails SaveError {
+  proved require @is_in_order()
+  claim if succeeds or @attempt is none or @journal.needs_root() { @is_in_order() }
   claim if (old self).is_in_step_with(old world) { @is_in_step_with(world) }
   claim identical(world.contents(), (old world).contents())
 
@@ -197,10 +215,11 @@ fn Saver.advance<Memory: Owned + Copy + Bytes<Anywhere>, Message: Owned + Copy +
     @last_captured == old @last_captured + 1 and identical(world.captured(), world.contents())
   }
 
-  // It only counts as complete once it has all been read out.
+  // It only counts as complete once it has all been read out, and both roots name it.
   claim if succeeds and result is some(report) {
     report.number == old @last_captured
       and @last_completed == report.number
+      and @journal.has_committed()
       and if (old self).is_in_step_with(old world) { world.saved().is_same_as(world.captured()) }
   } else {
     @last_completed == old @last_completed

@@ -41,7 +41,7 @@ pub type Scheduler<Message: Owned + Copy> {
   pub readonly totals: Totals,
 
   // These last only as long as the power does.
-  boot: Int,
+  pub readonly boot: Int,
   requests: Deque<Request<Message>> = Deque(),
 
   run_queue: Chain = Chain.new(),
