@@ -11,7 +11,7 @@ test "chains that share their links behave like separate lists" (actions: List<A
           links.remove(edit chains[Int(side)], slot)
           _ = lists[Int(side)].remove(at)
         } else if not lists[1 - Int(side)].has(slot) {
-          links.push(edit chains[Int(side)], slot)
+          links.push(edit chains[Int(side)], slot, proof_only(Place { line: :run_queue }))
           lists[Int(side)].push(slot)
         }
       }

@@ -92,6 +92,8 @@ pub type Table<T: Owned + Copy> {
 
 pub spec fn Table.contents(self) -> [T?] { @cells.map(cell => cell.value) }
 
+pub spec fn Table.held_at(self, slot: Int) -> T? { value_at(@contents(), slot) }
+
 pub spec fn Table.has_same_snapshot(self, other: Table<T>) -> Bool {
   identical(@captured, other.captured)
     and identical(@saved, other.saved)

@@ -3,7 +3,7 @@
 // A timer stays in the table, unchanged, until its task is woken with it. So whether it has expired
 // follows from the time alone, and only the table needs to be saved.
 
-import ./chains { Chain, Links }
+import ./chains { Chain, Links, Place }
 import ./table { Slot, Table }
 
 pub type Period = Duration where it > 0s
@@ -105,7 +105,7 @@ pub fn Timers.expire_next(edit self, now: Duration) -> Slot? {
   @remove_from_heap(slot)
   owner = @table.at(slot).owner
   @links.remove(edit @by_owner[owner].armed, slot)
-  @links.push(edit @by_owner[owner].due, slot)
+  @links.push(edit @by_owner[owner].due, slot, proof_only(Place { line: :due(owner) }))
   owner
 }
 
@@ -127,7 +127,7 @@ fn Timers.arm(edit self, slot: Slot) {
   Timer { serial, owner, deadline, .. } = @table.at(slot)
   if owner >= @by_owner.size { @by_owner.grow_to(Int(owner) + 1, TaskTimers {}) }
   if slot >= @positions.size { @positions.grow_to(Int(slot) + 1, not_in_heap) }
-  @links.push(edit @by_owner[owner].armed, slot)
+  @links.push(edit @by_owner[owner].armed, slot, proof_only(Place { line: :armed(owner) }))
 
   key = Key { deadline, serial, slot }
   @heap.push(key)
