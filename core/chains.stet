@@ -97,7 +97,7 @@ pub fn Links.push(edit self, edit chain: Chain, slot: Slot, place: ProofOnly<Pla
     if other.line == place.line { other.ticket <= place.ticket }
   }
 
-  claim @places == (old @places).with_entry(slot, place)
+  claim identical(@places, (old @places).with_entry(slot, place))
   claim if can_join { @keeps_others(old self, place.line) }
   claim if can_join and is_latest { @lists(chain, place.line) }
 
@@ -124,7 +124,7 @@ pub fn Links.push(edit self, edit chain: Chain, slot: Slot, place: ProofOnly<Pla
 
 pub fn Links.pop(edit self, edit chain: Chain) -> Slot? {
   claim if result is some(slot) {
-    @places == (old @places).without(slot)
+    identical(@places, (old @places).without(slot))
   } else {
     identical(self, old self) and identical(chain, old chain)
   }
@@ -160,7 +160,7 @@ pub spec fn Links.is_first_in(self, line: Line, slot: Slot) -> Bool {
 
 // The slot has to be in this chain.
 pub fn Links.remove(edit self, edit chain: Chain, slot: Slot) {
-  claim @places == (old @places).without(slot)
+  claim identical(@places, (old @places).without(slot))
   claim if (old self).line_of(slot) is some(line) and (old self).lists(old chain, line) {
     @lists(chain, line) and @keeps_others(old self, line)
   }

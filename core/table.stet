@@ -94,6 +94,12 @@ pub spec fn Table.contents(self) -> [T?] { @cells.map(cell => cell.value) }
 
 pub spec fn Table.held_at(self, slot: Int) -> T? { value_at(@contents(), slot) }
 
+pub spec fn Table.keeps_all_but(self, before: Table<T>, changed: Slot) -> Bool {
+  every slot: Slot {
+    slot == changed or identical(@held_at(slot), before.held_at(slot))
+  }
+}
+
 pub spec fn Table.has_same_snapshot(self, other: Table<T>) -> Bool {
   identical(@captured, other.captured)
     and identical(@saved, other.saved)
@@ -161,6 +167,7 @@ pub fn Table.slots_sorted_by(self, key: fn(T) -> Int) -> List<Slot> {
 pub fn Table.add(edit self, take value: T) -> Slot {
   claim value_at((old self).contents(), result) is none
   claim identical(@contents(), with_entry((old self).contents(), Entry { slot: result, value }))
+  claim identical(@held_at(result), some(value)) and @keeps_all_but(old self, result)
 
   slot = @vacant.pop() else { @add_slot() }
   @touch(slot)
@@ -192,6 +199,7 @@ pub fn Table.change(edit self, slot: Slot) -> edit T {
 pub fn Table.remove(edit self, slot: Slot) -> T {
   claim identical(value_at((old self).contents(), slot), some(result))
   claim identical(@contents(), (old self).contents().with_item_at(slot, none))
+  claim @held_at(slot) is none and @keeps_all_but(old self, slot)
 
   @touch(slot)
   @vacant.push(slot)
