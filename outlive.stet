@@ -125,7 +125,7 @@ fn Kernel.start<Memory: Owned + Copy + Bytes<Anywhere>, Message: Owned + Copy + 
 }
 
 // Forgets every snapshot in the Storage, so that the next boot is a first one. No kernel may be
-// using it.
+// using it. Boots are numbered from 1 again, so drop any ids and handles that you still hold.
 pub fn erase() fails BootError uses Storage { journal.erase() }
 
 // Adds a task, whose first event is `:started`.

@@ -389,7 +389,8 @@ pub fn Scheduler.next_request(edit self) -> Request<Message>? { @requests.pop_fr
 pub fn Scheduler.end_call(edit self, id: RequestId, take event: Event<Message>) -> Bool {
   claim if id.boot != old @boot { not result and identical(self, old self) }
 
-  if id.boot != @boot or @tasks.get(id.slot)?.ticket != id.ticket { return false }
+  task = @tasks.get(id.slot) else return false
+  if id.boot != @boot or task.ticket != id.ticket or task.state is not :calling { return false }
   @wake(id.slot, event)
   true
 }

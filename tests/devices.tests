@@ -1,3 +1,4 @@
+import outlive
 import ../storage { Storage }
 import ./scripts { Actor, at, boot, new_flash, next_request, notes, step }
 
@@ -27,4 +28,19 @@ test "a second answer isn't taken for the answer to the next call" {
   expect kernel.reply(request.id, 10) and not kernel.reply(request.id, 11)
   kernel.run(at(0s), step)
   expect not kernel.reply(request.id, 12) and notes(kernel, task) == "started, reply 10"
+}
+
+test "an answer only ever wakes a task that's calling, even if it's from before an erase" {
+  var kernel = boot(0s)
+  _ = kernel.spawn(Actor { script: [:open(4), :call(1)] })
+  kernel.run(at(0s), step)
+  request = next_request(edit kernel)
+
+  outlive.erase()
+  kernel = boot(0s)
+  task = kernel.spawn(Actor { script: [:sleep, :sleep] })
+  kernel.run(at(0s), step)
+  expect not kernel.reply(request.id, 10)
+  kernel.run(at(0s), step)
+  expect notes(kernel, task) == "started"
 }
