@@ -47,12 +47,14 @@ pub unique type Kernel<Memory: Owned + Copy, Message: Owned + Copy> {
   saver: Saver,
   // What the outage before this boot cost, or none if there was no snapshot to carry on from.
   pub readonly recovery: Recovery<Message>?,
-  // For proofs. A step can only make this true by swapping its System for another kernel's, since
-  // all of System's methods leave the snapshot alone.
+  // For proofs. A step can only make this true by swapping its System for another kernel's.
   was_system_swapped: ProofOnly<Bool> = proof_only(false),
 }
   claim @saver.is_in_order()
   claim @was_system_swapped or @saver.is_in_step_with(@world)
+
+  // A snapshot can only be captured between steps, when every task and message is in its line.
+  claim @was_system_swapped or @world.is_at_rest()
 
   // Nothing that the tasks or the host do changes the snapshot that's being saved.
   claim every method except [save, save_now] {
@@ -111,7 +113,8 @@ fn Kernel.start<Memory: Owned + Copy + Bytes<Anywhere>, Message: Owned + Copy + 
   restored: Summary?,
   take recovery: Recovery<Message>?,
 ) -> Kernel<Memory, Message> fails BootError {
-  proved require not world.was_thawed() and store.is_idle() and not store.has_draft()
+  proved require world.is_at_rest() and not world.was_thawed()
+  proved require store.is_idle() and not store.has_draft()
 
   // No task runs until both roots have this boot's number, which is the one that its handles get.
   proved require world.system.scheduler.boot == store.root.boot
@@ -198,15 +201,15 @@ pub fn Kernel.run(
 ) uses Clock {
   @world.system.scheduler.advance(now)
   for _ in 0..max_steps {
-    invariant @was_system_swapped
-      or (not old @was_system_swapped and @world.has_same_snapshot((old self).world))
+    invariant @was_system_swapped or (not old @was_system_swapped and @world.is_at_rest())
+    invariant @was_system_swapped or @world.has_same_snapshot((old self).world)
 
     turn = @world.system.scheduler.begin_turn() else return
     @world.system.task = turn.slot
-    spec before = @world.system.scheduler
+    spec before = @world.system
     next = step(edit @world.memories.change(turn.memory), turn.event, edit @world.system)
     @was_system_swapped =
-      proof_only(@was_system_swapped or not @world.system.scheduler.has_same_snapshot(before))
+      proof_only(@was_system_swapped or not @world.system.is_used_properly_since(before))
     if next is :exit { _ = @world.memories.remove(turn.memory) }
     @world.system.scheduler.end_turn(turn.slot, next)
   }

@@ -15,6 +15,11 @@ pub unique type System<Message: Owned + Copy> {
   internal task: Slot = 0,
 }
 
+// What every method keeps to, and so any step that only calls methods.
+internal spec fn System.is_used_properly_since(self, before: System<Message>) -> Bool {
+  @scheduler.has_same_snapshot(before.scheduler) and @scheduler.follows(before.scheduler)
+}
+
 // The time that was given to `Kernel.run`.
 pub fn System.now(self) -> Moment { @scheduler.totals.time.wall }
 
@@ -22,7 +27,7 @@ pub fn System.now(self) -> Moment { @scheduler.totals.time.wall }
 // the next of those if the task is busy.
 pub fn System.after(edit self, delay: Duration, take message: Message) -> ignorable TimerId
     uses Clock {
-  claim @scheduler.has_same_snapshot((old self).scheduler)
+  claim @is_used_properly_since(old self)
 
   @scheduler.start_timer(@task, delay, none, message)
 }
@@ -32,21 +37,21 @@ pub fn System.after(edit self, delay: Duration, take message: Message) -> ignora
 pub fn System.repeat(edit self, period: Duration, take message: Message) -> ignorable TimerId
     uses Clock {
   require period > 0s
-  claim @scheduler.has_same_snapshot((old self).scheduler)
+  claim @is_used_properly_since(old self)
 
   @scheduler.start_timer(@task, period, period, message)
 }
 
 // Stops a timer. Returns false if it was already over.
 pub fn System.cancel(edit self, timer: TimerId) -> ignorable Bool uses Clock {
-  claim @scheduler.has_same_snapshot((old self).scheduler)
+  claim @is_used_properly_since(old self)
 
   @scheduler.cancel_timer(timer)
 }
 
 // Sends a message if the queue has room, and returns whether it did.
 pub fn System.try_send(edit self, queue: QueueId, take message: Message) -> Bool uses Clock {
-  claim @scheduler.has_same_snapshot((old self).scheduler)
+  claim @is_used_properly_since(old self)
 
   @scheduler.try_send(queue, message)
 }

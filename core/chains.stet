@@ -67,6 +67,10 @@ pub spec fn Links.line_of(self, slot: Slot) -> Line? { @places.get(slot)?.line }
 
 pub spec fn Links.ticket_of(self, slot: Slot) -> Int { @places.get(slot)?.ticket else 0 }
 
+pub spec fn Links.is_unused(self) -> Bool {
+  every slot: Slot { not @places.has(slot) }
+}
+
 pub spec fn Links.has_nobody_in(self, line: Line) -> Bool {
   every _, place in @places { place.line != line }
 }
@@ -82,12 +86,15 @@ pub spec fn Links.keeps_others(self, before: Links, changed: Line) -> Bool {
 
 pub fn Chain.new() -> Chain { Chain {} }
 
-pub proof fn new_chain_lists_nobody(links: Links, line: Line) {
-  require links.has_nobody_in(line)
-  claim links.lists(Chain.new(), line)
+pub proof fn new_chain_has_nobody(links: Links, line: Line) {
+  claim if links.lists(Chain.new(), line) { links.has_nobody_in(line) }
 }
 
-pub fn Links.new() -> Links { Links {} }
+pub fn Links.new() -> Links {
+  claim result.is_unused() and every line: Line { result.lists(Chain.new(), line) }
+
+  Links {}
+}
 
 pub fn Links.push(edit self, edit chain: Chain, slot: Slot, place: ProofOnly<Place>) {
   require slot != no_slot

@@ -136,6 +136,7 @@ pub fn Saver.step<Memory: Owned + Copy + Bytes<Anywhere>, Message: Owned + Copy 
   claim never uses Storage except [Disk.write_root, Disk.write_log, Disk.flush, Disk.poll]
   claim if (old self).is_in_step_with(old world) { @is_in_step_with(world) }
   claim identical(world.contents(), (old world).contents())
+  claim if (old world).is_at_rest() { world.is_at_rest() }
 
   // A snapshot gets its number at the instant that it's captured.
   claim if @last_captured == old @last_captured {
@@ -207,6 +208,7 @@ fn Saver.advance<Memory: Owned + Copy + Bytes<Anywhere>, Message: Owned + Copy +
   claim if succeeds or @attempt is none or @journal.needs_root() { @is_in_order() }
   claim if (old self).is_in_step_with(old world) { @is_in_step_with(world) }
   claim identical(world.contents(), (old world).contents())
+  claim if (old world).is_at_rest() { world.is_at_rest() }
 
   // A snapshot gets its number at the instant that it's captured.
   claim if @last_captured == old @last_captured {

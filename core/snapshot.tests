@@ -74,7 +74,7 @@ test "a log whose objects don't fit together isn't read" {
 
   // A full batch lists each table from its last slot to its first.
   var saved = world.next_batch(99, Summary { number: 1, totals: world.totals() })
-  flaw = each(0..=7)
+  flaw = each(0..=8)
   match flaw {
     0 => {}
     1 => saved.queues.clear()
@@ -83,6 +83,7 @@ test "a log whose objects don't fit together isn't read" {
     4 => _ = saved.memories.remove(0)
     5 => _ = saved.tasks.remove(0)
     6 => saved.tasks[0].value = saved.tasks[1].value
+    7 => saved.summary = Summary { number: 1, totals: Totals { ..world.totals(), tickets: 1 } }
     else => saved.timers[0].slot = 0xffff_ffff
   }
 

@@ -153,9 +153,22 @@ pub fn Table.slots_sorted_by(self, key: fn(T) -> Int) -> List<Slot> {
     @contents()[slot] is none or result.any(listed => listed == slot)
   }
 
+  claim every j in 0..result.size {
+    @held_at(result[j]) is some(later) and every i in 0..j {
+      result[i] != result[j] and @held_at(result[i]) is some(earlier) and key(earlier) <= key(later)
+    }
+  }
+
   var keyed = List<(Int, Slot)>()
   for slot, cell in @cells {
     invariant every i in 0..slot { @cells[i].value is none or keyed.any(pair => pair.1 == i) }
+    invariant every pair in keyed {
+      pair.1 < slot and @held_at(pair.1) is some(held) and key(held) == pair.0
+    }
+
+    invariant every j in 0..keyed.size {
+      every i in 0..j { keyed[i].1 != keyed[j].1 }
+    }
 
     if cell.value is some(value) { keyed.push((key(value), u32(slot))) }
   }

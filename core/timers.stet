@@ -5,7 +5,7 @@
 
 part proofs/timers
 
-import ./chains { Chain, Line, Links, Place, new_chain_lists_nobody }
+import ./chains { Chain, Line, Links, Place, new_chain_has_nobody }
 import ./table { Slot, Table }
 
 pub type Period = Duration where it > 0s
@@ -135,14 +135,20 @@ pub fn Timers.cancel_all(edit self, owner: Slot) {
     every slot: Slot { @table.held_at(slot)?.owner != owner }
   }
 
+  proof owner_is_listed(@links, @by_owner, owner)
   if owner >= @by_owner.size { return }
   while @links.pop(edit @by_owner[owner].due) is some(slot) {
+    invariant owner < @by_owner.size
+    invariant if was_valid { @links.lists(@by_owner[owner].due, :due(owner)) }
     invariant if was_valid { @is_valid() and @only_lost_timers_of(old self, owner) }
 
     _ = @table.remove(slot)
   }
 
+  proof owner_is_listed(@links, @by_owner, owner)
   while @links.pop(edit @by_owner[owner].armed) is some(slot) {
+    invariant owner < @by_owner.size
+    invariant if was_valid { @links.lists(@by_owner[owner].armed, :armed(owner)) }
     invariant if was_valid { @is_valid() and @only_lost_timers_of(old self, owner) }
     invariant if was_valid { @links.has_nobody_in(:due(owner)) }
 
@@ -201,8 +207,21 @@ pub fn Timers.expire_next(edit self, now: Duration) -> Slot? {
   if deadline > now { return none }
   @remove_from_heap(slot)
   owner = @table.at(slot).owner
+  proof owner_is_listed(@links, @by_owner, owner)
+  spec was_valid = (old self).is_valid()
+  prove if was_valid {
+    (old self).is_filed(slot) and @links.line_of(slot) == Line.armed(owner)
+  }
+
   @links.remove(edit @by_owner[owner].armed, slot)
+  prove if was_valid { are_listed(@links, @by_owner) }
+  proof owner_is_listed(@links, @by_owner, owner)
   @links.push(edit @by_owner[owner].due, slot, proof_only(Place { line: :due(owner) }))
+  prove if was_valid { are_listed(@links, @by_owner) }
+  prove if was_valid {
+    every other: Slot { other == slot or @is_filed(other) }
+  }
+
   owner
 }
 
@@ -236,6 +255,7 @@ pub fn Timers.fire_due(edit self, owner: Slot, now: Duration) -> (Message, Int)?
       }
   }
 
+  proof owner_is_listed(@links, @by_owner, owner)
   if owner >= @by_owner.size { return none }
   slot = try @links.pop(edit @by_owner[owner].due)
   prove if was_valid {
@@ -277,9 +297,7 @@ fn Timers.arm(edit self, slot: Slot) {
   if owner >= @by_owner.size { @by_owner.grow_to(Int(owner) + 1, TaskTimers {}) }
   if slot >= @positions.size { @positions.grow_to(Int(slot) + 1, not_in_heap) }
   spec was_sound = (old self).has_sound_index() and (old self).is_loose(slot)
-  prove if was_sound { are_listed(@links, @by_owner) } by {
-    new_owners_are_listed(@links, old @by_owner, @by_owner)
-  }
+  prove if was_sound { are_listed(@links, @by_owner) }
 
   @links.push(edit @by_owner[owner].armed, slot, proof_only(Place { line: :armed(owner) }))
   prove if was_sound { are_listed(@links, @by_owner) }

@@ -55,15 +55,17 @@ spec fn Timers.keeps_key(self, before: Timers<Message>, slot: Int) -> Bool {
     }
 }
 
+spec fn chain_of(by_owner: [TaskTimers], line: Line) -> Chain {
+  match line {
+    :armed(owner) if owner < by_owner.size => by_owner[owner].armed
+    :due(owner) if owner < by_owner.size => by_owner[owner].due
+    else => Chain.new()
+  }
+}
+
 spec fn are_listed(links: Links, by_owner: [TaskTimers]) -> Bool {
-  every owner: Slot {
-    if owner < by_owner.size {
-      links.lists(by_owner[owner].armed, :armed(owner))
-        and links.lists(by_owner[owner].due, :due(owner))
-    } else {
-      links.has_nobody_in(:armed(owner)) and links.has_nobody_in(:due(owner))
-    }
-  } and every _, place in links.places { place.ticket == 0 }
+  (every line: Line { links.lists(chain_of(by_owner, line), line) })
+    and every _, place in links.places { place.ticket == 0 }
 }
 
 spec fn Timers.has_sound_index(self) -> Bool {
@@ -110,17 +112,21 @@ proof fn follows_first_key(heap: [Key], positions: [u32], at: Int) {
   if at > 0 { follows_first_key(heap, positions, (at - 1) / fan_out) }
 }
 
-proof fn new_owners_are_listed(links: Links, before: [TaskTimers], after: [TaskTimers]) {
-  require are_listed(links, before), before.is_prefix_of(after)
-  require every at in before.size..after.size { identical(after[at], TaskTimers {}) }
-  claim are_listed(links, after)
-
-  prove every owner: Slot {
-    if before.size <= owner < after.size {
-      links.lists(after[owner].armed, :armed(owner)) and links.lists(after[owner].due, :due(owner))
+proof fn owner_is_listed(links: Links, by_owner: [TaskTimers], owner: Slot) {
+  claim if are_listed(links, by_owner) {
+    if owner < by_owner.size {
+      links.lists(by_owner[owner].armed, :armed(owner))
+        and links.lists(by_owner[owner].due, :due(owner))
+    } else {
+      links.has_nobody_in(:armed(owner)) and links.has_nobody_in(:due(owner))
     }
-  } by {
-    new_chain_lists_nobody(links, :armed(owner))
-    new_chain_lists_nobody(links, :due(owner))
   }
+
+  prove if are_listed(links, by_owner) {
+    links.lists(chain_of(by_owner, :armed(owner)), :armed(owner))
+      and links.lists(chain_of(by_owner, :due(owner)), :due(owner))
+  }
+
+  new_chain_has_nobody(links, :armed(owner))
+  new_chain_has_nobody(links, :due(owner))
 }
