@@ -179,7 +179,14 @@ pub fn Table.slots_sorted_by(self, key: fn(T) -> Int) -> List<Slot> {
 
 pub fn Table.add(edit self, take value: T) -> Slot {
   claim value_at((old self).contents(), result) is none
-  claim identical(@contents(), with_entry((old self).contents(), Entry { slot: result, value }))
+  claim identical(
+    @contents(),
+    if result < old @size() {
+      (old self).contents().with_item_at(result, value)
+    } else {
+      (old self).contents() + [some(value)]
+    },
+  )
   claim identical(@held_at(result), some(value)) and @keeps_all_but(old self, result)
 
   slot = @vacant.pop() else { @add_slot() }
