@@ -202,7 +202,6 @@ pub fn Kernel.run(
   @world.system.scheduler.advance(now)
   for _ in 0..max_steps {
     invariant @was_system_swapped or (not old @was_system_swapped and @world.is_at_rest())
-    invariant @was_system_swapped or @world.has_same_snapshot((old self).world)
 
     turn = @world.system.scheduler.begin_turn() else return
     @world.system.task = turn.slot

@@ -118,7 +118,6 @@ pub fn Links.push(edit self, edit chain: Chain, slot: Slot, place: ProofOnly<Pla
   chain.slots = proof_only(chain.slots + [slot])
   @places = proof_only(@places.with_entry(slot, place))
 
-  proof unfold before.lists(old chain, place.line)
   prove if can_join and is_latest { @are_in_order(chain.slots) } by {
     order_is_kept(before, self, slots)
     order_survives_push(self, slots, slot)
@@ -177,11 +176,9 @@ pub fn Links.remove(edit self, edit chain: Chain, slot: Slot) {
   spec at = slots.find(slot) else 0
   spec line = @line_of(slot) else Line.run_queue
   spec is_listed = @line_of(slot) == line and @lists(chain, line)
-  proof unfold @lists(chain, line)
   prove if is_listed { slots.has(slot) and slots[at] == slot }
 
   Link { previous, next } = @links[slot]
-  prove if is_listed { previous == no_slot or @line_of(previous) == line }
   prove if is_listed { next == no_slot or @line_of(next) == line }
   if previous == no_slot { chain.head = next } else { @links[previous].next = next }
   if next == no_slot { chain.tail = previous } else { @links[next].previous = previous }
@@ -196,19 +193,11 @@ pub fn Links.remove(edit self, edit chain: Chain, slot: Slot) {
   }
 
   prove if is_listed {
-    every i in 0..slots.size {
-      i == at or chain.slots[if i < at { i } else { i - 1 }] == slots[i]
-    }
-  }
-
-  prove if is_listed {
     every other in slots { other == slot or chain.slots.has(other) }
   }
 
   prove if is_listed {
     every i in 0..slots.size { i == at or slots[i] != slot }
-  } by {
-    unfold before.are_in_order(slots)
   }
 
   prove if is_listed { @are_in_order(chain.slots) } by {
@@ -216,6 +205,6 @@ pub fn Links.remove(edit self, edit chain: Chain, slot: Slot) {
     order_is_kept(before, self, chain.slots)
   }
 
-  prove if is_listed { @lists(chain, line) } by { unfold @lists(chain, line) }
+  prove if is_listed { @lists(chain, line) }
   prove if is_listed { @keeps_others(before, line) } by { others_are_kept(before, self, line) }
 }

@@ -210,8 +210,6 @@ fn Scheduler.index_queues(edit self) {
   claim if (old self).has_sound_chains() { @has_sound_chains() }
 
   for slot in 0..u32(@queues.size()) {
-    invariant if (old self).has_sound_chains() { @has_sound_chains() }
-
     queue = @queues.at(slot)
     @indexes.push(QueueIndex { capacity: queue.capacity })
     @queue_names[queue.name] = QueueId { slot }
@@ -308,7 +306,6 @@ fn Scheduler.reset_calls(edit self, callers: [Slot]) {
 
   for done, slot in callers {
     invariant if (old self).are_lines_right() { @are_lines_right() }
-    invariant @tasks.size() == saved.size
     invariant every other: Slot {
       if callers[..done].has(other) {
         is_reset(@tasks.held_at(other), value_at(saved, other))

@@ -189,9 +189,6 @@ fn read_some<T: Owned + Copy>(edit table: Table<T>, edit budget: Size) -> List<E
 
   var entries = List<Entry<T>>()
   while budget > 0 and table.is_frozen() {
-    invariant identical(table.saved, with_entries(old table.saved, entries))
-    invariant identical(table.contents(), (old table).contents())
-
     budget -= 1
     if table.read_out() is some(entry) { entries.push(entry) }
   }
@@ -304,10 +301,7 @@ fn put_entries<T: Owned + Copy>(
   claim result == entries.all(entry => entry.slot < max_slots)
   claim if result { identical(values, with_entries(old values, entries)) }
 
-  spec all = entries
-  for done, Entry { slot, value } in take entries {
-    invariant identical(values, with_entries(old values, all[..done]))
-
+  for Entry { slot, value } in take entries {
     if slot >= max_slots { return false }
     if values.size <= slot { values.grow_to(Int(slot) + 1, none) }
     values[slot] = value

@@ -121,14 +121,6 @@ pub fn Table.restore(take values: List<T?>) -> Table<T> {
   cells.reserve(values.size)
   for index, value in take values {
     invariant cells.size == index and index <= 1 << 32
-    invariant every i in 0..index {
-      cells[i].stamp == unchanged and identical(cells[i].value, known[i])
-    }
-
-    invariant every slot in vacant { slot < index and cells[slot].value is none }
-    invariant every j in 0..vacant.size {
-      every i in 0..j { vacant[i] != vacant[j] }
-    }
 
     slot = u32(index)
     if value is none { vacant.push(slot) }

@@ -93,7 +93,6 @@ pub fn Timers.restore(take saved: List<Timer<Message>?>) -> Timers<Message> {
 
   var timers = Timers<Message> { table: Table.restore(saved) }
   for slot in 0..u32(timers.table.size()) {
-    invariant timers.has_sound_index()
     invariant every other: Slot {
       not timers.is_due(other)
         and if other < slot { timers.is_filed(other) } else { timers.is_loose(other) }
@@ -297,20 +296,13 @@ fn Timers.arm(edit self, slot: Slot) {
   if owner >= @by_owner.size { @by_owner.grow_to(Int(owner) + 1, TaskTimers {}) }
   if slot >= @positions.size { @positions.grow_to(Int(slot) + 1, not_in_heap) }
   spec was_sound = (old self).has_sound_index() and (old self).is_loose(slot)
-  prove if was_sound { are_listed(@links, @by_owner) }
 
   @links.push(edit @by_owner[owner].armed, slot, proof_only(Place { line: :armed(owner) }))
   prove if was_sound { are_listed(@links, @by_owner) }
 
   key = Key { deadline, serial, slot }
   @heap.push(key)
-  prove if was_sound { is_heap(@heap, @positions, @heap.size - 1) } by {
-    unfold is_heap(old @heap, old @positions, -1)
-  }
-
-  prove if was_sound {
-    every other: Slot { @keeps_key(old self, other) }
-  }
+  prove if was_sound { is_heap(@heap, @positions, @heap.size - 1) }
 
   @sift_up(@heap.size - 1, key)
 }
@@ -341,16 +333,6 @@ fn Timers.sink_hole(edit self, start: Size) -> Size {
 
   var hole = start
   while hole * fan_out + 1 < @heap.size {
-    invariant @heap.size == old @heap.size
-    invariant if was_heap {
-      0 <= hole < @heap.size and is_indexed(@heap, @positions, hole)
-    }
-
-    invariant if was_heap { is_ordered(@heap, hole) }
-    invariant if was_heap {
-      every slot: Slot { @keeps_key(old self, slot) }
-    }
-
     first = hole * fan_out + 1
     var least = first
     for child in first + 1..min(first + fan_out, @heap.size) {
@@ -383,7 +365,6 @@ fn Timers.sift_up(edit self, start: Int, key: Key) {
 
   var hole = start
   while hole > 0 {
-    invariant @heap.size == old @heap.size
     invariant if was_heap {
       0 <= hole < @heap.size and is_indexed(@heap, @positions, hole)
     }

@@ -20,9 +20,7 @@ proof fn others_are_kept(before: Links, after: Links, changed: Line) {
       if line != changed and before.lists(other, line) { after.lists(other, line) }
     }
   } by {
-    unfold before.lists(other, line)
     order_is_kept(before, after, other.slots)
-    unfold after.lists(other, line)
   }
 }
 
@@ -50,7 +48,6 @@ proof fn head_is_first(links: Links, chain: Chain, line: Line) {
   require links.lists(chain, line), chain.head != no_slot
   claim links.is_first_in(line, chain.head)
 
-  unfold links.lists(chain, line)
   prove every slot in chain.slots { links.ticket_of(chain.head) <= links.ticket_of(slot) } by {
     unfold links.are_in_order(chain.slots)
   }

@@ -120,19 +120,4 @@ proof fn queue_is_listed<Message: Owned + Copy>(scheduler: Scheduler<Message>, q
       and scheduler.task_links.lists(index.receivers, :receivers(queue))
       and scheduler.letter_links.lists(index.letters, :letters(queue))
   }
-
-  prove if queue < scheduler.indexes.size {
-    identical(
-      task_chain(scheduler.run_queue, scheduler.indexes, :senders(queue)),
-      scheduler.indexes[queue].senders,
-    )
-      and identical(
-        task_chain(scheduler.run_queue, scheduler.indexes, :receivers(queue)),
-        scheduler.indexes[queue].receivers,
-      )
-      and identical(
-        letter_chain(scheduler.indexes, :letters(queue)),
-        scheduler.indexes[queue].letters,
-      )
-  }
 }

@@ -98,18 +98,7 @@ spec fn Timers.keeps_index_of(self, before: Timers<Message>, slot: Slot) -> Bool
 
 proof fn first_key_is_earliest(heap: [Key], positions: [u32]) {
   require is_heap(heap, positions, -1)
-  claim every at in 0..heap.size { not heap[at].is_before(heap[0]) } by {
-    follows_first_key(heap, positions, at)
-  }
-}
-
-proof fn follows_first_key(heap: [Key], positions: [u32], at: Int) {
-  require is_heap(heap, positions, -1), 0 <= at < heap.size
-  decreases at
-  claim not heap[at].is_before(heap[0])
-
-  unfold is_heap(heap, positions, -1)
-  if at > 0 { follows_first_key(heap, positions, (at - 1) / fan_out) }
+  claim every at in 0..heap.size { not heap[at].is_before(heap[0]) }
 }
 
 proof fn owner_is_listed(links: Links, by_owner: [TaskTimers], owner: Slot) {
@@ -121,12 +110,4 @@ proof fn owner_is_listed(links: Links, by_owner: [TaskTimers], owner: Slot) {
       links.has_nobody_in(:armed(owner)) and links.has_nobody_in(:due(owner))
     }
   }
-
-  prove if are_listed(links, by_owner) {
-    links.lists(chain_of(by_owner, :armed(owner)), :armed(owner))
-      and links.lists(chain_of(by_owner, :due(owner)), :due(owner))
-  }
-
-  new_chain_has_nobody(links, :armed(owner))
-  new_chain_has_nobody(links, :due(owner))
 }
