@@ -6,13 +6,11 @@ pub module
 
 import bytes { Anywhere, Bytes }
 import ./calls
-import ./core/batch { Summary }
 import ./core/journal { Journal }
 import ./core/pauses
 import ./core/recovery
 import ./core/root { Heartbeat }
 import ./core/saver { Saver }
-import ./core/signature { Signature }
 import ./core/snapshot { State, World }
 import ./core/timeline { Timeline }
 import ./core/timers
@@ -53,6 +51,9 @@ pub unique type Kernel<Memory: Owned + Copy, Message: Owned + Copy> {
   claim @saver.is_in_order()
   claim @was_system_swapped or @saver.is_in_step_with(@world)
 
+  // Handles and requests get the number that the roots have for this boot.
+  claim @was_system_swapped or @world.system.scheduler.boot == @saver.journal.root.boot
+
   // A snapshot can only be captured between steps, when every task and message is in its line.
   claim @was_system_swapped or @world.is_at_rest()
 
@@ -71,7 +72,8 @@ pub fn Kernel.boot<Memory: Owned + Copy + Bytes<Anywhere>, Message: Owned + Copy
   var store = Journal.open(Heartbeat { totals: Totals { time: Timeline { wall: now } } })
   log = store.read_log() else {
     world = World<Memory, Message>.new(store.root.boot, now)
-    var kernel = Kernel.start(store, world, options, none, none)
+    saver = Saver.start(store, world, options, none)
+    var kernel = Kernel { world, saver, recovery: none }
     set_up(edit kernel)
     return kernel
   }
@@ -85,8 +87,6 @@ fn Kernel.carry_on<Memory: Owned + Copy + Bytes<Anywhere>, Message: Owned + Copy
   now: Moment,
   options: Options,
 ) -> Kernel<Memory, Message> fails BootError {
-  proved require store.is_idle() and not store.has_draft()
-
   // Every object is what the log adds up to, except that the calls to devices have been reset.
   claim if succeeds {
     snapshot.replay(State<Memory, Message> {}, log, 0, store.geometry.sector_size) is some(saved)
@@ -103,28 +103,8 @@ fn Kernel.carry_on<Memory: Owned + Copy + Bytes<Anywhere>, Message: Owned + Copy
     snapshot.restore<Memory, Message>(log, store.geometry.sector_size, boot) else fail :unreadable
   world.system.scheduler.set_time(store.root.heartbeat.totals.time.at(now))
   report = recovery.assess(world.system.scheduler, summary, store.root.heartbeat)
-  Kernel.start(store, world, options, summary, report)
-}
-
-fn Kernel.start<Memory: Owned + Copy + Bytes<Anywhere>, Message: Owned + Copy + Bytes<Anywhere>>(
-  take store: Journal,
-  take world: World<Memory, Message>,
-  options: Options,
-  restored: Summary?,
-  take recovery: Recovery<Message>?,
-) -> Kernel<Memory, Message> fails BootError {
-  proved require world.is_at_rest() and not world.was_thawed()
-  proved require store.is_idle() and not store.has_draft()
-
-  // No task runs until both roots have this boot's number, which is the one that its handles get.
-  proved require world.system.scheduler.boot == store.root.boot
-  claim if succeeds {
-    not result.saver.journal.needs_root() and result.saver.journal.root.boot == store.root.boot
-  }
-
-  store.record_boot(Heartbeat { totals: world.totals() })
-  signature = Signature.of<Memory, Message>()
-  Kernel { world, saver: Saver.new(store, options, signature, restored), recovery }
+  saver = Saver.start(store, world, options, summary)
+  Kernel { world, saver, recovery: report }
 }
 
 // Forgets every snapshot in the Storage, so that the next boot is a first one. No kernel may be

@@ -17,7 +17,9 @@ pub unique type System<Message: Owned + Copy> {
 
 // What every method keeps to, and so any step that only calls methods.
 internal spec fn System.is_used_properly_since(self, before: System<Message>) -> Bool {
-  @scheduler.has_same_snapshot(before.scheduler) and @scheduler.follows(before.scheduler)
+  @scheduler.boot == before.scheduler.boot
+    and @scheduler.has_same_snapshot(before.scheduler)
+    and @scheduler.follows(before.scheduler)
 }
 
 // The time that was given to `Kernel.run`.

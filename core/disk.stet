@@ -1,5 +1,5 @@
 // Makes the journal's calls to the Storage, and notes for proofs what a power cut could then leave.
-// Nothing here takes any room or time in a build.
+// The notes take no room or time in a build.
 //
 // The notes follow the rules in storage.stet, and every proof about outages assumes them.
 
@@ -37,7 +37,7 @@ pub spec fn Disk.is_steady(self, extent: Extent) -> Bool {
 
 // The storage has just been flushed, and these roots were read from it.
 pub fn Disk.found(sectors: Sectors, first: Root?, second: Root?) -> Disk {
-  proved require sectors >= root_copies
+  require sectors >= root_copies
 
   Disk {
     operation: proof_only(:idle),
@@ -48,7 +48,7 @@ pub fn Disk.found(sectors: Sectors, first: Root?, second: Root?) -> Disk {
 
 // Each of these returns whether its operation has started.
 pub fn Disk.write_root(edit self, spare: Int, root: Root) -> Bool {
-  proved require @operation is :idle and 0 <= spare < root_copies
+  require 0 <= spare < root_copies
   claim result == (Storage.write returned :started)
   claim before Storage.write(sector, bytes) { sector == spare and bytes == root.encode() }
 
@@ -60,8 +60,7 @@ pub fn Disk.write_root(edit self, spare: Int, root: Root) -> Bool {
 }
 
 pub fn Disk.write_log(edit self, first: Int, bytes: [u8], sector_size: Int) -> Bool {
-  proved require @operation is :idle and first >= root_copies
-  proved require sector_size > 0 and bytes.size % sector_size == 0
+  require first >= root_copies, sector_size > 0, bytes.size % sector_size == 0
   claim result == (Storage.write returned :started)
   claim before Storage.write(sector, written) { sector == first and written == bytes }
 
@@ -79,7 +78,6 @@ fn Disk.start_write(edit self, first: Int, count: Int, has_started: Bool) -> Boo
 }
 
 pub fn Disk.flush(edit self) -> Bool {
-  proved require @operation is :idle
   claim result == (Storage.flush returned :started)
 
   @start(proof_only(:flushing), Storage.flush() is :started)
@@ -91,7 +89,6 @@ fn Disk.start(edit self, operation: ProofOnly<Operation>, has_started: Bool) -> 
 }
 
 pub fn Disk.poll(edit self) -> Storage.poll {
-  proved require @operation is not :idle
   claim (result is :done) == (Storage.poll returned :done)
 
   status = Storage.poll()

@@ -205,13 +205,12 @@ pub fn Journal.read_log(self) -> List<u8>? fails BootError {
 
 // Makes this boot's number durable, so that no later boot has the same one.
 pub fn Journal.record_boot(edit self, heartbeat: Heartbeat) fails BootError {
-  proved require @is_idle() and not @has_draft()
   claim never uses Storage except [Disk.write_root, Disk.flush, Disk.poll]
   claim if succeeds { not @needs_root() and @root.log == old @root.log }
 
   {
     while @needs_root() {
-      invariant @is_idle() and @draft is none and @root.log == old @root.log
+      invariant @root.log == old @root.log
 
       @write_root(heartbeat)
       while not @poll() {
@@ -228,15 +227,13 @@ pub fn Journal.needs_root(self) -> Bool { @stale_copies > 0 }
 
 pub fn Journal.is_idle(self) -> Bool { @activity is :idle }
 
-pub spec fn Journal.has_draft(self) -> Bool { @draft is not none }
-
 pub spec fn Journal.is_drafting(self, is_full: Bool) -> Bool {
   @draft?.is_full == is_full and @activity is not :flushing_draft
 }
 
 // Whether the last draft that was begun is being flushed, or has been taken into the log.
 pub spec fn Journal.is_committing(self) -> Bool {
-  @is_draft_taken_in or (@has_draft() and @activity is :flushing_draft)
+  @is_draft_taken_in or (@draft is not none and @activity is :flushing_draft)
 }
 
 // Whether the last draft that was begun is in the log that every root names.

@@ -4,7 +4,7 @@ import bytes { Anywhere, Bytes }
 import ../storage { Storage }
 import ./batch { Summary }
 import ./disk { Disk }
-import ./journal { Journal, SaveError }
+import ./journal { BootError, Journal, SaveError }
 import ./pauses { Pauses }
 import ./root { Heartbeat }
 import ./signature { Signature }
@@ -83,13 +83,21 @@ pub spec fn Saver.is_in_order(self) -> Bool {
   }
 }
 
-// If the types have changed since the snapshot that was `restored`, the next one starts a new log.
-pub fn Saver.new(
+// Records the boot. If the types have changed since the snapshot that was `restored`, the next one
+// starts a new log.
+pub fn Saver.start<Memory: Owned + Copy + Bytes<Anywhere>, Message: Owned + Copy + Bytes<Anywhere>>(
   take journal: Journal,
+  world: World<Memory, Message>,
   options: Options,
-  take signature: Signature,
   restored: Summary?,
-) -> Saver {
+) -> Saver fails BootError {
+  // There's no kernel until both roots have this boot's number.
+  claim if succeeds {
+    not result.journal.needs_root() and result.journal.root.boot == journal.root.boot
+  }
+
+  journal.record_boot(Heartbeat { totals: world.totals() })
+  signature = Signature.of<Memory, Message>()
   last = restored?.number else 0
   Saver {
     next_heartbeat: journal.root.heartbeat.totals.time.age + options.heartbeat_every,
@@ -131,8 +139,7 @@ pub fn Saver.step<Memory: Owned + Copy + Bytes<Anywhere>, Message: Owned + Copy 
   edit self,
   edit world: World<Memory, Message>,
 ) -> SnapshotReport? fails SaveError {
-  proved require @is_in_order()
-  claim @is_in_order()
+  claim if (old self).is_in_order() { @is_in_order() }
   claim never uses Storage except [Disk.write_root, Disk.write_log, Disk.flush, Disk.poll]
   claim if (old self).is_in_step_with(old world) { @is_in_step_with(world) }
   claim identical(world.contents(), (old world).contents())
@@ -149,7 +156,7 @@ pub fn Saver.step<Memory: Owned + Copy + Bytes<Anywhere>, Message: Owned + Copy 
   claim if succeeds and result is some(report) {
     report.number == old @last_captured
       and @last_completed == report.number
-      and @journal.has_committed()
+      and (if (old self).is_in_order() { @journal.has_committed() })
       and if (old self).is_in_step_with(old world) { world.saved().is_same_as(world.captured()) }
   } else {
     @last_completed == old @last_completed
@@ -204,8 +211,10 @@ fn Saver.advance<Memory: Owned + Copy + Bytes<Anywhere>, Message: Owned + Copy +
   edit world: World<Memory, Message>,
   now: Duration,
 ) -> SnapshotReport? fails SaveError {
-  proved require @is_in_order()
-  claim if succeeds or @attempt is none or @journal.needs_root() { @is_in_order() }
+  claim if (old self).is_in_order() and (succeeds or @attempt is none or @journal.needs_root()) {
+    @is_in_order()
+  }
+
   claim if (old self).is_in_step_with(old world) { @is_in_step_with(world) }
   claim identical(world.contents(), (old world).contents())
   claim if (old world).is_at_rest() { world.is_at_rest() }
@@ -221,7 +230,7 @@ fn Saver.advance<Memory: Owned + Copy + Bytes<Anywhere>, Message: Owned + Copy +
   claim if succeeds and result is some(report) {
     report.number == old @last_captured
       and @last_completed == report.number
-      and @journal.has_committed()
+      and (if (old self).is_in_order() { @journal.has_committed() })
       and if (old self).is_in_step_with(old world) { world.saved().is_same_as(world.captured()) }
   } else {
     @last_completed == old @last_completed

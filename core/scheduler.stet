@@ -295,18 +295,17 @@ fn Scheduler.index_tasks(edit self) -> List<Slot> {
 
 fn Scheduler.reset_calls(edit self, callers: [Slot]) {
   spec saved = (old @tasks).contents()
+  spec are_callers = (every slot: Slot { callers.has(slot) == is_calling(value_at(saved, slot)) })
+    and every j in 0..callers.size {
+      every i in 0..j { callers[i] != callers[j] }
+    }
 
-  proved require every slot: Slot { callers.has(slot) == is_calling(@tasks.held_at(slot)) }
-  proved require every j in 0..callers.size {
-    every i in 0..j { callers[i] != callers[j] }
-  }
-
-  claim carry_on_from(@tasks.contents(), saved)
-  claim if (old self).are_lines_right() { @are_lines_right() }
+  claim if are_callers { carry_on_from(@tasks.contents(), saved) }
+  claim if are_callers and (old self).are_lines_right() { @are_lines_right() }
 
   for done, slot in callers {
-    invariant if (old self).are_lines_right() { @are_lines_right() }
-    invariant every other: Slot {
+    invariant if are_callers and (old self).are_lines_right() { @are_lines_right() }
+    invariant not are_callers or every other: Slot {
       if callers[..done].has(other) {
         is_reset(@tasks.held_at(other), value_at(saved, other))
       } else {

@@ -227,7 +227,7 @@ inline fn Table.touch(edit self, slot: Slot) {
 }
 
 fn Table.note_first_change(edit self, slot: Slot) {
-  proved require slot < @cells.size and @cells[slot].stamp != @epoch
+  require @cells[slot].stamp != @epoch
 
   if @owes(slot) {
     start = Clock.monotonic()
