@@ -112,3 +112,27 @@ test "an upgrade isn't given another kind of value than it takes" {
   _ = save(Fan { run_for: 90s })
   expect boot<FanV2, Int>() fails :unreadable
 }
+
+// Each of these is the start of a storage with one Fan, whose `run_for` is 90, as a release of the
+// kernel saved it. The first release didn't record the kinds of value.
+const without_kinds: [u8] = embed "golden/without_kinds.bin"
+const with_kinds: [u8] = embed "golden/with_kinds.bin"
+
+test "what the first release saved still boots, and is then saved with its kinds" {
+  Storage.medium[..without_kinds.size].copy_from(without_kinds)
+  var kernel = boot<Fan<Int>, Int>()
+  var found = 0
+  kernel.run(at(0s), (edit fan, _, edit _) => {
+    found = fan.run_for
+    :sleep
+  })
+
+  expect found == 90 and kernel.save_now().is_full
+  expect boot<Fan<Duration>, Int>() fails :unreadable
+}
+
+test "the kinds that an earlier release recorded are still understood" {
+  Storage.medium[..with_kinds.size].copy_from(with_kinds)
+  expect boot<Fan<Duration>, Int>() fails :unreadable
+  expect not boot<Fan<Int>, Int>().save_now().is_full
+}
