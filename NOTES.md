@@ -4,6 +4,7 @@
 - **Does "fires once" hold in the outside world, or in the tasks' own history?** We took the second. If a timer fires and the power fails again before the next snapshot, the tasks go back to before it fired, and it fires again. What a device did in between can't be taken back.
 - **What if the last completed snapshot has been damaged on the storage?** Booting fails and says so. It doesn't go back to an older one, since the spec promises the last.
 - **How exact must "work lost" be?** Nothing can be written once the power has gone, so it's the work up to the last heartbeat, and may be short by one heartbeat's worth.
+- **Which changes of type count as "other types"?** Those that would read a saved value as another kind, or not at all. Refusing every change would stop the boot after a harmless upgrade, so the rest are let through, as listed below.
 
 ## Rules that must always hold
 1. After an outage, every task, queue and timer is exactly as it was at the last completed snapshot.
@@ -21,6 +22,7 @@
 - Timers with the same deadline fire in the order they were started. One whose delay is zero or less fires in the next `run`.
 - An overdue repeating timer fires once, says how many periods went by, and stays in step with its first deadline.
 - Time without power counts toward timers. If the wall clock has gone back, no time is counted, and the outage's length is reported as unknown. If it jumps forward and the host doesn't call `clock_was_set`, that's taken for time that has passed.
+- `request_snapshot` never returns the number of a snapshot that's already being saved.
 - `clock_was_set` makes a heartbeat due at once. If the power fails before that's saved, a jump forward is taken for part of the outage.
 - An outage is taken to start at the last heartbeat. Overdue timers that didn't expire after that are listed separately.
 - A snapshot is started right after each boot. If the power fails before the very first is complete, the tasks are set up afresh and there's no report.
