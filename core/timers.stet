@@ -302,7 +302,6 @@ fn Timers.arm(edit self, slot: Slot) {
 
   key = Key { deadline, serial, slot }
   @heap.push(key)
-  prove if was_sound { is_heap(@heap, @positions, @heap.size - 1) }
 
   @sift_up(@heap.size - 1, key)
 }

@@ -48,7 +48,5 @@ proof fn head_is_first(links: Links, chain: Chain, line: Line) {
   require links.lists(chain, line), chain.head != no_slot
   claim links.is_first_in(line, chain.head)
 
-  prove every slot in chain.slots { links.ticket_of(chain.head) <= links.ticket_of(slot) } by {
-    unfold links.are_in_order(chain.slots)
-  }
+  prove every slot in chain.slots { links.ticket_of(chain.head) <= links.ticket_of(slot) }
 }
