@@ -124,3 +124,15 @@ test "work is safe once the snapshot that was asked for is complete, even if ano
   Storage.cut_power()
   expect boot(1h).memory(late) is not none
 }
+
+test "a flood of messages that has been dealt with doesn't stop snapshots" {
+  var kernel = boot(0s)
+  queue = kernel.add_queue("alarms", 5000)
+  for n in 0..5000 { expect kernel.try_send(queue, n) }
+  _ = kernel.spawn(Actor { script: List.filled(4999, Line.receive(queue)) })
+  kernel.run(at(0s), step, max_steps: 5000)
+  kernel.save_now()
+
+  Storage.cut_power()
+  expect boot(1h).queue_size(queue) == 1
+}
