@@ -1,4 +1,4 @@
-import outlive { Options, SnapshotReport }
+import outlive { Options, QueueId, SnapshotReport, TaskId }
 import ../storage { Storage }
 import ./scripts { Actor, Line, Stage, at, boot, new_flash, notes, step }
 
@@ -135,4 +135,44 @@ test "a flood of messages that has been dealt with doesn't stop snapshots" {
 
   Storage.cut_power()
   expect boot(1h).queue_size(queue) == 1
+}
+
+// Adds `count` tasks, each with a timer and a message, and ends all but the last.
+fn come_and_go(edit kernel: Stage, queue: QueueId, count: Int) -> TaskId {
+  for _ in 1..count {
+    _ = kernel.spawn(Actor { script: [:after(1h, 0), :send(queue, 0), :receive(queue)] })
+  }
+
+  last = kernel.spawn(Actor { script: [:after(1h, 0), :send(queue, 0), :sleep] })
+  kernel.run(at(0s), step, max_steps: 3 * count)
+  last
+}
+
+type Crowd = Int where 1 <= it <= 600
+type Few = Int where 0 <= it <= 20
+
+// Each round leaves a task, a timer and a message behind, in the highest slots that it used.
+test "the room that a snapshot needs depends on what's there, and not on what has come and gone" (
+  rounds: [(Crowd, Few); 3],
+  slice: Few,
+) {
+  var kernel = boot(0s, Options { objects_per_slice: 1 + slice * slice })
+  queue = kernel.add_queue("alarms", 9999)
+  var survivors = List<TaskId>()
+  for (count, saves) in rounds {
+    survivors.push(come_and_go(edit kernel, queue, count))
+    for _ in 0..saves { _ = kernel.save() }
+  }
+
+  for _ in 0..2 {
+    report = kernel.save_now()
+    if report.is_full {
+      expect report.objects == 1 + 4 * 3 and report.bytes <= 5 * 512
+    }
+  }
+
+  Storage.cut_power()
+  kernel = boot(2h)
+  expect kernel.queue_size(queue) == 3 and kernel.recovery?.expired_in_outage.size == 3
+  expect survivors.all(task => notes(kernel, task) == "started, sent")
 }
