@@ -9,7 +9,7 @@ import ./calls
 import ./core/journal { Journal }
 import ./core/pauses
 import ./core/recovery
-import ./core/root { Heartbeat }
+import ./core/root { Heartbeat, Root }
 import ./core/saver { Saver }
 import ./core/snapshot { State, World }
 import ./core/timeline { Timeline }
@@ -98,11 +98,11 @@ fn Kernel.carry_on<Memory: Owned + Copy + Bytes<Anywhere>, Message: Owned + Copy
     result.world.totals().time == store.root.heartbeat.totals.time.at(now)
   }
 
-  boot = store.root.boot
-  var (world, summary) =
-    snapshot.restore<Memory, Message>(log, store.geometry.sector_size, boot) else fail :unreadable
-  world.system.scheduler.set_time(store.root.heartbeat.totals.time.at(now))
-  report = recovery.assess(world.system.scheduler, summary, store.root.heartbeat)
+  Root { sector_size, boot, heartbeat, .. } = store.root
+  restored = snapshot.restore<Memory, Message>(log, sector_size, boot, heartbeat.totals.tickets)
+  var (world, summary) = restored else fail :unreadable
+  world.system.scheduler.set_time(heartbeat.totals.time.at(now))
+  report = recovery.assess(world.system.scheduler, summary, heartbeat)
   saver = Saver.start(store, world, options, summary)
   Kernel { world, saver, recovery: report }
 }

@@ -35,6 +35,8 @@ pub fn Batch.size(self) -> Int {
   @memories.size + @tasks.size + @queues.size + @letters.size + @timers.size
 }
 
+pub fn Batch.is_empty(self) -> Bool { @size() == 0 and @summary is none }
+
 // A snapshot's last batch is padded to the end of its sector.
 pub fn Batch.encode_to<Memory: Owned + Bytes<Anywhere>, Message: Owned + Bytes<Anywhere>>(
   self,

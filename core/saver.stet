@@ -264,7 +264,7 @@ fn Saver.advance<Memory: Owned + Copy + Bytes<Anywhere>, Message: Owned + Copy +
       copying = world.copying()
       batch = world.next_batch(@options.objects_per_slice, attempt.summary)
       if batch.summary is not none { attempt.stage = :written }
-      batch.encode_to(edit @buffer, @journal.geometry.sector_size)
+      if not batch.is_empty() { batch.encode_to(edit @buffer, @journal.geometry.sector_size) }
       attempt.report.objects += batch.size()
       attempt.report.copied = copying.count
       attempt.report.bytes += write_whole_sectors(edit @journal, edit @buffer)

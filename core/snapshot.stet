@@ -239,11 +239,12 @@ fn batch_at<Memory: Owned + Bytes<Anywhere>, Message: Owned + Bytes<Anywhere>>(
 
 // Returns the world as it was at the last snapshot in a log, with that snapshot's summary and the
 // log's signature. Returns none if the log can't be read as these types, or if its objects don't
-// fit together.
+// fit together. At most `tickets` had been given out by the time of that snapshot.
 pub fn restore<Memory: Owned + Copy + Bytes<Anywhere>, Message: Owned + Copy + Bytes<Anywhere>>(
   log: [u8],
   sector_size: Int,
   boot: Int,
+  tickets: Int,
 ) -> (World<Memory, Message>, Summary)? {
   claim if result is some((world, _)) {
     identical(replay(State<Memory, Message> {}, log, 0, sector_size), some(world.saved()))
@@ -268,8 +269,8 @@ pub fn restore<Memory: Owned + Copy + Bytes<Anywhere>, Message: Owned + Copy + B
     last = batch.summary
     if last?.signature is some(found) { signature = found }
 
-    // A log lists every slot at least once, so it has more bytes than any table has slots.
-    if not objects.apply(batch, max_slots: log.size) { return none }
+    // The log lists every queue, and each other object took a ticket when it was given its slot.
+    if not objects.apply(batch, max_slots: max(log.size, tickets)) { return none }
   }
 
   summary = Summary { ..try last, signature }
@@ -283,7 +284,7 @@ pub fn restore<Memory: Owned + Copy + Bytes<Anywhere>, Message: Owned + Copy + B
   (World { memories: Table.restore(memories), system: System { scheduler } }, summary)
 }
 
-fn Objects.apply(edit self, take batch: Batch<Memory, Message>, max_slots: Size) -> Bool {
+fn Objects.apply(edit self, take batch: Batch<Memory, Message>, max_slots: Int) -> Bool {
   claim if result { identical(@state(), (old self).state().with_batch(batch)) }
 
   put_entries(edit @memories, take batch.memories, max_slots)
@@ -296,7 +297,7 @@ fn Objects.apply(edit self, take batch: Batch<Memory, Message>, max_slots: Size)
 fn put_entries<T: Owned + Copy>(
   edit values: List<T?>,
   take entries: List<Entry<T>>,
-  max_slots: Size,
+  max_slots: Int,
 ) -> Bool {
   claim result == entries.all(entry => entry.slot < max_slots)
   claim if result { identical(values, with_entries(old values, entries)) }

@@ -84,6 +84,11 @@ pub type Table<T: Owned + Copy> {
       or (@cells[slot].stamp == @epoch - 1 and @pending.any(pending => pending == slot))
   }
 
+  // A full freeze starts from nothing, which is why it can leave out the vacant slots.
+  claim @full_end == 0 or every slot in 0..@cells.size {
+    value_at(@saved, slot) is none or identical(value_at(@saved, slot), value_at(@captured, slot))
+  }
+
   // Adding an object never overwrites another.
   claim every slot in @vacant { slot < @cells.size and @cells[slot].value is none }
   claim every j in 0..@vacant.size {
@@ -242,11 +247,12 @@ fn Table.note_first_change(edit self, slot: Slot) {
 
 // Whether a slot that hasn't changed in this epoch has yet to be read out.
 fn Table.owes(self, slot: Slot) -> Bool {
-  slot < @full_end or (not @pending.is_empty() and @cells[slot].stamp == @epoch - 1)
+  (slot < @full_end and @cells[slot].value is not none)
+    or (not @pending.is_empty() and @cells[slot].stamp == @epoch - 1)
 }
 
-// Fixes what `read_out` will give: every slot if `is_full`, and otherwise those that have changed
-// since the last freeze.
+// Fixes what `read_out` will give: every object if `is_full`, and otherwise the slots that have
+// changed since the last freeze.
 pub fn Table.freeze(edit self, is_full: Bool) {
   require not @is_frozen()
   claim identical(@captured, (old self).contents()) and identical(@contents(), @captured)
@@ -269,8 +275,8 @@ pub fn Table.is_frozen(self) -> Bool {
   @full_end > 0 or not @pending.is_empty() or not @copies.is_empty()
 }
 
-// Does one step of reading out, and returns a frozen slot unless the step found one that it already
-// has a copy of. Copies go first, so that their memory is given back soon.
+// Does one step of reading out, and returns a frozen slot unless the step found one that isn't
+// owed. Copies go first, so that their memory is given back soon.
 pub fn Table.read_out(edit self) -> Entry<T>? {
   claim identical(
     @saved,
@@ -283,10 +289,12 @@ pub fn Table.read_out(edit self) -> Entry<T>? {
     return entry
   }
 
+  is_full = @full_end > 0
   slot = try next_owed(edit @full_end, edit @pending)
   edit cell = @cells[slot]
   if cell.stamp == @epoch { return none }
   cell.stamp = unchanged
+  if is_full and cell.value is none { return none }
   entry = Entry { slot, value: cell.value }
   @saved = proof_only(with_entry(@saved, entry))
   entry
