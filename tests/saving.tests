@@ -176,3 +176,15 @@ test "the room that a snapshot needs depends on what's there, and not on what ha
   expect kernel.queue_size(queue) == 3 and kernel.recovery?.expired_in_outage.size == 3
   expect survivors.all(task => notes(kernel, task) == "started, sent")
 }
+
+test "`save_now` saves what's there now, even if the snapshot under way is too large" {
+  var kernel = boot(0s, Options { objects_per_slice: 1 })
+  _ = kernel.spawn(Actor { script: [:exit], notes: ["x".repeat(31 * 512)] })
+  expect kernel.save() is none
+  task = kernel.spawn(sleeper())
+  kernel.run(at(0s), step)
+  kernel.save_now()
+
+  Storage.cut_power()
+  expect notes(boot(1h), task) == "started"
+}
