@@ -224,6 +224,9 @@ pub fn Kernel.longest_pauses(self) -> Pauses { @saver.longest_pauses }
 pub fn Kernel.save_now<Memory: Owned + Copy + Bytes<Anywhere>, Message: Owned + Copy + Bytes<Anywhere>>(
   edit self,
 ) -> ignorable SnapshotReport fails SaveError uses Storage, Clock {
+  // Unless the storage fails, the outcome is that of a snapshot captured during this call.
+  claim if succeeds or fails SaveError.no_room { @saver.last_captured > old @saver.last_captured }
+
   number = @request_snapshot()
   loop {
     if @save() is some(report) and report.number >= number { return report }
