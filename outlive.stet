@@ -229,6 +229,13 @@ pub fn Kernel.save_now<Memory: Owned + Copy + Bytes<Anywhere>, Message: Owned + 
 
   number = @request_snapshot()
   loop {
-    if @save() is some(report) and report.number >= number { return report }
+    invariant @saver.last_captured >= number - 1
+
+    saved = @save() catch error {
+      if error is :storage_failed or @saver.last_captured >= number { fail error }
+      none
+    }
+
+    if saved is some(report) and report.number >= number { return report }
   }
 }
