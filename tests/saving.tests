@@ -1,4 +1,5 @@
 import outlive { Options, QueueId, SnapshotReport, TaskId }
+import tasks
 import ../storage { Storage }
 import ./scripts { Actor, Line, Stage, at, boot, new_flash, notes, step }
 
@@ -187,4 +188,16 @@ test "`save_now` saves what's there now, even if the snapshot under way is too l
 
   Storage.cut_power()
   expect notes(boot(1h), task) == "started"
+}
+
+test "a host that has been told to stop can still save" {
+  var kernel = boot(0s)
+  task = kernel.spawn(sleeper())
+  _ = tasks.within(1s, () => {
+    expect tasks.sleep(1h) is not :woke
+    expect kernel.save_now() succeeds
+  })
+
+  Storage.cut_power()
+  expect boot(1h).memory(task) is not none
 }
