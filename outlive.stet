@@ -220,7 +220,8 @@ pub fn Kernel.last_snapshot(self) -> Int { @saver.last_completed }
 // The longest pauses since this boot.
 pub fn Kernel.longest_pauses(self) -> Pauses { @saver.longest_pauses }
 
-// Returns once all that has happened so far is safe, as before a planned shutdown.
+// Returns once all that has happened so far is safe, as before a planned shutdown. If the caller
+// has been canceled, it has until 5 s after the cancel.
 pub fn Kernel.save_now<Memory: Owned + Copy + Bytes<Anywhere>, Message: Owned + Copy + Bytes<Anywhere>>(
   edit self,
 ) -> ignorable SnapshotReport fails SaveError uses Storage, Clock {
@@ -231,7 +232,7 @@ pub fn Kernel.save_now<Memory: Owned + Copy + Bytes<Anywhere>, Message: Owned + 
   loop {
     invariant @saver.last_captured >= number - 1
 
-    saved = @save() catch error {
+    saved = as_cleanup(() => @save()) catch error {
       if error is :storage_failed or @saver.last_captured >= number { fail error }
       none
     }
