@@ -201,3 +201,10 @@ test "a host that has been told to stop can still save" {
   Storage.cut_power()
   expect boot(1h).memory(task) is not none
 }
+
+test "with rare heartbeats, one failed write doesn't put snapshots off for long" {
+  var kernel = boot(0s, Options { snapshot_every: 10s, heartbeat_every: 24h })
+  Storage.failing.add(Storage.operations + 1)
+  expect kernel.save_now() fails :storage_failed
+  expect not keep_saving(edit kernel, 10s, 11s, 10ms).is_empty()
+}
