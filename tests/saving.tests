@@ -208,3 +208,24 @@ test "with rare heartbeats, one failed write doesn't put snapshots off for long"
   expect kernel.save_now() fails :storage_failed
   expect not keep_saving(edit kernel, 10s, 11s, 10ms).is_empty()
 }
+
+type Interval = Duration where 1ms <= it <= 999h
+
+// The storage takes no time here, and the host sleeps for as long as it's told that it can.
+test "whatever the options and the failures, no period goes by without a try at a snapshot" (
+  snapshot_every: Interval,
+  heartbeat_every: Interval,
+  failing: Set<u8>,
+) {
+  var kernel = boot(0s, Options { snapshot_every, heartbeat_every }), time = 0s, last_try = 0s
+  for later in failing { Storage.failing.add(Storage.operations + later) }
+  for _ in 0..400 {
+    kernel.run(at(time), step)
+    has_tried = (kernel.save() is not none) catch _ { true }
+    if has_tried { last_try = time }
+    time += kernel.idle_time()
+    expect time - last_try <= snapshot_every
+  }
+
+  expect failing.size > 20 or kernel.last_snapshot() > 0
+}
