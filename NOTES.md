@@ -27,7 +27,7 @@
 - An outage is taken to start at the last heartbeat. Overdue timers that didn't expire after that are listed separately.
 - A snapshot is started right after each boot. If the power fails before the very first is complete, the tasks are set up afresh and there's no report.
 - A snapshot whose root reached the storage just as the power failed counts as complete, though it was never reported.
-- When saving fails, the tasks keep running and the last snapshot is kept. The kernel tries again after one heartbeat if the storage failed, or at the next period if there was no room.
+- When saving fails, the tasks keep running and the last snapshot is kept. If the storage failed, the kernel tries again after one heartbeat or one snapshot period, whichever is shorter. If there was no room, it tries at the next period.
 - Storage that's damaged, holds something else, has shrunk below its snapshots or was saved with other types stops the boot, and isn't written to. `erase` starts afresh.
 - After `erase`, boots are numbered from 1 again, so the host has to drop any ids and handles from before it.
 - If the first root's sector is blank and the second has no good root, that's taken for a first boot that was cut short, and the tasks are set up afresh.

@@ -16,8 +16,8 @@ pub type SliceSize = Int where 1 <= it <= 1 << 56
 pub data Options {
   // An outage loses up to about this much work, plus the time that a snapshot takes to save.
   snapshot_every: Period = 10s,
-  // How often the kernel notes that it's still running, so that it can later say what was lost. It
-  // also waits this long after the storage has failed.
+  // How often the kernel notes that it's still running, so that it can later say what was lost.
+  // After the storage has failed, it waits for the shorter of these two periods.
   heartbeat_every: Period = 1s,
   // The most objects that one call of `save` writes. A smaller number makes shorter pauses.
   objects_per_slice: SliceSize = 256,
@@ -177,7 +177,7 @@ pub fn Saver.step<Memory: Owned + Copy + Bytes<Anywhere>, Message: Owned + Copy 
     }
 
     if error is :storage_failed {
-      @retry_at = now + @options.heartbeat_every
+      @retry_at = now + min(@options.heartbeat_every, @options.snapshot_every)
       @is_snapshot_requested = true
     }
 
