@@ -119,3 +119,17 @@ test "each kind of pause is measured, and is still known after an outage"
   Storage.cut_power()
   expect recovery(boot(1h)).pauses == report.pauses
 }
+
+test "a boot that fails partway doesn't use up the report of the outage" {
+  var kernel = boot(0s)
+  _ = kernel.spawn(Actor { script: [:after(1m, 1), :sleep, :sleep] })
+  for time in [0s, 3s] { run_and_save(edit kernel, time) }
+
+  // A boot flushes, and then writes and flushes each root.
+  Storage.cut_power()
+  Storage.failing.add(Storage.operations + each(1..=5))
+  expect boot(1h) fails :storage_failed
+  report = recovery(boot(2h))
+  expect report.lost.time == 3s and report.outage == 2h - 3s
+  expect summarize(report.expired_in_outage) == [(1, 2h - 1m, 1)]
+}
