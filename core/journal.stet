@@ -208,6 +208,11 @@ pub fn Journal.record_boot(edit self, heartbeat: Heartbeat) fails BootError {
   claim never uses Storage except [Disk.write_root, Disk.flush, Disk.poll]
   claim if succeeds { not @needs_root() and @root.log == old @root.log }
 
+  // However it ends, the next boot finds the same snapshot, and has the same outage to report.
+  claim before Disk.write_root(_, _, written) {
+    written.log == old @root.log and written.heartbeat == old @root.heartbeat
+  }
+
   {
     while @needs_root() {
       invariant @root.log == old @root.log
