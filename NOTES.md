@@ -25,6 +25,7 @@
 - `request_snapshot` never returns the number of a snapshot that's already being saved.
 - `clock_was_set` makes a heartbeat due at once. If the power fails before that's saved, a jump forward is taken for part of the outage.
 - An outage is taken to start at the last heartbeat. Overdue timers that didn't expire after that are listed separately.
+- A heartbeat is due at once after an outage. If the boot fails, or the power does before that's saved, the next boot reports the two outages as one. So a report may be repeated, but a failed boot never uses it up.
 - A snapshot is started right after each boot. If the power fails before the very first is complete, the tasks are set up afresh and there's no report.
 - A snapshot whose root reached the storage just as the power failed counts as complete, though it was never reported.
 - When saving fails, the tasks keep running and the last snapshot is kept. If the storage failed, the kernel tries again after one heartbeat or one snapshot period, whichever is shorter. If there was no room, it tries at the next period.

@@ -9,12 +9,11 @@ import ./calls
 import ./core/journal { Journal }
 import ./core/pauses
 import ./core/recovery
-import ./core/root { Heartbeat, Root }
+import ./core/root { Root }
 import ./core/saver { Saver }
 import ./core/snapshot { State, World }
 import ./core/timeline { Timeline }
 import ./core/timers
-import ./core/totals { Totals }
 import ./storage { Storage }
 import ./system_calls
 
@@ -69,10 +68,10 @@ pub fn Kernel.boot<Memory: Owned + Copy + Bytes<Anywhere>, Message: Owned + Copy
   set_up: fn(edit Kernel<Memory, Message>),
   options: Options = Options {},
 ) -> Kernel<Memory, Message> fails BootError uses Clock, Storage {
-  var store = Journal.open(Heartbeat { totals: Totals { time: Timeline { wall: now } } })
+  var store = Journal.open()
   log = store.read_log() else {
     world = World<Memory, Message>.new(store.root.boot, now)
-    saver = Saver.start(store, world, options, none)
+    saver = Saver.start<Memory, Message>(store, options, none)
     var kernel = Kernel { world, saver, recovery: none }
     set_up(edit kernel)
     return kernel
@@ -103,7 +102,7 @@ fn Kernel.carry_on<Memory: Owned + Copy + Bytes<Anywhere>, Message: Owned + Copy
   var (world, summary) = restored else fail :unreadable
   world.system.scheduler.set_time(heartbeat.totals.time.at(now))
   report = recovery.assess(world.system.scheduler, summary, heartbeat)
-  saver = Saver.start(store, world, options, summary)
+  saver = Saver.start<Memory, Message>(store, options, summary)
   Kernel { world, saver, recovery: report }
 }
 

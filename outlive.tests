@@ -146,8 +146,7 @@ fn Trial.restart(edit self, medium: [u8]) {
   @model.restart(heartbeat, wall)
   @tasks.truncate(@model.tasks.size)
   @old_requests.append(replace(edit @requests, []))
-  @heartbeats.clear()
-  @note_saves()
+  @heartbeats = Map.of_pairs([(@kernel.saver.journal.root.sequence, heartbeat)])
   @compare_report(report, heartbeat)
 }
 
@@ -206,6 +205,11 @@ fn run_trial(seed: Int, sectors: u16) -> Trial {
     }
 
     roots = copy flash.medium[..2 * 512]
+    if choice == 2 {
+      flash.failing.add(flash.operations + 1 + trial.rng.below(5))
+      with Storage = edit flash { expect boot(99h) fails :storage_failed }
+    }
+
     with Storage = edit flash {
       match choice {
         1 | 2 => trial.restart(roots)

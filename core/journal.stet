@@ -139,7 +139,7 @@ pub proof fn next_boot_follows_on(earlier: Journal, later: Journal) {
 }
 
 // Finds the newest root, for a new boot. It writes nothing.
-pub fn Journal.open(blank_heartbeat: Heartbeat) -> Journal fails BootError {
+pub fn Journal.open() -> Journal fails BootError {
   claim if succeeds { result.is_just_opened() }
   claim before read_sector(_, _) { flush_now returned true }
   claim never uses Storage.write
@@ -162,9 +162,7 @@ pub fn Journal.open(blank_heartbeat: Heartbeat) -> Journal fails BootError {
 
   // The first boot writes copy 1 first, so copy 0 is blank until there's a good root.
   if not is_blank(sectors[0] else fail :storage_failed) { fail :not_recognized }
-  sector_size = geometry.sector_size
-  root = Root { sequence: 0, sector_size, boot: 1, log: none, heartbeat: blank_heartbeat }
-  Journal { geometry, root, spare: 1, disk }
+  Journal { geometry, root: Root.first(geometry.sector_size), spare: 1, disk }
 }
 
 fn is_newer(root: Root?, other: Root?) -> Bool {
@@ -204,7 +202,7 @@ pub fn Journal.read_log(self) -> List<u8>? fails BootError {
 }
 
 // Makes this boot's number durable, so that no later boot has the same one.
-pub fn Journal.record_boot(edit self, heartbeat: Heartbeat) fails BootError {
+pub fn Journal.record_boot(edit self) fails BootError {
   claim never uses Storage except [Disk.write_root, Disk.flush, Disk.poll]
   claim if succeeds { not @needs_root() and @root.log == old @root.log }
 
@@ -213,9 +211,10 @@ pub fn Journal.record_boot(edit self, heartbeat: Heartbeat) fails BootError {
     written.log == old @root.log and written.heartbeat == old @root.heartbeat
   }
 
+  heartbeat = @root.heartbeat
   {
     while @needs_root() {
-      invariant @root.log == old @root.log
+      invariant @root.log == old @root.log and @root.heartbeat == heartbeat
 
       @write_root(heartbeat)
       while not @poll() {

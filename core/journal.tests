@@ -6,8 +6,8 @@ const geometry = Geometry { sector_size: 512, sectors: 12 }
 const heartbeat = Heartbeat { totals: Totals { time: Timeline { wall: Moment.epoch() } } }
 
 fn boot() -> Journal {
-  var journal = Journal.open(heartbeat)
-  journal.record_boot(heartbeat)
+  var journal = Journal.open()
+  journal.record_boot()
   journal
 }
 
@@ -89,7 +89,7 @@ test "one bad root loses nothing" {
 test "a damaged log is refused" {
   var flash = flash_with_snapshot()
   flash.medium[3 * 512 + 7] ^= 1
-  with Storage = edit flash { expect Journal.open(heartbeat).read_log() fails :damaged }
+  with Storage = edit flash { expect Journal.open().read_log() fails :damaged }
 }
 
 test "storage with no good root isn't used until it has been erased" {

@@ -6,6 +6,7 @@ import crc
 import ../storage { SectorSize }
 import ./layout { Extent }
 import ./pauses { Pauses }
+import ./timeline { Timeline }
 import ./totals { Totals }
 
 // `base_size` is how many sectors the full snapshot at the start of the log takes.
@@ -24,6 +25,12 @@ pub data Root {
 }
 
 Root is Bytes
+
+// Nothing reads the heartbeat of a root that has no log.
+pub fn Root.first(sector_size: SectorSize) -> Root {
+  heartbeat = Heartbeat { totals: Totals { time: Timeline { wall: Moment.epoch() } } }
+  Root { sequence: 0, sector_size, boot: 1, log: none, heartbeat }
+}
 
 // A root has the magic, then a checksum of the rest, then the record, and then zeros. It takes the
 // same room in a sector of any size, so that it's still recognized if that size is wrong.

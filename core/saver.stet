@@ -87,7 +87,6 @@ pub spec fn Saver.is_in_order(self) -> Bool {
 // starts a new log.
 pub fn Saver.start<Memory: Owned + Copy + Bytes<Anywhere>, Message: Owned + Copy + Bytes<Anywhere>>(
   take journal: Journal,
-  world: World<Memory, Message>,
   options: Options,
   restored: Summary?,
 ) -> Saver fails BootError {
@@ -96,11 +95,14 @@ pub fn Saver.start<Memory: Owned + Copy + Bytes<Anywhere>, Message: Owned + Copy
     not result.journal.needs_root() and result.journal.root.boot == journal.root.boot
   }
 
-  journal.record_boot(Heartbeat { totals: world.totals() })
+  claim if succeeds { result.is_in_order() }
+
+  journal.record_boot()
   signature = Signature.of<Memory, Message>()
   last = restored?.number else 0
   Saver {
-    next_heartbeat: journal.root.heartbeat.totals.time.age + options.heartbeat_every,
+    // Until there's a new heartbeat, another boot would report the same outage.
+    next_heartbeat: if restored is none { options.heartbeat_every } else { 0s },
     must_be_full: restored?.signature != signature,
     journal,
     options,

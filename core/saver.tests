@@ -7,8 +7,8 @@ test "however large a snapshot is, no step writes more than a slice of it" {
   var world = World<Int, Int>.new(1, Moment.epoch())
   for n in 0..1500 { _ = world.system.scheduler.spawn(world.memories.add(n)) }
   objects_per_slice = each(7, 256)
-  journal = Journal.open(Heartbeat { totals: world.totals() })
-  var saver = Saver.start(journal, world, Options { objects_per_slice }, none), written = 0
+  var saver = Saver.start<Int, Int>(Journal.open(), Options { objects_per_slice }, none)
+  var written = 0
 
   while saver.step(edit world) is none {
     so_far = saver.attempt?.report.objects else 0

@@ -32,11 +32,14 @@ test "the report has the outage, the work up to the last heartbeat, and the call
   for time in [0s, 1s, 2s, 3s, 3.5s] { run_and_save(edit kernel, time) }
 
   Storage.cut_power()
-  report = recovery(boot(1h))
+  kernel = boot(1h)
+  report = recovery(kernel)
   expect report.snapshot == 1 and report.outage == 1h - 3s and report.reset_tasks == [caller]
   expect report.lost == LostWork { time: 3s, steps: 6, messages: 3 }
 
-  // A second outage doesn't count the same work again, or the first outage as work.
+  // Once a heartbeat has been written and flushed, a second outage doesn't count the same work
+  // again, or the first outage as work.
+  for _ in 0..3 { _ = kernel.save() }
   Storage.cut_power()
   expect recovery(boot(3h)).lost == LostWork { time: 0s, steps: 0, messages: 0 }
 }
