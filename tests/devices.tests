@@ -44,3 +44,16 @@ test "an answer only ever wakes a task that's calling, even if it's from before 
   kernel.run(at(0s), step)
   expect notes(kernel, task) == "started"
 }
+
+test "an answer to a call from before an erase isn't taken for the answer to a new one" {
+  var kernel = boot(0s)
+  _ = kernel.spawn(Actor { script: [:open(4), :call(1)] })
+  kernel.run(at(0s), step)
+  request = next_request(edit kernel)
+
+  outlive.erase()
+  kernel = boot(0s)
+  _ = kernel.spawn(Actor { script: [:open(5), :call(2)] })
+  kernel.run(at(0s), step)
+  expect not kernel.reply(request.id, 10)
+}
