@@ -30,7 +30,7 @@
 - A snapshot whose root reached the storage just as the power failed counts as complete, though it was never reported.
 - When saving fails, the tasks keep running and the last snapshot is kept. If the storage failed, the kernel tries again after one heartbeat or one snapshot period, whichever is shorter. If there was no room, it tries at the next period.
 - Storage that's damaged, holds something else, has shrunk below its snapshots or was saved with other types stops the boot, and isn't written to. `erase` starts afresh.
-- After `erase`, boots are numbered from 1 again, so the host has to drop any ids and handles from before it.
+- Boot numbers go on through `erase`, so a handle or a request from before it is still refused. They only start again if neither root can be read, and then the host has to drop any that it holds.
 - If the first root's sector is blank and the second has no good root, that's taken for a first boot that was cut short, and the tasks are set up afresh.
 - A type is known by the names of its fields and cases and the kinds of value in them, and not by its own name. So an Int that has become a Duration stops the boot, but one that has become a `distinct Int`, or now counts other units, isn't noticed.
 - A change of types that leaves each saved value as it was does boot: a new field with a default, a new case, a wider number, or a value that's now optional. So does a record with a new `version` and an `upgrade`, if the memory's or message's line says `is_saved = true`.

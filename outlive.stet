@@ -107,7 +107,7 @@ fn Kernel.carry_on<Memory: Owned + Copy + Bytes<Anywhere>, Message: Owned + Copy
 }
 
 // Forgets every snapshot in the Storage, so that the next boot is a first one. No kernel may be
-// using it. Boots are numbered from 1 again, so drop any ids and handles that you still hold.
+// using it. If it fails, the snapshots are either all there or all forgotten.
 pub fn erase() fails BootError uses Storage { journal.erase() }
 
 // Adds a task, whose first event is `:started`.

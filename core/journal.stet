@@ -144,12 +144,7 @@ pub fn Journal.open() -> Journal fails BootError {
   claim before read_sector(_, _) { flush_now returned true }
   claim never uses Storage.write
 
-  geometry = Storage.geometry()
-  if geometry.sectors < min_sectors { fail :too_small }
-
-  // If the program was restarted without losing power, what it wrote last may not be durable yet.
-  if not flush_now() { fail :storage_failed }
-
+  geometry = settle_storage()
   sectors = [read_sector(geometry, 0), read_sector(geometry, 1)]
   roots = sectors.map(sector => Root.decode(try sector))
   disk = Disk.found(geometry.sectors, roots[0], roots[1])
@@ -163,6 +158,14 @@ pub fn Journal.open() -> Journal fails BootError {
   // The first boot writes copy 1 first, so copy 0 is blank until there's a good root.
   if not is_blank(sectors[0] else fail :storage_failed) { fail :not_recognized }
   Journal { geometry, root: Root.first(geometry.sector_size), spare: 1, disk }
+}
+
+// If the program was restarted without losing power, what it wrote last may not be durable yet.
+fn settle_storage() -> Geometry fails BootError {
+  geometry = Storage.geometry()
+  if geometry.sectors < min_sectors { fail :too_small }
+  if not flush_now() { fail :storage_failed }
+  geometry
 }
 
 fn is_newer(root: Root?, other: Root?) -> Bool {
@@ -358,11 +361,18 @@ fn Draft.added_to(self, in_use: Log?) -> Log {
   }
 }
 
-// Blanks both roots, which forgets every snapshot.
+// Forgets every snapshot, by writing roots that name no log. They keep the last boot's number, if a
+// root that has it can be read.
 pub fn erase() fails BootError {
-  geometry = Storage.geometry()
-  if geometry.sectors < min_sectors { fail :too_small }
-  zeros = List.filled(root_copies * geometry.sector_size, u8(0))
-  is_erased = Storage.write(0, zeros) is :started and wait_for_storage() and flush_now()
-  if not is_erased { fail :storage_failed }
+  geometry = settle_storage()
+  roots = [0, 1].map(sector => Root.decode(try read_sector(geometry, sector)))
+  disk = Disk.found(geometry.sectors, roots[0], roots[1])
+  newest = if is_newer(roots[1], roots[0]) { 1 } else { 0 }
+  var root = Root.first(geometry.sector_size)
+  if roots[newest] is some(last) {
+    root = Root { ..root, sequence: last.sequence, boot: last.boot }
+  }
+
+  var journal = Journal { geometry, root, spare: 1 - newest, disk }
+  journal.record_boot()
 }

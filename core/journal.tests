@@ -102,6 +102,16 @@ test "storage with no good root isn't used until it has been erased" {
   }
 }
 
+test "an erase that fails leaves the log whole, or else forgotten" {
+  var flash = flash_with_snapshot(seed: each(0..8))
+  flash.failing.add(flash.operations + each(1..=5))
+  with Storage = edit flash {
+    expect erase() fails :storage_failed
+    log = boot().read_log()
+    expect log is none or log == sector_of(1) + sector_of(1)
+  }
+}
+
 test "a first boot that fails can be tried again" {
   var flash = SimulatedStorage.new(geometry, seed: each(0..8))
   flash.failing.add(each(1..=5))

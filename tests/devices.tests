@@ -30,13 +30,13 @@ test "a second answer isn't taken for the answer to the next call" {
   expect not kernel.reply(request.id, 12) and notes(kernel, task) == "started, reply 10"
 }
 
-test "an answer only ever wakes a task that's calling, even if it's from before an erase" {
+test "an answer only ever wakes a task that's calling, even if the boots' numbers start again" {
   var kernel = boot(0s)
   _ = kernel.spawn(Actor { script: [:open(4), :call(1)] })
   kernel.run(at(0s), step)
   request = next_request(edit kernel)
 
-  outlive.erase()
+  Storage.medium.fill(0xff)
   kernel = boot(0s)
   task = kernel.spawn(Actor { script: [:sleep, :sleep] })
   kernel.run(at(0s), step)
