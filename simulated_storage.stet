@@ -18,6 +18,8 @@ pub type SimulatedStorage {
   pub readonly operations: Int = 0,
   // The writes and flushes that are to fail, by their numbers. The first is 1.
   pub failing: Set<Int> = Set(),
+  // The sectors that can't be read until they've been written again.
+  pub unreadable: Set<Int> = Set(),
   unflushed: Map<Int, List<u8>> = Map(),
   operation: Operation? = none,
   rng: random.Rng,
@@ -67,6 +69,7 @@ pub SimulatedStorage is Storage {
   fn read(edit self, sector: Int, edit into: [u8]) -> Storage.read {
     size = @geometry.sector_size
     count = @check_access(sector, into.size)
+    if @unreadable.any(bad => sector <= bad < sector + count) { return :failed }
     into.copy_from(@medium[sector * size..(sector + count) * size])
     for written, bytes in @unflushed {
       index = written - sector
@@ -80,6 +83,7 @@ pub SimulatedStorage is Storage {
     size = @geometry.sector_size
     for index in 0..@check_access(sector, bytes.size) {
       @unflushed[sector + index] = copy bytes[index * size..(index + 1) * size]
+      _ = @unreadable.swap_remove(sector + index)
     }
 
     @start(is_flush: false)

@@ -36,3 +36,13 @@ test "an operation can be slow, and then fail" {
     expect Storage.flush() is :started and Storage.poll() is :busy and Storage.poll() is :failed
   }
 }
+
+test "a sector can be unreadable until it's written" {
+  var flash = SimulatedStorage.new(geometry), sectors = [u8(0); 1024]
+  flash.unreadable.add(2)
+  with Storage = edit flash {
+    expect Storage.read(0, edit sectors) is :done and Storage.read(1, edit sectors) is :failed
+    write_sevens(2)
+    expect Storage.read(1, edit sectors) is :done
+  }
+}
