@@ -95,3 +95,16 @@ test "a snapshot of other types is refused, and left as it was" {
   expect outlive.Kernel<Int, Int>.boot(at(0s), (edit _) => {}) fails :unreadable
   expect boot(0s).memory(task) is not none
 }
+
+// On flash, a write that's cut short can leave its sector blank.
+test "one blank root and one failed read aren't taken for a first boot" {
+  var kernel = boot(0s)
+  task = kernel.spawn(Actor { script: [] })
+  kernel.save_now()
+
+  Storage.medium[..512].fill(0xff)
+  Storage.unreadable.add(1)
+  expect boot(1h) fails :storage_failed
+  Storage.unreadable.clear()
+  expect boot(1h).memory(task) is not none
+}
