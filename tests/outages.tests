@@ -108,3 +108,37 @@ test "one blank root and one failed read aren't taken for a first boot" {
   Storage.unreadable.clear()
   expect boot(1h).memory(task) is not none
 }
+
+type Harm = intact | zeroed | wiped | garbled | unreadable
+
+test "whatever becomes of the roots, a boot carries on or else says why not and writes nothing" {
+  var kernel = boot(0s)
+  task = kernel.spawn(Actor { script: [] })
+  for _ in 0..each(1..=3) { kernel.save_now() }
+
+  harms = [each(Harm.all), each(Harm.all)]
+  for sector, harm in harms {
+    match harm {
+      :intact => {}
+      :zeroed => Storage.medium[sector * 512..(sector + 1) * 512].fill(0)
+      :wiped => Storage.medium[sector * 512..(sector + 1) * 512].fill(0xff)
+      :garbled => Storage.medium[sector * 512 + 20] ^= 1
+      :unreadable => Storage.unreadable.add(sector)
+    }
+  }
+
+  if harms.has(:intact) {
+    expect boot(1h).memory(task) is not none
+    return
+  }
+
+  // A host may erase what isn't recognized, so that's never said of a root that wasn't read.
+  writes = Storage.write.calls.size
+  if harms.has(:unreadable) {
+    expect boot(1h) fails :storage_failed
+  } else {
+    expect boot(1h) fails :not_recognized
+  }
+
+  expect Storage.write.calls.size == writes
+}
