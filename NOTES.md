@@ -31,7 +31,7 @@
 - When saving fails, the tasks keep running and the last snapshot is kept. If the storage failed, the kernel tries again after one heartbeat or one snapshot period, whichever is shorter. If there was no room, it tries at the next period.
 - Storage that's damaged, holds something else, has shrunk below its snapshots or was saved with other types stops the boot, and isn't written to. `erase` starts afresh.
 - Boot numbers go on through `erase`, so a handle or a request from before it is still refused. They only start again if neither root can be read, and then the host has to drop any that it holds.
-- If the first root's sector is blank and the second has no good root, that's taken for a first boot that was cut short, and the tasks are set up afresh.
+- With no good root, the tasks are only set up afresh if sectors 0 and 2 are both blank, as they are until a first boot has got going. Otherwise the boot fails, with `:storage_failed` if a root couldn't be read. So used storage that an earlier release erased, and never booted, has to be erased again.
 - A type is known by the names of its fields and cases and the kinds of value in them, and not by its own name. So an Int that has become a Duration stops the boot, but one that has become a `distinct Int`, or now counts other units, isn't noticed.
 - A change of types that leaves each saved value as it was does boot: a new field with a default, a new case, a wider number, or a value that's now optional. So does a record with a new `version` and an `upgrade`, if the memory's or message's line says `is_saved = true`.
 - Snapshots from before the kernel recorded kinds of value boot without that check. The first snapshot after such a boot, or after a change of kinds, is full.

@@ -155,8 +155,10 @@ pub fn Journal.open() -> Journal fails BootError {
     return Journal { geometry, root: Root { ..root, boot: root.boot + 1 }, spare: 1 - newest, disk }
   }
 
-  // The first boot writes copy 1 first, so copy 0 is blank until there's a good root.
-  if not is_blank(sectors[0] else fail :storage_failed) { fail :not_recognized }
+  if not is_unused(geometry, sectors[0] else fail :storage_failed) {
+    fail if sectors[1] is none { BootError.storage_failed } else { BootError.not_recognized }
+  }
+
   Journal { geometry, root: Root.first(geometry.sector_size), spare: 1, disk }
 }
 
@@ -166,6 +168,12 @@ fn settle_storage() -> Geometry fails BootError {
   if geometry.sectors < min_sectors { fail :too_small }
   if not flush_now() { fail :storage_failed }
   geometry
+}
+
+// The first boot writes copy 1 of the root first, so an outage may have left anything there. But
+// copy 0 is blank until there's a good root, and so is the sector where the first log starts.
+fn is_unused(geometry: Geometry, first_root: [u8]) -> Bool fails BootError {
+  is_blank(first_root) and is_blank(read_sector(geometry, root_copies) else fail :storage_failed)
 }
 
 fn is_newer(root: Root?, other: Root?) -> Bool {

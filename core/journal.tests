@@ -121,6 +121,12 @@ test "a first boot that fails can be tried again" {
   }
 }
 
+test "a first boot can be tried again even if it left its root unreadable" {
+  var flash = SimulatedStorage.new(geometry)
+  flash.unreadable.add(1)
+  with Storage = edit flash { expect boot().read_log() is none }
+}
+
 test "a draft that outgrows its half is refused" {
   var flash = flash_with_snapshot()
   with Storage = edit flash {
