@@ -164,6 +164,8 @@ pub fn Kernel.idle_time(self) -> Duration {
 // Says that the wall clock has been corrected to `now`, so that the jump isn't taken for time that
 // has passed.
 pub fn Kernel.clock_was_set(edit self, now: Moment) {
+  claim @world.totals().time == Timeline { age: (old self).world.totals().time.age, wall: now }
+
   @world.system.scheduler.set_time(Timeline { ..@world.totals().time, wall: now })
 
   // Until a heartbeat has the new time, a boot would count the jump as part of the outage.

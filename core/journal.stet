@@ -198,6 +198,8 @@ fn wait_for_storage() -> Bool {
 
 // Returns the bytes of the completed snapshots, or none if there aren't any.
 pub fn Journal.read_log(self) -> List<u8>? fails BootError {
+  claim if succeeds { (result is none) == (@root.log is none) }
+
   // It reads just what the root covers, so it never sees a draft.
   claim before Storage.read(sector, into) {
     @root.log is some(named)

@@ -8,7 +8,7 @@ import ./journal { BootError, Journal, SaveError }
 import ./pauses { Pauses }
 import ./root { Heartbeat }
 import ./signature { Signature }
-import ./snapshot { World }
+import ./snapshot { State, World }
 import ./timers { Period }
 
 pub type SliceSize = Int where 1 <= it <= 1 << 56
@@ -290,6 +290,12 @@ fn Saver.capture<Memory: Owned + Copy, Message: Owned + Copy>(
   edit world: World<Memory, Message>,
   now: Duration,
 ) {
+  // The batches are added up from nothing just when they go in a new log, as a boot will add them.
+  claim identical(
+    world.saved(),
+    if @journal.is_drafting(true) { State<Memory, Message> {} } else { (old world).saved() },
+  )
+
   // Starting a new log once the changes outweigh its base keeps the time to boot in proportion.
   is_log_long = @journal.root.log.map(log => log.extent.size() >= 2 * log.base_size) else true
   is_full = @must_be_full or is_log_long

@@ -624,6 +624,8 @@ pub fn Scheduler.advance(edit self, now: Moment) {
   claim if (old self).is_valid() { @accounts_for(old self, none, none) }
   claim @follows(old self)
 
+  claim @totals.time == (old @totals.time).at(now)
+
   // Afterward, no task is still waiting for a timer whose deadline has come.
   claim if (old self).is_valid() {
     every slot: Slot {

@@ -100,6 +100,15 @@ test "a root that can't be read is made up for by the other, but isn't taken for
   expect boot(0s).last_snapshot() == 1
 }
 
+test "a snapshot that can't be read just now stops the boot, and isn't taken for none" {
+  var kernel = boot(0s)
+  kernel.save_now()
+  Storage.unreadable.add(2)
+  expect boot(0s) fails :storage_failed
+  Storage.unreadable.clear()
+  expect boot(0s).last_snapshot() == 1
+}
+
 test "a damaged snapshot stops the boot until the storage is erased" {
   var kernel = boot(0s)
   kernel.save_now()
