@@ -30,3 +30,18 @@ test "a file that holds something else is left alone" {
   with Storage = open() { expect boot(0s) fails :not_recognized }
   expect io.read_text("tasks") == "Call the dentist"
 }
+
+test "a snapshot is safe even if the disk failed when the file first grew to hold one" {
+  var kernel = with Storage = open() { boot(0s) }
+  _ = kernel.spawn(Actor { script: [] })
+  with Storage = open() {
+    Disk.failing_syncs = 1
+    expect kernel.save_now() fails :storage_failed
+  }
+
+  kernel = with Storage = open() { boot(0s) }
+  task = kernel.spawn(Actor { script: [] })
+  with Storage = open() { kernel.save_now() }
+  Disk.restart(0)
+  with Storage = open() { expect boot(1h).memory(task) is not none }
+}
