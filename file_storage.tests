@@ -45,3 +45,42 @@ test "a snapshot is safe even if the disk failed when the file first grew to hol
   Disk.restart(0)
   with Storage = open() { expect boot(1h).memory(task) is not none }
 }
+
+test "however the disk failed before, what's reported once the file is opened again is safe" {
+  simulate(() => {
+    for _ in 0..2 {
+      {
+        with Storage = open() {
+          var kernel = boot(0s)
+          for _ in 0..3 { kernel.save_now() }
+        }
+      } catch _ {}
+    }
+  })
+
+  // These snapshots take more sectors than those did, so they reach any that were skipped.
+  var kernel = with Storage = open() { boot(0s) }
+  task = kernel.spawn(Actor { script: [:again, :again, :again], notes: ["x".repeat(2 * 4096)] })
+  for _ in 0..each(1, 2) {
+    kernel.run(at(0s), step, max_steps: 1)
+    with Storage = open() { kernel.save_now() }
+  }
+
+  Disk.restart(Sim.below(9))
+  with Storage = open() { expect notes(boot(1h), task) == notes(kernel, task) }
+}
+
+test "however the disk failed, the same kernel can carry on once the file is opened again" {
+  var kernel = with Storage = open() { boot(0s) }
+  task = kernel.spawn(Actor { script: [:again, :sleep] })
+  simulate(() => {
+    with Storage = (open() catch _ { return }) {
+      { _ = kernel.save_now() } catch _ {}
+    }
+  })
+
+  kernel.run(at(0s), step)
+  with Storage = open() { kernel.save_now() }
+  Disk.restart(Sim.below(9))
+  with Storage = open() { expect notes(boot(1h), task) == "started, resumed" }
+}
