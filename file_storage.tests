@@ -1,5 +1,6 @@
 import sim
 import system { FakeDisk }
+import ./outlive { Kernel }
 import ./tests/scripts { Actor, at, boot, notes, step }
 
 with Fs, Disk, FileInfo, FileControl = FakeDisk.new()
@@ -83,4 +84,32 @@ test "however the disk failed, the same kernel can carry on once the file is ope
   with Storage = open() { kernel.save_now() }
   Disk.restart(Sim.below(9))
   with Storage = open() { expect notes(boot(1h), task) == "started, resumed" }
+}
+
+fn open_large() -> FileStorage {
+  FileStorage.new(io.open_to_write("tasks"), sectors: 4 * growth)
+}
+
+test "a sync can fail as the file grows to its second half, and the zeros in a snapshot are kept" {
+  memory = List.filled(3 * sector_size, u8(0))
+  var kernel = with Storage = open_large() {
+    Kernel<List<u8>, Int>.boot(at(0s), (edit _) => {})
+  }
+
+  with Storage = open_large() {
+    for _ in 0..2 { kernel.save_now() }
+    Disk.failing_syncs = 1
+    expect kernel.save_now() fails :storage_failed
+  }
+
+  task = kernel.spawn(memory)
+  with Storage = open_large() { kernel.save_now() }
+  for _ in 0..2 {
+    Disk.restart(0)
+    kernel = with Storage = open_large() {
+      Kernel<List<u8>, Int>.boot(at(0s), (edit _) => {})
+    }
+
+    expect kernel.memory(task) == memory
+  }
 }
