@@ -5,6 +5,9 @@
 - **What if the last completed snapshot has been damaged on the storage?** Booting fails and says so. It doesn't go back to an older one, since the spec promises the last.
 - **How exact must "work lost" be?** Nothing can be written once the power has gone, so it's the work up to the last heartbeat, and may be short by one heartbeat's worth.
 - **Which changes of type count as "other types"?** Those that would read a saved value as another kind, or not at all. Refusing every change would stop the boot after a harmless upgrade, so the rest are let through, as listed below.
+- **Can the wall clock be trusted through an outage?** We assume that it has a battery. If it's been reset, the outage isn't counted, even once `clock_was_set` gives the right time, so a reminder is late by the outage's length. If it's put forward and the power fails before that's saved, or the host never says so, timers fire early. The alternative is deadlines by the wall clock, which a wrong clock would fire all at once.
+- **May an id from lost work be given out again?** It may: a task or a queue added after an outage can get the id of one that the outage undid. Only a host that keeps ids outside the kernel can tell. The alternative is a boot's number in every id, which changes what's saved.
+- **Does the storage level its own wear?** We assume so. Each heartbeat writes one of the same two sectors, which by default is 43,200 writes a day to each, and would wear out raw flash in days. The alternative is to move the roots around.
 
 ## Rules that must always hold
 1. After an outage, every task, queue and timer is exactly as it was at the last completed snapshot.
@@ -29,9 +32,11 @@
 - A snapshot is started right after each boot. If the power fails before the very first is complete, the tasks are set up afresh and there's no report.
 - A snapshot whose root reached the storage just as the power failed counts as complete, though it was never reported.
 - When saving fails, the tasks keep running and the last snapshot is kept. If the storage failed, the kernel tries again after one heartbeat or one snapshot period, whichever is shorter. If there was no room, it tries at the next period.
+- If the storage is resized so that the log in use crosses its middle, the next full snapshot has to fit on one side of that log, which may be less than half.
 - Storage that's damaged, holds something else, has shrunk below its snapshots or was saved with other types stops the boot, and isn't written to. `erase` starts afresh.
 - Boot numbers go on through `erase`, so a handle or a request from before it is still refused. They only start again if neither root can be read, and then the host has to drop any that it holds.
 - With no good root, the tasks are only set up afresh if sectors 0 and 2 are both blank, as they are until a first boot has got going. Otherwise the boot fails, with `:storage_failed` if a root couldn't be read. So used storage that an earlier release erased, and never booted, has to be erased again.
 - A type is known by the names of its fields and cases and the kinds of value in them, and not by its own name. So an Int that has become a Duration stops the boot, but one that has become a `distinct Int`, or now counts other units, isn't noticed.
-- A change of types that leaves each saved value as it was does boot: a new field with a default, a new case, a wider number, or a value that's now optional. So does a record with a new `version` and an `upgrade`, if the memory's or message's line says `is_saved = true`.
+- A change of types that leaves each saved value as it was does boot: a new field with a default, a new case, a wider number (but not an i128, or the items of a list of u8), or a value that's now optional. So does a record with a new `version` and an `upgrade`, if the memory's or message's line says `is_saved = true`.
+- A file that an earlier release made may have holes, where a failed sync can still lose a later snapshot. A copy with its holes filled in is safe.
 - Snapshots from before the kernel recorded kinds of value boot without that check. The first snapshot after such a boot, or after a change of kinds, is full.

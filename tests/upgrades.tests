@@ -74,6 +74,10 @@ test "a change that leaves every value as it was is welcome" {
   expect not is_refused<Int, Int?>(90) and not is_refused<Order<Int>, LaterOrder>(:start(90))
 }
 
+test "two ways to widen a number are refused, since the kind of value changes too" {
+  expect is_refused<Int, i128>(90) and is_refused<List<u8>, List<Int>>([90])
+}
+
 test "a new field gets its default, and can't change its kind later" {
   task = save(Fan { run_for: 90 })
   var kernel = boot<QuietFan<Int>, Int>()
