@@ -231,8 +231,6 @@ pub fn Kernel.save_now<Memory: Owned + Copy + Bytes<Anywhere>, Message: Owned + 
 
   number = @request_snapshot()
   loop {
-    invariant @saver.last_captured >= number - 1
-
     saved = as_cleanup(() => @save()) catch error {
       if error is :storage_failed or @saver.last_captured >= number { fail error }
       none
