@@ -121,7 +121,7 @@ spec fn is_current(sector: RootSector, latest: Root) -> Bool {
 // any.
 pub spec fn Journal.is_just_opened(self) -> Bool {
   if @found() is some(found) {
-    @root.boot == found.boot + 1 and @root.log == found.log
+    @root.boot == found.boot + 1 and @root.log == found.log and @root.heartbeat == found.heartbeat
   } else {
     @disk.roots.all(sector => sector.settled is none) and @root.log is none
   }
