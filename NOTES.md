@@ -1,21 +1,16 @@
 # Notes
 
 ## Open questions about the spec
-- **Does "fires once" hold in the outside world, or in the tasks' own history?** We took the second. If a timer fires and the power fails again before the next snapshot, the tasks go back to before it fired, and it fires again. What a device did in between can't be taken back.
-- **What if the last completed snapshot has been damaged on the storage?** Booting fails and says so. It doesn't go back to an older one, since the spec promises the last.
-- **How exact must "work lost" be?** Nothing can be written once the power has gone, so it's the work up to the last heartbeat, and may be short by one heartbeat's worth.
-- **Which changes of type count as "other types"?** Those that would read a saved value as another kind, or not at all. Refusing every change would stop the boot after a harmless upgrade, so the rest are let through, as listed below.
-- **Can the wall clock be trusted through an outage?** We assume that it has a battery. If it's been reset, the outage isn't counted, even once `clock_was_set` gives the right time, so a reminder is late by the outage's length. If it's put forward and the power fails before that's saved, or the host never says so, timers fire early. The alternative is deadlines by the wall clock, which a wrong clock would fire all at once.
-- **May an id from lost work be given out again?** It may: a task or a queue added after an outage can get the id of one that the outage undid. Only a host that keeps ids outside the kernel can tell. The alternative is a boot's number in every id, which changes what's saved.
-- **Does the storage level its own wear?** We assume so. Each heartbeat writes one of the same two sectors, which by default is 43,200 writes a day to each, and would wear out raw flash in days. The alternative is to move the roots around.
+None.
 
 ## Rules that must always hold
 1. After an outage, every task, queue and timer is exactly as it was at the last completed snapshot.
 2. A message is never both sent and unsent: it isn't lost, and it doesn't arrive twice or out of order.
 3. An unfinished snapshot is never used, and never harms the last completed one.
 4. A task that was waiting on a device wakes with a reset error, and a handle from before the outage never reaches a device.
-5. A one-shot timer that's overdue fires once, and no timer fires early.
+5. A one-shot timer that's overdue fires once, and no timer fires early. "Once" holds in the tasks' own history, and the wall clock is trusted through an outage.
 6. Tasks keep running while a snapshot is saved, and capturing one doesn't take longer as they grow in number.
+7. A damaged last snapshot stops the boot. It never goes back to an older one unasked.
 
 ## Other rules that a user would notice
 - Ready tasks, waiting senders and waiting receivers are each served first come, first served, and keep their places through an outage.
@@ -25,9 +20,11 @@
 - Timers with the same deadline fire in the order they were started. One whose delay is zero or less fires in the next `run`.
 - An overdue repeating timer fires once, says how many periods went by, and stays in step with its first deadline.
 - Time without power counts toward timers. If the wall clock has gone back, no time is counted, and the outage's length is reported as unknown. If it jumps forward and the host doesn't call `clock_was_set`, that's taken for time that has passed.
+- An id from lost work may be given out again, to a task or a queue that's added after the outage.
+- The storage has to level its own wear, since the roots never move.
 - `request_snapshot` never returns the number of a snapshot that's already being saved.
 - `clock_was_set` makes a heartbeat due at once. If the power fails before that's saved, a jump forward is taken for part of the outage.
-- An outage is taken to start at the last heartbeat. Overdue timers that didn't expire after that are listed separately.
+- An outage is taken to start at the last heartbeat, and work lost is counted up to then. Overdue timers that didn't expire after that are listed separately.
 - A heartbeat is due at once after an outage. If the boot fails, or the power does before that's saved, the next boot reports the two outages as one. So a report may be repeated, but a failed boot never uses it up.
 - A snapshot is started right after each boot. If the power fails before the very first is complete, the tasks are set up afresh and there's no report.
 - A snapshot whose root reached the storage just as the power failed counts as complete, though it was never reported.
@@ -36,7 +33,7 @@
 - Storage that's damaged, holds something else, has shrunk below its snapshots or was saved with other types stops the boot, and isn't written to. `erase` starts afresh.
 - Boot numbers go on through `erase`, so a handle or a request from before it is still refused. They only start again if neither root can be read, and then the host has to drop any that it holds.
 - With no good root, the tasks are only set up afresh if sectors 0 and 2 are both blank, as they are until a first boot has got going. Otherwise the boot fails, with `:storage_failed` if a root couldn't be read. So used storage that an earlier release erased, and never booted, has to be erased again.
-- A type is known by the names of its fields and cases and the kinds of value in them, and not by its own name. So an Int that has become a Duration stops the boot, but one that has become a `distinct Int`, or now counts other units, isn't noticed.
+- "Other types" are those that would read a saved value as another kind, or not at all. A type is known by the names of its fields and cases and the kinds of value in them, and not by its own name. So an Int that has become a Duration stops the boot, but one that has become a `distinct Int`, or now counts other units, isn't noticed.
 - A change of types that leaves each saved value as it was does boot: a new field with a default, a new case, a wider number (but not an i128, or the items of a list of u8), or a value that's now optional. So does a record with a new `version` and an `upgrade`, if the memory's or message's line says `is_saved = true`.
 - A file that an earlier release made may have holes, where a failed sync can still lose a later snapshot. A copy with its holes filled in is safe.
 - Snapshots from before the kernel recorded kinds of value boot without that check. The first snapshot after such a boot, or after a change of kinds, is full.
