@@ -1,6 +1,6 @@
 import sim
 import system { FakeDisk }
-import ./outlive { Kernel }
+import ./outlive { Event, Kernel, Next, System }
 import ./tests/scripts { Actor, at, boot, notes, step }
 
 with Fs, Disk, FileInfo, FileControl = FakeDisk.new()
@@ -112,4 +112,56 @@ test "a sync can fail as the file grows to its second half, and the zeros in a s
 
     expect kernel.memory(task) == memory
   }
+}
+
+// A kernel whose tasks only hold bytes.
+type Holder = Kernel<List<u8>, Int>
+
+fn open_with(sectors: Sectors) -> FileStorage {
+  FileStorage.new(io.open_to_write("tasks"), sectors)
+}
+
+fn boot_holder() -> Holder {
+  Holder.boot(at(0s), (edit _) => {})
+}
+
+// Saves `memory` so many times in a new file, and expects two boots in a row to find it.
+fn expect_to_outlive_two_boots(sectors: Sectors, memory: List<u8>, snapshots: Int) {
+  task = with Storage = open_with(sectors) {
+    var kernel = boot_holder()
+    spawned = kernel.spawn(memory)
+    for _ in 0..snapshots { kernel.save_now() }
+    spawned
+  }
+
+  for _ in 0..2 {
+    kernel = with Storage = open_with(sectors) { boot_holder() }
+    expect kernel.last_snapshot() == snapshots and kernel.memory(task) == memory
+  }
+}
+
+test "opening the file again keeps a snapshot whose last sector starts with zeros" {
+  expect_to_outlive_two_boots(sectors: 64, List.filled(6000, u8(0)) + [7], snapshots: 1)
+}
+
+test "a snapshot that's larger than one growth of the file is kept as the file grows" {
+  expect_to_outlive_two_boots(sectors: 4096, List.filled(2_097_152, u8(7)), snapshots: 2)
+}
+
+test "the file never grows beyond the sectors that it was given" {
+  with Storage = open_with(sectors: 8) {
+    var kernel = Kernel<Int, Int>.boot(at(0s), (edit _) => {}), time = 0s
+    _ = kernel.spawn(0)
+    while kernel.last_snapshot() < 6 {
+      time += 100ms
+      kernel.run(at(time), count_steps, max_steps: 1)
+      _ = kernel.save()
+      expect io.open("tasks").size() <= 32_768
+    }
+  }
+}
+
+fn count_steps(edit steps: Int, _event: Event<Int>, edit _system: System<Int>) -> Next<Int> {
+  steps += 1
+  :again
 }
