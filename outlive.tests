@@ -199,6 +199,7 @@ fn run_trial(seed: Int, sectors: u16) -> Trial {
   for _ in 0..600 {
     choice = trial.rng.below(100)
     if choice == 0 { flash.failing.add(flash.operations + 1) }
+    if 41 <= choice <= 44 { flash.refusals = choice - 40 }
     if 1 <= choice <= 2 {
       flash.failing.clear()
       flash.cut_power()

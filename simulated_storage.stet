@@ -14,7 +14,9 @@ pub type SimulatedStorage {
   pub medium: List<u8>,
   // How many polls each write or flush stays busy for.
   pub latency: Size = 0,
-  // The number of writes and flushes so far.
+  // How many of the next writes are answered with `not_ready`.
+  pub refusals: Size = 0,
+  // The number of writes and flushes that have started so far.
   pub readonly operations: Int = 0,
   // The writes and flushes that are to fail, by their numbers. The first is 1.
   pub failing: Set<Int> = Set(),
@@ -81,7 +83,13 @@ pub SimulatedStorage is Storage {
 
   fn write(edit self, sector: Int, bytes: [u8]) -> Storage.write {
     size = @geometry.sector_size
-    for index in 0..@check_access(sector, bytes.size) {
+    count = @check_access(sector, bytes.size)
+    if @refusals > 0 {
+      @refusals -= 1
+      return :not_ready
+    }
+
+    for index in 0..count {
       @unflushed[sector + index] = copy bytes[index * size..(index + 1) * size]
       _ = @unreadable.swap_remove(sector + index)
     }

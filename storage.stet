@@ -18,7 +18,11 @@ pub data Geometry { sector_size: SectorSize, sectors: Sectors }
 pub port Storage {
   geometry() readonly -> Geometry
   read(sector: Int, edit into: [u8]) within forever -> done | failed
-  write(sector: Int, bytes: [u8]) keeps within forever -> started | failed
+
+  // Storage that takes long to get ready for a write, as a file that has to grow does, may do a
+  // little of that and answer `not_ready`. Nothing has been written then, and there's nothing to
+  // poll. The kernel asks again later, and may write and flush other sectors in between.
+  write(sector: Int, bytes: [u8]) keeps within forever -> started | not_ready | failed
 
   // Makes every earlier write survive a loss of power.
   flush() keeps within forever -> started | failed

@@ -46,37 +46,43 @@ pub fn Disk.found(sectors: Sectors, first: Root?, second: Root?) -> Disk {
   }
 }
 
-// Each of these returns whether its operation has started.
-pub fn Disk.write_root(edit self, spare: Int, root: Root) -> Bool {
+pub fn Disk.write_root(edit self, spare: Int, root: Root) -> Storage.write {
   require 0 <= spare < root_copies
-  claim result == (Storage.write returned :started)
+  claim (result is :started) == (Storage.write returned :started)
   claim before Storage.write(sector, bytes) { sector == spare and bytes == root.encode() }
 
+  status = Storage.write(spare, root.encode())
+  if status is :not_ready { return status }
   spec copy_before = @roots[spare]
   @roots = proof_only(
     @roots.with_item_at(spare, RootSector { ..copy_before, tried: copy_before.tried + [root] })
   )
-  @start_write(spare, 1, Storage.write(spare, root.encode()) is :started)
+  @start_write(spare, 1, status is :started)
+  status
 }
 
-pub fn Disk.write_log(edit self, first: Int, bytes: [u8], sector_size: Int) -> Bool {
+pub fn Disk.write_log(edit self, first: Int, bytes: [u8], sector_size: Int) -> Storage.write {
   require first >= root_copies, sector_size > 0, bytes.size % sector_size == 0
-  claim result == (Storage.write returned :started)
+  claim (result is :started) == (Storage.write returned :started)
   claim before Storage.write(sector, written) { sector == first and written == bytes }
 
-  @start_write(first, bytes.size / sector_size, Storage.write(first, bytes) is :started)
+  status = Storage.write(first, bytes)
+  if status is :not_ready { return status }
+  @start_write(first, bytes.size / sector_size, status is :started)
+  status
 }
 
-fn Disk.start_write(edit self, first: Int, count: Int, has_started: Bool) -> Bool {
+fn Disk.start_write(edit self, first: Int, count: Int, has_started: Bool) {
   @sectors = proof_only(
     range_list(0, @sectors.size).map(sector => {
       if first <= sector < first + count { Condition.unflushed } else { @sectors[sector] }
     })
   )
 
-  @start(proof_only(:writing), has_started)
+  _ = @start(proof_only(:writing), has_started)
 }
 
+// Returns whether the flush has started.
 pub fn Disk.flush(edit self) -> Bool {
   claim result == (Storage.flush returned :started)
 

@@ -298,6 +298,7 @@ fn give_up(edit draft: Draft?) -> never fails SaveError {
   fail :storage_failed
 }
 
+// If the storage isn't ready, nothing is written and the journal stays idle.
 pub fn Journal.write_root(edit self, heartbeat: Heartbeat) fails SaveError {
   require @is_idle()
   claim before Storage.write(sector, bytes) {
@@ -306,8 +307,11 @@ pub fn Journal.write_root(edit self, heartbeat: Heartbeat) fails SaveError {
 
   @root.sequence += 1
   @root.heartbeat = heartbeat
-  if not @disk.write_root(@spare, @root) { give_up(edit @draft) }
-  @activity = :writing_root
+  match @disk.write_root(@spare, @root) {
+    :started => @activity = :writing_root
+    :not_ready => {}
+    else => give_up(edit @draft)
+  }
 }
 
 // A full snapshot starts a new log, and any other is added to the one in use.
@@ -324,6 +328,7 @@ pub fn Journal.begin_draft(edit self, is_full: Bool) {
   }
 }
 
+// If the storage isn't ready, nothing is written and the journal stays idle.
 pub fn Journal.write_draft(edit self, bytes: [u8]) fails SaveError {
   require @is_idle(), bytes.size % @geometry.sector_size == 0
 
@@ -343,10 +348,15 @@ pub fn Journal.write_draft(edit self, bytes: [u8]) fails SaveError {
     fail :no_room
   }
 
-  draft.end += count
-  draft.checksum = crc.crc32c(draft.checksum, bytes)
-  if not @disk.write_log(sector, bytes, @geometry.sector_size) { give_up(edit @draft) }
-  @activity = :writing_draft
+  match @disk.write_log(sector, bytes, @geometry.sector_size) {
+    :started => {
+      draft.end += count
+      draft.checksum = crc.crc32c(draft.checksum, bytes)
+      @activity = :writing_draft
+    }
+    :not_ready => {}
+    else => give_up(edit @draft)
+  }
 }
 
 // Once this flush has ended, `needs_root` is true until the snapshot is complete.

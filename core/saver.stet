@@ -35,7 +35,7 @@ pub data SnapshotReport {
   pauses: Pauses = Pauses {},
 }
 
-type Stage = reading_out | written | committing
+type Stage = reading_out | read_out | committing
 
 type Attempt { stage: Stage = :reading_out, summary: Summary, report: SnapshotReport }
 
@@ -45,7 +45,7 @@ pub type Saver {
   options: Options,
   signature: Signature,
   attempt: Attempt? = none,
-  // Bytes of the snapshot that don't fill a sector yet.
+  // Bytes of the snapshot that don't fill a sector yet, or that the storage wasn't ready for.
   buffer: List<u8> = [],
   pub readonly last_captured: Int,
   pub readonly last_completed: Int,
@@ -78,7 +78,8 @@ pub spec fn Saver.is_in_order(self) -> Bool {
   attempt = @attempt else return @buffer.is_empty()
   match attempt.stage {
     :reading_out => @journal.is_drafting(attempt.report.is_full)
-    :written => @journal.is_drafting(attempt.report.is_full) and @buffer.is_empty()
+    :read_out => @journal.is_drafting(attempt.report.is_full)
+      and @buffer.size % @journal.geometry.sector_size == 0
     :committing => @journal.is_committing() and @buffer.is_empty()
   }
 }
@@ -253,6 +254,7 @@ fn Saver.advance<Memory: Owned + Copy + Bytes<Anywhere>, Message: Owned + Copy +
   if @has_just_beaten {
     @next_heartbeat = now + @options.heartbeat_every
     @journal.write_root(Heartbeat { totals: world.totals(), pauses: @longest_pauses })
+    if @journal.is_idle() { @next_heartbeat = now }  // The storage wasn't ready, so it's still due.
     return none
   }
 
@@ -261,18 +263,24 @@ fn Saver.advance<Memory: Owned + Copy + Bytes<Anywhere>, Message: Owned + Copy +
     return none
   }
 
+  // No more is read out until the storage has taken the last slice, so slices never pile up.
+  if @buffer.size >= @journal.geometry.sector_size {
+    attempt.report.bytes += write_whole_sectors(edit @journal, edit @buffer)
+    return none
+  }
+
   match attempt.stage {
     :reading_out => {
       copying = world.copying()
       batch = world.next_batch(@options.objects_per_slice, attempt.summary)
-      if batch.summary is not none { attempt.stage = :written }
+      if batch.summary is not none { attempt.stage = :read_out }
       if not batch.is_empty() { batch.encode_to(edit @buffer, @journal.geometry.sector_size) }
       attempt.report.objects += batch.size()
       attempt.report.copied = copying.count
       attempt.report.bytes += write_whole_sectors(edit @journal, edit @buffer)
       @note(Pauses { first_change: copying.longest })
     }
-    :written => {
+    :read_out => {
       attempt.stage = :committing
       @journal.finish_draft()
     }
@@ -316,8 +324,12 @@ fn Saver.capture<Memory: Owned + Copy, Message: Owned + Copy>(
 
 // Returns how many bytes it wrote.
 fn write_whole_sectors(edit journal: Journal, edit buffer: List<u8>) -> Int fails SaveError {
+  // Bytes only leave the buffer once the storage has taken them.
+  claim buffer == old buffer or Storage.write returned :started
+
   size = buffer.size - buffer.size % journal.geometry.sector_size
   if size > 0 { journal.write_draft(buffer[..size]) }
+  if journal.is_idle() { return 0 }
   buffer.remove_range(0, size)
   size
 }

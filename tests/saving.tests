@@ -47,6 +47,32 @@ test "heartbeats don't crowd out snapshots on slow storage" {
   expect not keep_saving(edit kernel, 0s, 100s, 1s).is_empty()
 }
 
+test "a snapshot waits for storage that isn't ready, and its slices don't pile up" {
+  var kernel = boot(0s, Options { objects_per_slice: 4 })
+  sleepers = List.filled_by(20, i => kernel.spawn(Actor { script: [], notes: ["{i}".repeat(200)] }))
+  for _ in 0..each(1..=16) { _ = kernel.save() }
+  Storage.refusals = 50
+  kernel.save_now()
+  expect Storage.refusals == 0
+  expect every Storage.write(_, bytes) returned _ { bytes.size <= 4 * 512 }
+
+  Storage.cut_power()
+  restored = boot(1h)
+  for task in sleepers { expect notes(restored, task) == notes(kernel, task) }
+}
+
+test "a boot waits for storage that isn't ready, and a heartbeat stays due" {
+  Storage.refusals = 3
+  var kernel = boot(0s)
+  kernel.save_now()
+  kernel.run(at(1s), step)
+  Storage.refusals = 3
+  for _ in 0..6 { _ = kernel.save() }
+
+  Storage.cut_power()
+  expect boot(1h).recovery?.lost.time == 1s
+}
+
 test "a failure at any point is reported, and the kernel recovers by itself" {
   var kernel = boot(0s)
   task = kernel.spawn(sleeper())
