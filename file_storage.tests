@@ -1,3 +1,4 @@
+import random
 import sim
 import system { FakeDisk }
 import ./core/layout { root_copies }
@@ -151,20 +152,56 @@ test "a snapshot that's larger than one growth of the file is kept as the file g
 }
 
 // Measures what a boot or a call of `save` does to the file.
-type Meter { writes: Size, storage_writes: Size }
+type Meter { writes: Size, storage_writes: Size, reads: Size, storage_reads: Size, size: Size }
 
-fn Meter.start() -> Meter {
-  Meter { writes: Disk.write_at.calls.size, storage_writes: Storage.write.calls.size }
+// Looking in the fake copies the whole file, so that's left for when the power is off.
+fn file_size() -> Size {
+  io.open("tasks").size() catch _ { Fs.files["tasks"].size }
 }
 
-// How many bytes have been written, besides a snapshot's own.
-fn Meter.written(self) -> Int {
-  own = Storage.write.calls[@storage_writes..].sum(write => {
-    is_snapshot = write.args.sector >= root_copies and write.result is not some(:not_ready)
-    if is_snapshot { write.args.bytes.size } else { 0 }
-  })
+fn Meter.start() -> Meter {
+  Meter {
+    writes: Disk.write_at.calls.size,
+    storage_writes: Storage.write.calls.size,
+    reads: Disk.read_at.calls.size,
+    storage_reads: Storage.read.calls.size,
+    size: file_size(),
+  }
+}
 
-  Disk.write_at.calls[@writes..].sum(write => write.args.data.size) - own
+// How many bytes have been written, besides a snapshot's own. Slicing a list of calls would copy
+// all of it, which is too slow.
+fn Meter.written(self) -> Int {
+  var total = 0
+  for index in @writes..Disk.write_at.calls.size {
+    total += Disk.write_at.calls[index].args.data.size
+  }
+
+  for index in @storage_writes..Storage.write.calls.size {
+    write = Storage.write.calls[index]
+    if write.args.sector >= root_copies and write.result is not some(:not_ready) {
+      total -= write.args.bytes.size
+    }
+  }
+
+  total
+}
+
+// How many bytes have been read, besides those that the kernel asked for.
+fn Meter.read(self) -> Int {
+  asked_for = Storage.read.calls[@storage_reads..].map(read => read.start_index + 1)
+  var total = 0
+  for index in @reads..Disk.read_at.calls.size {
+    read = Disk.read_at.calls[index]
+    if read.result is some(:ok(size)) and not asked_for.has(read.start_index) { total += size }
+  }
+
+  total
+}
+
+// Reading the file and cutting it take time too, so they have the same limit as writing.
+fn Meter.expect_little_work(self) {
+  expect @written() <= limit and @read() <= limit and @size - file_size() <= limit
 }
 
 const limit = 2 << 20
@@ -186,7 +223,7 @@ fn count_steps(edit steps: Int, _event: Event<Int>, edit _system: System<Int>) -
 fn boot_counter() -> Kernel<Int, Int> {
   meter = Meter.start()
   kernel = Kernel<Int, Int>.boot(at(0s), (edit _) => {})
-  expect meter.written() <= limit
+  meter.expect_little_work()
   kernel
 }
 
@@ -204,7 +241,7 @@ fn Counter.tick(edit self) {
   @kernel.run(at(@time), count_steps, max_steps: 1)
   (meter, started) = (Meter.start(), Storage.write.calls.size + Storage.flush.calls.size)
   report = @kernel.save()
-  expect meter.written() <= limit
+  meter.expect_little_work()
 
   // A snapshot of one slice keeps the storage at work from its capture until its report.
   if report is none and Storage.write.calls.size + Storage.flush.calls.size == started {
@@ -228,7 +265,7 @@ test "the file never grows beyond the sectors that it was given" {
     var counter = Counter.start()
     while counter.kernel.last_snapshot() < 6 {
       counter.tick()
-      expect io.open("tasks").size() <= 32_768
+      expect file_size() <= 32_768
     }
   }
 }
@@ -274,4 +311,126 @@ test "wherever the power is cut as the file grows, the next boot carries on with
     counter.tick_until(snapshot + 3)
     counter.reboot(snapshot + 3)
   }
+}
+
+// A host whose one task is given new memory now and then, on a disk that keeps failing.
+type Trial {
+  rng: random.Rng,
+  sectors: Sectors,
+  storage: FileStorage,
+  kernel: Holder,
+  task: TaskId,
+  time: Duration = 0s,
+  // Each memory that the task has had, with the first snapshot that can hold it.
+  memories: List<(Int, List<u8>)> = [(1, [])],
+}
+
+fn Trial.new(seed: Int) -> Trial {
+  var rng = random.new(seed)
+  sectors: Sectors = [16, 64, 700, 1500][rng.below(4)]
+  var storage = open_with(sectors)
+  var kernel = with Storage = edit storage { boot_holder() }
+  task = kernel.spawn([])
+  with Storage = edit storage { kernel.save_now() }
+  Trial { rng, sectors, storage, kernel, task }
+}
+
+// The memory may be larger than the limit, and its last sectors may be zeros or start with them.
+fn Trial.change_memory(edit self) {
+  size = if @rng.below(24) == 0 { 2_200_000 } else { 1 + @rng.below(20_000) }
+  var memory = List.filled(size, u8(7 * @rng.below(2)))
+  memory[@rng.below(size)] = 9
+  @kernel.run(at(@time), (edit held, _, edit _) => {
+    held = copy memory
+    :again
+  }, max_steps: 1)
+
+  @memories.push((@kernel.request_snapshot(), memory))
+}
+
+// Calls `save` so many times, and returns false as soon as the storage fails.
+fn Trial.save(edit self, calls: Int) -> Bool {
+  for _ in 0..calls {
+    @time += 100ms
+    @kernel.run(at(@time), (edit _, _, edit _) => :again, max_steps: 0)
+    meter = Meter.start()
+    has_failed = with Storage = edit @storage {
+      {
+        _ = @kernel.save()
+        false
+      } catch error {
+        error is :storage_failed
+      }
+    }
+
+    meter.expect_little_work()
+    expect file_size() <= @sectors * sector_size
+    if has_failed { return false }
+  }
+
+  true
+}
+
+fn Trial.reopen(edit self) {
+  Disk.failing_syncs = 0
+  Disk.failing_changes = []
+  if @rng.below(4) == 0 { Disk.drop_cache() }
+  @storage = open_with(@sectors)
+}
+
+fn Trial.reboot(edit self) {
+  reported = @kernel.last_snapshot()
+  @reopen()
+  meter = Meter.start()
+  @kernel = with Storage = edit @storage { boot_holder() }
+  @time = 0s
+  meter.expect_little_work()
+
+  found = @kernel.last_snapshot()
+  @memories.retain(((first, _)) => first <= found)
+  expect found >= reported and @kernel.memory(@task) == @memories.last()?.1
+}
+
+// An earlier release added all of the zeros that it needed at once, and their sync could fail.
+fn Trial.fail_to_grow_at_once(edit self) {
+  @reopen()
+  file = io.open_to_write("tasks")
+  file.write_at(file_size(), List.filled(@sectors * sector_size - file_size(), u8(0)))
+  Disk.failing_syncs = 1
+  expect file.sync() fails
+}
+
+fn Trial.act(edit self) {
+  match @rng.below(16) {
+    0..=2 => @change_memory()
+    3 => Disk.failing_syncs = 1
+    4 => Disk.failing_changes = [@rng.below(4)]
+    5 => @reopen()
+    6 => @reboot()
+    7 => {
+      @fail_to_grow_at_once()
+      @reboot()
+    }
+    8 | 9 => {
+      Disk.power_loss_after = @rng.below(6)
+      _ = @save(calls: 10)
+      Disk.restart(@rng.below(9))
+      @reboot()
+    }
+    else => if not @save(calls: 1 + @rng.below(16)) { @reopen() }
+  }
+}
+
+test "whatever befalls the file, no call does much to it, and what's reported is safe" (seed: u32) {
+  var trial = Trial.new(seed)
+  for _ in 0..50 { trial.act() }
+
+  // Saving can always go on afterward.
+  trial.reopen()
+  with Storage = edit trial.storage {
+    { _ = trial.kernel.save_now() } catch error { expect error is :no_room }
+  }
+
+  Disk.restart(0)
+  trial.reboot()
 }
