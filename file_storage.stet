@@ -1,5 +1,6 @@
 // Storage in a file. Its writes and flushes have ended by the time they return, so tasks wait for
-// each one, and that shows in `Pauses.slice`.
+// each one, and that shows in `Pauses.slice`. If the file has far to grow for a write, it grows a
+// little each time that it's asked, and answers `not_ready` until it's large enough.
 //
 // Once a flush has failed, so does every later write. Open the file again, and carry on with the
 // same kernel, which writes again whatever wasn't saved.
@@ -11,13 +12,14 @@ import ./storage { Geometry, Sectors, Storage }
 
 const sector_size = 4096
 
-// The file grows this many sectors ahead, so that few writes have to wait for that.
+// The most sectors that one write adds to the file, or cuts off it. The file grows by this many
+// even if it needs fewer, so that few writes have to wait for that.
 const growth = 256
 
 pub type FileStorage {
   file: io.File,
   sectors: Sectors,
-  // How many sectors are known to be on the disk. It's none until the first write.
+  // How many sectors are known to be on the disk. It's none until `cut_off_zeros` is done.
   synced: Int? = none,
 }
 
@@ -29,28 +31,41 @@ pub fn FileStorage.new(take file: io.File, sectors: Sectors) -> FileStorage {
 
 // If a block's very first sync fails, it can stay lost however often it's written, until it's
 // truncated away. So a sector is only used once it has been synced as zeros, and all before it too.
-fn FileStorage.grow_to(edit self, end: Int) {
-  start = @synced else @cut_off_zeros()
-  @synced = start
-  if end <= start { return }
+// This takes one step toward that, and returns whether the sectors before `end` can now be used.
+fn FileStorage.grow_toward(edit self, end: Int) -> Bool {
+  require end <= @sectors
 
-  new_end = min(end + growth, @sectors)
-  for sector in start..new_end { @file.write_at(sector * sector_size, [u8(0); sector_size]) }
-  @file.sync()
-  @synced = new_end
-}
-
-// Zeros at the end may be what an earlier run failed to sync. Returns how many sectors are left.
-fn FileStorage.cut_off_zeros(self) -> Int {
-  var end = @file.size().ceil_div(sector_size), bytes = [u8(0); sector_size]
-  while end > 0 {
-    size = @file.read_at((end - 1) * sector_size, edit bytes)
-    if bytes[..size].any(byte => byte != 0) { break }
-    end -= 1
+  if @synced is none {
+    // A sector with data has been used before. So a boot or a heartbeat needn't wait for the zeros
+    // to be cut off, however many there are.
+    if (@has_data(end - 1) catch _ { false }) { return true }
+    @synced = @cut_off_zeros()
   }
 
+  start = @synced else return false
+  if end <= start { return true }
+
+  new_end = min(start + growth, @sectors)
+  @file.write_at(start * sector_size, List.filled((new_end - start) * sector_size, u8(0)))
+  @file.sync()
+  @synced = new_end
+  end <= new_end
+}
+
+// Zeros at the end may be what an earlier run failed to sync. Cuts off some of them, and returns
+// how many sectors are left, or none if there may be more to cut.
+fn FileStorage.cut_off_zeros(self) -> Int? {
+  var end = @file.size().ceil_div(sector_size)
+  lowest = end - growth
+  while end > max(lowest, 0) and not @has_data(end - 1) { end -= 1 }
   @file.resize(end * sector_size)
-  end
+  if end > lowest { end } else { none }
+}
+
+fn FileStorage.has_data(self, sector: Int) -> Bool {
+  var bytes = [u8(0); sector_size]
+  _ = @file.read_at(sector * sector_size, edit bytes)
+  bytes != [u8(0); sector_size]
 }
 
 pub FileStorage is Storage {
@@ -63,7 +78,18 @@ pub FileStorage is Storage {
   }
 
   fn write(edit self, sector: Int, bytes: [u8]) -> Storage.write uses files {
-    @grow_to(sector + bytes.size / sector_size) catch _ { return :failed }
+    // However large the file may be, it gains at most 1 MiB of zeros, and stays within its sectors.
+    claim io.File.write_at.calls.size <= 2
+    claim before io.File.write_at(_, at, written) {
+      is_asked_for = at == sector * sector_size and written == bytes
+      (is_asked_for or written.size <= 1 << 20)
+        and (at + written.size) / sector_size <= old @sectors
+    }
+
+    end = sector + bytes.size / sector_size
+    if end > @sectors { return :failed }
+    is_ready = @grow_toward(end) catch _ { return :failed }
+    if not is_ready { return :not_ready }
     @file.write_at(sector * sector_size, bytes) catch _ { return :failed }
     :started
   }

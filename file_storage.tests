@@ -128,7 +128,8 @@ fn boot_holder() -> Holder {
   Holder.boot(at(0s), (edit _) => {})
 }
 
-// Saves `memory` so many times in a new file, and expects two boots in a row to find it.
+// Saves `memory` so many times in a new file, and expects two boots in a row to find it. The file
+// is only cut or grown for a snapshot, so it then saves another, and boots once more.
 fn expect_to_outlive_two_boots(sectors: Sectors, memory: List<u8>, snapshots: Int) {
   task = with Storage = open_with(sectors) {
     var kernel = boot_holder()
@@ -140,6 +141,12 @@ fn expect_to_outlive_two_boots(sectors: Sectors, memory: List<u8>, snapshots: In
   for _ in 0..2 {
     kernel = with Storage = open_with(sectors) { boot_holder() }
     expect kernel.last_snapshot() == snapshots and kernel.memory(task) == memory
+  }
+
+  with Storage = open_with(sectors) {
+    var kernel = boot_holder()
+    kernel.save_now()
+    expect boot_holder().memory(task) == memory
   }
 }
 
@@ -163,7 +170,7 @@ fn Meter.start() -> Meter {
   Meter {
     writes: Disk.write_at.calls.size,
     storage_writes: Storage.write.calls.size,
-    reads: Disk.read_at.calls.size,
+    reads: Disk.read_at_yielding.calls.size,
     storage_reads: Storage.read.calls.size,
     size: file_size(),
   }
@@ -187,16 +194,11 @@ fn Meter.written(self) -> Int {
   total
 }
 
-// How many bytes have been read, besides those that the kernel asked for.
+// How many bytes have been read, besides those that the kernel asked for. The others are read a
+// sector at a time, and there are too many to look at each.
 fn Meter.read(self) -> Int {
-  asked_for = Storage.read.calls[@storage_reads..].map(read => read.start_index + 1)
-  var total = 0
-  for index in @reads..Disk.read_at.calls.size {
-    read = Disk.read_at.calls[index]
-    if read.result is some(:ok(size)) and not asked_for.has(read.start_index) { total += size }
-  }
-
-  total
+  asked_for = Storage.read.calls.size - @storage_reads
+  (Disk.read_at_yielding.calls.size - @reads - asked_for) * sector_size
 }
 
 // Reading the file and cutting it take time too, so they have the same limit as writing.
@@ -311,6 +313,37 @@ test "wherever the power is cut as the file grows, the next boot carries on with
     counter.tick_until(snapshot + 3)
     counter.reboot(snapshot + 3)
   }
+}
+
+test "heartbeats go on while the file grows, so the work that was lost is still known" {
+  with Storage = open_with(sectors: 32_768) {
+    var counter = Counter.start()
+    counter.tick_until(snapshot: 2)
+    while counter.time < 25s { counter.tick() }
+    steps = counter.count()
+    counter.reboot(snapshot: 2)
+    expect counter.count() + (counter.kernel.recovery?.lost.steps else 0) >= steps - 10
+  }
+}
+
+test "a small file can be opened again for every call of save" {
+  var counter = with Storage = open_with(sectors: 2 * growth - 8) { Counter.start() }
+  for _ in 0..550 {
+    with Storage = open_with(sectors: 2 * growth - 8) { counter.tick() }
+  }
+
+  with Storage = open_with(sectors: 2 * growth - 8) { counter.reboot(snapshot: 6) }
+}
+
+test "a write beyond the sectors that the file was given fails" {
+  with Storage = open() { expect Storage.write(7, [u8(7); 2 * sector_size]) is :failed }
+  expect file_size() == 0
+}
+
+test "a sector that can't be read can still be written" {
+  with Storage = open() { _ = boot(0s) }
+  Disk.read_at_yielding.answer_next(:failed(:other))
+  with Storage = open() { expect Storage.write(0, [u8(7); sector_size]) is :started }
 }
 
 // A host whose one task is given new memory now and then, on a disk that keeps failing.
