@@ -158,6 +158,21 @@ test "a snapshot that's larger than one growth of the file is kept as the file g
   expect_to_outlive_two_boots(sectors: 4096, List.filled(2_097_152, u8(7)), snapshots: 2)
 }
 
+test "a write that's garbled as the file grows doesn't harm a snapshot that ends with zeros" {
+  Disk.garbles_torn_writes = true
+  memory = List.filled(3 * sector_size, u8(0))
+  var kernel = with Storage = open_with(sectors: 64) { boot_holder() }
+  task = kernel.spawn(memory)
+  with Storage = open_with(sectors: 64) { kernel.save_now() }
+  with Storage = open_with(sectors: 64) {
+    Disk.power_loss_after = each(1..=3)
+    expect kernel.save_now() fails :storage_failed
+  }
+
+  Disk.restart(each(0..9))
+  with Storage = open_with(sectors: 64) { expect boot_holder().memory(task) == memory }
+}
+
 // Measures what a boot or a call of `save` does to the file.
 type Meter { writes: Size, storage_writes: Size, reads: Size, storage_reads: Size, size: Size }
 
