@@ -1,7 +1,7 @@
 import random
 import sim
 import system { FakeDisk }
-import ./core/layout { root_copies }
+import ./core/layout { Extent, root_copies }
 import ./core/root { Root }
 import ./outlive { Event, Kernel, Next, System, TaskId }
 import ./tests/scripts { Actor, at, boot, notes, step }
@@ -173,8 +173,23 @@ test "a write that's garbled as the file grows doesn't harm a snapshot that ends
   with Storage = open_with(sectors: 64) { expect boot_holder().memory(task) == memory }
 }
 
+// Where the file's roots say that the completed snapshots are. It's empty while the power is off.
+fn named_logs() -> List<Extent> {
+  [0, 1].filter_map(index => {
+    sector = io.open("tasks").read_exact(index * sector_size, sector_size) catch _ { none }
+    Root.decode(try sector)?.log?.extent
+  })
+}
+
 // Measures what a boot or a call of `save` does to the file.
-type Meter { writes: Size, storage_writes: Size, reads: Size, storage_reads: Size, size: Size }
+type Meter {
+  writes: Size,
+  storage_writes: Size,
+  reads: Size,
+  storage_reads: Size,
+  resizes: Size,
+  size: Size,
+}
 
 // Looking in the fake copies the whole file, so that's left for when the power is off.
 fn file_size() -> Size {
@@ -187,6 +202,7 @@ fn Meter.start() -> Meter {
     storage_writes: Storage.write.calls.size,
     reads: Disk.read_at_yielding.calls.size,
     storage_reads: Storage.read.calls.size,
+    resizes: Disk.resize.calls.size,
     size: file_size(),
   }
 }
@@ -222,6 +238,16 @@ fn Meter.expect_little_work(self) {
 }
 
 const limit = 2 << 20
+
+// A write can be garbled, so even zeros that would read the same mustn't be written again.
+fn Meter.expect_untouched(self, log: Extent) {
+  (start, end) = (log.start * sector_size, log.end * sector_size)
+  for index in @resizes..Disk.resize.calls.size { expect Disk.resize.calls[index].args.size >= end }
+  for index in @writes..Disk.write_at.calls.size {
+    write = Disk.write_at.calls[index].args
+    expect write.at + write.data.size <= start or end <= write.at
+  }
+}
 
 // A host whose one task counts its steps.
 type Counter {
@@ -298,14 +324,6 @@ test "no boot or call of save writes more than 2 MiB as the file grows" {
   with Storage = open_with(sectors) { counter.reboot(snapshot: 6) }
 }
 
-// The third snapshot is the first to go in the second half of the file.
-fn has_root_for_second_half() -> Bool {
-  [0, 1].any(index => {
-    sector = io.open("tasks").read_exact(index * sector_size, sector_size) else panic("no root")
-    Root.decode(sector)?.log is some(log) and log.extent.start > root_copies
-  })
-}
-
 test "wherever the power is cut as the file grows, the next boot carries on within the limit" {
   most_calls = 120
   calls = each(1..=most_calls)
@@ -321,7 +339,9 @@ test "wherever the power is cut as the file grows, the next boot carries on with
 
   if calls == most_calls { expect counter.kernel.last_snapshot() == 3 }
   Disk.restart(calls % 3)
-  snapshot = if has_root_for_second_half() { 3 } else { 2 }
+
+  // The third snapshot is the first to go in the second half of the file.
+  snapshot = if named_logs().any(log => log.start > root_copies) { 3 } else { 2 }
   expect snapshot >= counter.kernel.last_snapshot()
   with Storage = open_with(sectors: 4096) {
     counter.reboot(snapshot)
@@ -375,6 +395,7 @@ type Trial {
 
 fn Trial.new(seed: Int) -> Trial {
   var rng = random.new(seed)
+  Disk.garbles_torn_writes = true
   sectors: Sectors = [16, 64, 700, 1500][rng.below(4)]
   var storage = open_with(sectors)
   var kernel = with Storage = edit storage { boot_holder() }
@@ -401,7 +422,7 @@ fn Trial.save(edit self, calls: Int) -> Bool {
   for _ in 0..calls {
     @time += 100ms
     @kernel.run(at(@time), (edit _, _, edit _) => :again, max_steps: 0)
-    meter = Meter.start()
+    (logs, meter) = (named_logs(), Meter.start())
     has_failed = with Storage = edit @storage {
       {
         _ = @kernel.save()
@@ -412,6 +433,7 @@ fn Trial.save(edit self, calls: Int) -> Bool {
     }
 
     meter.expect_little_work()
+    for log in logs { meter.expect_untouched(log) }
     expect file_size() <= @sectors * sector_size
     if has_failed { return false }
   }
