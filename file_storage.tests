@@ -173,6 +173,28 @@ test "a write that's garbled as the file grows doesn't harm a snapshot that ends
   with Storage = open_with(sectors: 64) { expect boot_holder().memory(task) == memory }
 }
 
+// An earlier release saved a task of 8,192 zeros in 16 sectors, and cut them off at its next boot.
+const ends_with_zeros: [u8] = embed "tests/golden/ends_with_zeros.bin"
+
+test "a file from an earlier release boots and grows, with or without the zeros at its end" {
+  io.save("tasks", ends_with_zeros)
+  if each(false, true) { io.open_to_write("tasks").resize(16 * sector_size) }
+  for snapshot in 1..=4 {
+    with Storage = open_with(sectors: 16) {
+      var kernel = boot_holder(), found = List<List<u8>>()
+      kernel.run(at(0s), (edit memory, _, edit _) => {
+        found.push(memory)
+        :again
+      }, max_steps: 1)
+
+      expect kernel.last_snapshot() == snapshot and found == [List.filled(8192, u8(0))]
+      kernel.save_now()
+    }
+
+    Disk.restart(0)
+  }
+}
+
 // Where the file's roots say that the completed snapshots are. It's empty while the power is off.
 fn named_logs() -> List<Extent> {
   [0, 1].filter_map(index => {

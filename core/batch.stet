@@ -37,7 +37,8 @@ pub fn Batch.size(self) -> Int {
 
 pub fn Batch.is_empty(self) -> Bool { @size() == 0 and @summary is none }
 
-// A snapshot's last batch is padded to the end of its sector.
+// A snapshot's last batch is padded to the end of its sector. That sector is never all zeros, which
+// a FileStorage would take for unused, and cut off.
 pub fn Batch.encode_to<Memory: Owned + Bytes<Anywhere>, Message: Owned + Bytes<Anywhere>>(
   self,
   edit out: List<u8>,
@@ -48,9 +49,21 @@ pub fn Batch.encode_to<Memory: Owned + Bytes<Anywhere>, Message: Owned + Bytes<A
   var values = List<u8>()
   memories = map_entries(@memories, memory => cut_out(memory, edit values))
   outline = rebuild(self, memories, message => cut_out(message, edit values))
+  start = out.size
   write_outline(Outline { batch: outline }, edit out)
   out.extend(values)
-  if @summary is not none { out.grow_to(out.size.round_up(sector_size), 0) }
+  if @summary is none { return }
+
+  // If zeros leave no room for padding, an empty batch goes first, to push them into another
+  // sector.
+  if out.size % sector_size == 0 and out.last_items(sector_size).all(byte => byte == 0) {
+    encoded = out.split_off(start)
+    empty = Batch<Hole, Hole> { memories: [], tasks: [], queues: [], letters: [], timers: [] }
+    write_outline(Outline { batch: empty }, edit out)
+    out.extend(encoded)
+  }
+
+  out.grow_to(out.size.round_up(sector_size), 0xff)
 }
 
 // Reads the batch at `at`, and moves `at` to the next one.

@@ -1,4 +1,4 @@
-import outlive { Options, QueueId, SnapshotReport, TaskId }
+import outlive { Kernel, Options, QueueId, SnapshotReport, TaskId }
 import tasks
 import ../storage { Storage }
 import ./scripts { Actor, Line, Stage, at, boot, new_flash, notes, step }
@@ -84,6 +84,15 @@ test "a failure at any point is reported, and the kernel recovers by itself" {
   expect not keep_saving(edit kernel, 1s, 3s, 100ms).is_empty()
   Storage.cut_power()
   expect notes(boot(1h), task) == "started"
+}
+
+test "however many zeros a snapshot ends with, its last sector has something else, and it boots" {
+  memory = List.filled(each(1024..1536), u8(0))
+  var kernel = Kernel<List<u8>, Int>.boot(at(0s), (edit _) => {})
+  task = kernel.spawn(memory)
+  end = 2 * 512 + kernel.save_now().bytes
+  expect Storage.medium[end - 512..end].any(byte => byte != 0)
+  expect Kernel<List<u8>, Int>.boot(at(0s), (edit _) => {}).memory(task) == memory
 }
 
 test "a write that can't even be started is a failure too" {
