@@ -78,15 +78,15 @@ pub FileStorage is Storage {
   }
 
   fn write(edit self, sector: Int, bytes: [u8]) -> Storage.write uses files {
-    // However large the file may be, it gains at most 1 MiB of zeros, and stays within its sectors.
+    // However large the file may be, this writes at most 1 MiB more, and keeps within its sectors.
     claim io.File.write_at.calls.size <= 2
     claim before io.File.write_at(_, at, written) {
       is_asked_for = at == sector * sector_size and written == bytes
-      (is_asked_for or written.size <= 1 << 20)
-        and (at + written.size) / sector_size <= old @sectors
+      (is_asked_for or (written.size <= 1 << 20 and io.File.write_at never called))
+        and at + written.size <= old @sectors * sector_size
     }
 
-    end = sector + bytes.size / sector_size
+    end = sector + bytes.size.ceil_div(sector_size)
     if end > @sectors { return :failed }
     is_ready = @grow_toward(end) catch _ { return :failed }
     if not is_ready { return :not_ready }
