@@ -11,6 +11,9 @@ None.
 5. A one-shot timer that's overdue fires once, and no timer fires early. "Once" holds in the tasks' own history, and the wall clock is trusted through an outage.
 6. Tasks keep running while a snapshot is saved, and capturing one doesn't take longer as they grow in number.
 7. A damaged last snapshot stops the boot. It never goes back to an older one unasked.
+8. The time that tasks wait for one call of `save` doesn't grow with the room that the file is allowed. No boot or call of `save` writes more than 2 MiB to it, apart from the snapshot's own bytes.
+9. A snapshot that was reported as safe is found by every later boot, until a newer one replaces it, however the file has grown, failed to grow or been opened again.
+10. The file never grows beyond the sectors that it was given.
 
 ## Other rules that a user would notice
 - Ready tasks, waiting senders and waiting receivers are each served first come, first served, and keep their places through an outage.
@@ -36,4 +39,5 @@ None.
 - "Other types" are those that would read a saved value as another kind, or not at all. A type is known by the names of its fields and cases and the kinds of value in them, and not by its own name. So an Int that has become a Duration stops the boot, but one that has become a `distinct Int`, or now counts other units, isn't noticed.
 - A change of types that leaves each saved value as it was does boot: a new field with a default, a new case, a wider number (but not an i128, or the items of a list of u8), or a value that's now optional. So does a record with a new `version` and an `upgrade`, if the memory's or message's line says `is_saved = true`.
 - A file that an earlier release made may have holes, where a failed sync can still lose a later snapshot. A copy with its holes filled in is safe.
+- A snapshot never ends with a sector of zeros, so once in a while it takes one more. If one from an earlier release does, a power cut that garbles the file's growth can still damage it, until a new snapshot has been saved.
 - Snapshots from before the kernel recorded kinds of value boot without that check. The first snapshot after such a boot, or after a change of kinds, is full.
