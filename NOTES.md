@@ -14,11 +14,21 @@ None.
 8. The time that tasks wait for one call of `save` doesn't grow with the room that the file is allowed. No boot or call of `save` writes more than 2 MiB to it, apart from the snapshot's own bytes.
 9. A snapshot that was reported as safe is found by every later boot, until a newer one replaces it, however the file has grown, failed to grow or been opened again.
 10. The file never grows beyond the sectors that it was given.
+11. However the power or the storage fails, the host is never given a once-only call twice: once it has been given one, no outage takes that task back to before the call.
+12. A task is only told "not made" if the host never gets that call, and an answer never wakes any call but its own.
+13. A held call delays no other task or call, and a capture takes no longer when many are held.
 
 ## Other rules that a user would notice
 - Ready tasks, waiting senders and waiting receivers are each served first come, first served, and keep their places through an outage.
 - After a boot, the tasks that were ready run first, then those whose calls were reset, and then those woken by overdue timers.
 - A reply that reached a task before the snapshot is kept, even if the task hadn't run yet.
+- A once-only call is held until a snapshot captured after its step has been reported. It then joins the back of the calls that the host can take, and calls that are released together keep their order.
+- Making a once-only call starts a snapshot, at once or after the one that's under way, and so does its ending by an answer or by its limit. One with a stale handle starts none. Neither cuts short the wait after a failed save, which is until the next period if there was no room.
+- A call's limit counts from its step, includes time spent held, and expires as a timer does, in a `run`. Until that run the host can still take the call and answer it. Limits and timers that expire in one run wake their tasks by deadline, and then in the order they were started.
+- At its limit, a call that the host hasn't taken is withdrawn, and is "not made". One that it has taken has "timed out", and a late answer is refused.
+- The idle time never goes past a limit, and is zero from a release until the next `run`.
+- After an outage, a task that the snapshot has in a timed or once-only call wakes with the reset error, even if the call was held or its limit has passed. The call isn't made again, and its limit is gone. Every boot lists a once-only one as in doubt, until a completed snapshot has its task past that error.
+- An outage can take a task back to before a timed call, as with a plain one. What it then makes is another call, so "not made" says nothing about the one in the work that was lost.
 - A timer belongs to the task that started it. It waits while that task is ready, sending or calling a device, and goes ahead of a waiting message.
 - Timers with the same deadline fire in the order they were started. One whose delay is zero or less fires in the next `run`.
 - An overdue repeating timer fires once, says how many periods went by, and stays in step with its first deadline.
