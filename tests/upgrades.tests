@@ -1,7 +1,7 @@
 // A new release of a program boots from what the last one saved, with types that may have changed.
 
 import bytes { Anywhere, Bytes }
-import outlive { Kernel, TaskId }
+import outlive { Event, Kernel, TaskId }
 import ../storage { Storage }
 import ./scripts { at, new_flash }
 
@@ -139,4 +139,20 @@ test "the kinds that an earlier release recorded are still understood" {
   Storage.medium[..with_kinds.size].copy_from(with_kinds)
   expect boot<Fan<Duration>, Int>() fails :unreadable
   expect not boot<Fan<Int>, Int>().save_now().is_full
+}
+
+// The release before once-only calls saved this. The Fan of 90 is waiting on a device, and the one
+// of 91 has yet to hear that its call failed.
+const in_a_call: [u8] = embed "golden/in_a_call.bin"
+
+test "a task that an earlier release saved in a call wakes with a reset" {
+  Storage.medium[..in_a_call.size].copy_from(in_a_call)
+  var kernel = boot<Fan<Int>, Int>(), events = List<(Int, Event<Int>)>()
+  expect kernel.recovery?.reset_tasks.size == 1
+  kernel.run(at(0s), (edit fan, event, edit _) => {
+    events.push((fan.run_for, event))
+    :sleep
+  })
+
+  expect events == [(91, :device_error(:failed)), (90, :device_error(:reset))]
 }
