@@ -36,6 +36,10 @@ pub type DeviceError =
   | stale_handle
   // The host said that the call failed.
   | failed
+  // The call's limit expired before the host took it, so the device wasn't called.
+  | not_made
+  // The call's limit expired after the host took it. The device may or may not have acted on it.
+  | timed_out
 
 // Why a task is running. Each step is given one event.
 pub type Event<Message: Owned> =
@@ -62,5 +66,7 @@ pub type Next<Message: Owned> =
   | sleep
   // Waits for a device, and wakes with `:reply` or `:device_error`.
   | call(Handle, Message)
+  // The same, but wakes with `:not_made` or `:timed_out` if there's no answer within the limit.
+  | timed_call(Handle, Message, Duration)
   // Ends the task, and cancels its timers.
   | exit

@@ -138,13 +138,13 @@ pub fn Kernel.try_send(edit self, queue: QueueId, take message: Message) -> Bool
 }
 
 // Returns the oldest call to a device that the host hasn't been given yet. Its task waits until the
-// host calls `reply` or `fail_request`.
+// host calls `reply` or `fail_request`, or the call's limit expires.
 pub fn Kernel.next_request(edit self) -> Request<Message>? {
-  @world.system.scheduler.next_request()
+  @world.system.scheduler.requests.take_next()
 }
 
 // Wakes a task with its device's reply. Returns false, and does nothing, if the request has been
-// answered already or is from before an outage.
+// answered already, has timed out or is from before an outage.
 pub fn Kernel.reply(edit self, request: RequestId, take message: Message) -> ignorable Bool
     uses Clock {
   @world.system.scheduler.end_call(request, :reply(message))
@@ -172,8 +172,8 @@ pub fn Kernel.clock_was_set(edit self, now: Moment) {
   @saver.request_heartbeat()
 }
 
-// Fires the timers that have expired by `now`, and then runs the ready tasks in turn, until none is
-// ready or they've taken `max_steps` steps.
+// Fires the timers and ends the calls whose time has come by `now`, and then runs the ready tasks
+// in turn, until none is ready or they've taken `max_steps` steps.
 pub fn Kernel.run(
   edit self,
   now: Moment,

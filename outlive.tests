@@ -11,8 +11,8 @@ type Trial {
   kernel: Stage,
   model: Model,
   tasks: List<TaskId> = [],
-  // The calls that are with a device, in the same order as the model's.
-  requests: List<RequestId> = [],
+  // The calls that the host has taken and not answered, each with its number in the model.
+  requests: List<(RequestId, Int)> = [],
   old_requests: List<RequestId> = [],
   // The model as it was at each snapshot's capture.
   captures: Map<Int, Model> = Map(),
@@ -50,7 +50,7 @@ fn Trial.any_queue(edit self) -> QueueId { @model.queues[@rng.below(3)].id }
 
 fn Trial.any_line(edit self) -> Line {
   n = @rng.below(1000)
-  match @rng.below(16) {
+  match @rng.below(18) {
     0 => :again
     1..=3 => :send(@any_queue(), n)
     4 => :try_send(@any_queue(), n)
@@ -60,9 +60,12 @@ fn Trial.any_line(edit self) -> Line {
     11 => :cancel
     12 => :sleep
     13 => :open(@rng.below(3))
-    else => :call(n)
+    14 | 15 => :call(n)
+    else => :timed_call(n, @any_limit())
   }
 }
+
+fn Trial.any_limit(edit self) -> Duration { 500ms * (@rng.below(12) - 2) }
 
 fn Trial.spawn(edit self) {
   var script: List<Line> = [:open(0)]
@@ -86,13 +89,16 @@ fn Trial.run(edit self) {
   max_steps = @rng.below(6)
   @kernel.run(at(wall), step, max_steps)
   @model.run(wall, max_steps)
-  while @kernel.next_request() is some(request) {
-    call = @model.calls[@requests.size]
-    expect request.device == call.device and request.message == call.message
-    @requests.push(request.id)
-  }
+  @take_calls()
+}
 
-  expect @requests.size == @model.calls.size
+// Now and then the host leaves some for later.
+fn Trial.take_calls(edit self) {
+  while @rng.below(4) > 0 {
+    (request, call) = (@kernel.next_request(), @model.take_call())
+    expect request?.device == call?.device and request?.message == call?.message
+    @requests.push((request?.id else return, call?.number else return))
+  }
 }
 
 fn Trial.answer_call(edit self) {
@@ -102,13 +108,11 @@ fn Trial.answer_call(edit self) {
 
   if @requests.is_empty() { return }
   position = @rng.below(@requests.size)
-  id = @requests.remove(position)
+  (id, number) = @requests.remove(position)
   if @rng.below(4) == 0 {
-    expect @kernel.fail_request(id)
-    @model.end_call(position, "failed")
+    expect @kernel.fail_request(id) == @model.end_call(number, "failed")
   } else {
-    expect @kernel.reply(id, position)
-    @model.end_call(position, "reply {position}")
+    expect @kernel.reply(id, position) == @model.end_call(number, "reply {position}")
   }
 
   @old_requests.push(id)
@@ -145,7 +149,7 @@ fn Trial.restart(edit self, medium: [u8]) {
   heartbeat = copy @heartbeats.get(newest_root(medium)) else panic("that root was never written")
   @model.restart(heartbeat, wall)
   @tasks.truncate(@model.tasks.size)
-  @old_requests.append(replace(edit @requests, []))
+  for (id, _) in replace(edit @requests, []) { @old_requests.push(id) }
   @heartbeats = Map.of_pairs([(@kernel.saver.journal.root.sequence, heartbeat)])
   @compare_report(report, heartbeat)
 }
@@ -182,6 +186,8 @@ fn Trial.compare_timers(self, found: [OverdueTimer<Int>], expected: [ModelTimer]
 }
 
 fn Trial.compare(self) {
+  idle_until = @model.progress.now + @kernel.idle_time()
+  expect @model.calls.all(call => idle_until <= (call.deadline else idle_until))
   for queue in @model.queues { expect @kernel.queue_size(queue.id) == queue.messages.size }
   for number, task in @model.tasks {
     actor = @kernel.memory(@tasks[number])
@@ -242,6 +248,6 @@ test "the kernel agrees with the model on storage that's often too small" (seed:
 }
 
 test "some of those trials run out of room, and complete other snapshots" {
-  trial = run_trial(each(1, 2, 3), sectors: 6)
+  trial = run_trial(each(2, 3, 4), sectors: 6)
   expect trial.saves_without_room > 0 and trial.kernel.last_snapshot() > 2
 }

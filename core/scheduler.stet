@@ -5,8 +5,9 @@
 
 part proofs/scheduler
 
-import ../calls { Event, Handle, Next, QueueId, Request, RequestId, TaskId, TimerId }
+import ../calls { DeviceError, Event, Handle, Next, QueueId, Request, RequestId, TaskId, TimerId }
 import ./chains { Chain, Line, Links, Place }
+import ./requests { Limit, Requests }
 import ./table { Slot, Table, value_at }
 import ./timeline { Timeline }
 import ./timers { Period, Timer, Timers }
@@ -44,7 +45,7 @@ pub type Scheduler<Message: Owned + Copy> {
 
   // These last only as long as the power does.
   pub readonly boot: Int,
-  requests: Deque<Request<Message>> = Deque(),
+  pub requests: Requests<Message> = Requests.new(),
 
   run_queue: Chain = Chain.new(),
   indexes: List<QueueIndex> = [],
@@ -192,7 +193,7 @@ pub fn Scheduler.restore(
   claim result.letters.is_restored_from(letters) and identical(result.letters.contents(), letters)
   claim result.timers.table.is_restored_from(timers)
     and identical(result.timers.table.contents(), timers)
-  claim result.boot == boot and result.requests.size == 0
+  claim result.boot == boot and result.requests.size() == 0
 
   // Every task and letter is back in its line, in the same order.
   claim every slot: Slot {
@@ -351,11 +352,15 @@ pub fn Scheduler.memory_of(self, id: TaskId) -> Slot? {
   if task.serial == id.serial { task.memory } else { none }
 }
 
-// How long it is until a task is ready or a timer expires, or none if neither will happen.
+// How long it is until a task is ready or a timer or a limit expires, or none if none of those will
+// happen.
 pub fn Scheduler.idle_time(self) -> Duration? {
   if @run_queue.size > 0 { return 0s }
-  max(try @timers.next_deadline() - @totals.time.age, 0s)
+  deadline = try earlier(@timers.next_deadline(), @requests.next_limit()?.deadline)
+  max(deadline - @totals.time.age, 0s)
 }
+
+fn earlier(a: Duration?, b: Duration?) -> Duration? { min(a else return b, b else return a) }
 
 pub fn Scheduler.begin_turn(edit self) -> Turn<Message>? {
   claim @accounts_for(
@@ -410,7 +415,8 @@ pub fn Scheduler.end_turn(edit self, slot: Slot, take next: Next<Message>) {
     :send(queue, message) => @send(slot, queue, message)
     :receive(queue) => if not @fire_due_timer(slot) { @receive(slot, queue) }
     :sleep => if not @fire_due_timer(slot) { @set_state(slot, :sleeping) }
-    :call(handle, message) => @call(slot, handle, message)
+    :call(handle, message) => @call(slot, handle, message, :plain)
+    :timed_call(handle, message, limit) => @call(slot, handle, message, :timed(limit))
     :exit => {
       @timers.cancel_all(slot)
       _ = @tasks.remove(slot)
@@ -607,9 +613,11 @@ pub fn Scheduler.start_timer(
     and identical(timer.message, message)
 
   serial = @new_ticket()
-  deadline = @totals.time.age + max(delay, 0s)
+  deadline = @deadline_after(delay)
   TimerId { slot: @timers.start(Timer { serial, owner, deadline, period, message }), serial }
 }
+
+fn Scheduler.deadline_after(self, delay: Duration) -> Duration { @totals.time.age + max(delay, 0s) }
 
 pub fn Scheduler.cancel_timer(edit self, id: TimerId) -> Bool {
   claim @follows(old self)
@@ -619,7 +627,8 @@ pub fn Scheduler.cancel_timer(edit self, id: TimerId) -> Bool {
   true
 }
 
-// Moves the clock on, and wakes the tasks that were waiting for a timer that has expired.
+// Moves the clock on, and wakes the tasks that were waiting for a timer or a limit that has
+// expired.
 pub fn Scheduler.advance(edit self, now: Moment) {
   claim if (old self).is_valid() { @accounts_for(old self, none, none) }
   claim @follows(old self)
@@ -640,13 +649,29 @@ pub fn Scheduler.advance(edit self, now: Moment) {
   time = @totals.time.at(now)
   @totals.running_time += time.age - @totals.time.age
   @totals.time = time
-  while @timers.expire_next(@totals.time.age) is some(owner) {
+  loop {
     invariant @follows(old self)
     invariant if (old self).is_valid() { @only_lost_fired_timers(old self) }
     invariant if (old self).is_valid() { @accounts_for(old self, none, none) }
 
-    @notice_timer(owner)
+    if @limit_to_expire() is some(limit) {
+      @expire_limit(limit)
+    } else {
+      @notice_timer(@timers.expire_next(@totals.time.age) else return)
+    }
   }
+}
+
+// Returns the earliest limit if its deadline has come, unless a timer goes first.
+fn Scheduler.limit_to_expire(self) -> Limit? {
+  limit = try @requests.next_limit()
+  if limit.deadline > @totals.time.age { return none }
+  if @timers.has_one_before(limit.deadline, limit.call.ticket) { none } else { limit }
+}
+
+fn Scheduler.expire_limit(edit self, limit: Limit) {
+  error: DeviceError = if @requests.was_taken(limit) { :timed_out } else { :not_made }
+  if not @end_call(limit.call, :device_error(error)) { panic("a limit outlived its call") }
 }
 
 // Wakes a task if it was waiting for the timer that has just expired.
@@ -723,22 +748,26 @@ fn Scheduler.fire_due_timer(edit self, slot: Slot) -> Bool {
 
 pub fn Scheduler.open(self, device: Int) -> Handle { Handle { device, boot: @boot } }
 
-fn Scheduler.call(edit self, slot: Slot, handle: Handle, take message: Message) {
+type CallKind = plain | timed(Duration)
+
+fn Scheduler.call(edit self, slot: Slot, handle: Handle, take message: Message, kind: CallKind) {
   claim if (old self).is_valid() and (old self).is_running(slot) {
     @accounts_for(old self, none, none)
   }
 
   // A handle from another boot never reaches a device, and one from this boot always does.
-  claim @requests.size == old @requests.size + if handle.boot == @boot { 1 } else { 0 }
+  claim @requests.size() == (old @requests).size() + if handle.boot == @boot { 1 } else { 0 }
   claim @follows_turn(old self, slot)
 
   if handle.boot != @boot { return @wake(slot, :device_error(:stale_handle)) }
   @set_state(slot, :calling)
   id = RequestId { slot, ticket: @tasks.at(slot).ticket, boot: @boot }
-  @requests.push_back(Request { id, device: handle.device, message })
+  request = Request { id, device: handle.device, message }
+  match kind {
+    :plain => @requests.add(request)
+    :timed(limit) => @requests.add_timed(request, @deadline_after(limit))
+  }
 }
-
-pub fn Scheduler.next_request(edit self) -> Request<Message>? { @requests.pop_front() }
 
 // Tickets that were given out after the last snapshot are given out again after an outage, so the
 // boot has to match too.
@@ -749,6 +778,7 @@ pub fn Scheduler.end_call(edit self, id: RequestId, take event: Event<Message>) 
 
   task = @tasks.get(id.slot) else return false
   if id.boot != @boot or task.ticket != id.ticket or task.state is not :calling { return false }
+  @requests.end(id.slot)
   @wake(id.slot, event)
   true
 }

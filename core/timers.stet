@@ -171,6 +171,11 @@ pub fn Timers.cancel_all(edit self, owner: Slot) {
 
 pub fn Timers.next_deadline(self) -> Duration? { @heap.first()?.deadline }
 
+// Whether an armed timer expires ahead of something that has this deadline and serial.
+pub fn Timers.has_one_before(self, deadline: Duration, serial: Int) -> Bool {
+  @heap.first() is some(first) and (first.deadline, first.serial) < (deadline, serial)
+}
+
 // Lists the armed timers whose deadlines have come, in the order that they expire.
 pub fn Timers.expired_by(self, now: Duration) -> List<Slot> {
   var keys = @heap.filter(key => key.deadline <= now)

@@ -59,7 +59,8 @@ pub fn Progress.work_since(self, earlier: Progress) -> LostWork {
   }
 }
 
-pub data ModelCall { task: Int, device: Int, message: Int }
+// Timers and calls are numbered together, in the order they were started.
+pub data ModelCall { number: Int, task: Int, device: Int, message: Int, deadline: Duration? }
 
 // A task is known by its position in `tasks`.
 pub data Model {
@@ -69,8 +70,11 @@ pub data Model {
   ready: List<(Int, Text)> = [],
   sleepers: List<Int> = [],
   timers: List<ModelTimer> = [],
-  timers_started: Int = 0,
+  last_number: Int = 0,
   calls: List<ModelCall> = [],
+  // The numbers of the calls that the host can take, and of those that it has taken.
+  offered: List<Int> = [],
+  taken: Set<Int> = Set(),
 }
 
 pub fn Model.spawn(edit self, script: [Line]) {
@@ -86,12 +90,14 @@ pub fn Model.run(edit self, wall: Duration, max_steps: Int) {
 
   @progress.wall = wall
   for edit timer in @timers { timer.has_expired = timer.deadline <= @progress.now }
-  for timer in @overdue_timers() {
-    is_receiving = @queues.any(queue => queue.receivers.has(timer.task))
-    if is_receiving or @sleepers.has(timer.task) {
-      @sleepers.retain(task => task != timer.task)
-      for edit queue in @queues { queue.receivers.retain(task => task != timer.task) }
-      _ = @fire_timer(timer.task)
+  for (deadline, number, task) in @deadlines().sorted() {
+    if deadline > @progress.now { break }
+    if @calls.any(call => call.number == number) {
+      _ = @end_call(number, if @taken.has(number) { "timed_out" } else { "not_made" })
+    } else if @sleepers.has(task) or @queues.any(queue => queue.receivers.has(task)) {
+      @sleepers.retain(sleeper => sleeper != task)
+      for edit queue in @queues { queue.receivers.retain(receiver => receiver != task) }
+      _ = @fire_timer(task)
     }
   }
 
@@ -102,6 +108,12 @@ pub fn Model.run(edit self, wall: Duration, max_steps: Int) {
     @tasks[task].notes.push(event)
     while not @follow_line(task) {}
   }
+}
+
+// The deadline, the number and the task of each timer and limit.
+fn Model.deadlines(self) -> List<(Duration, Int, Int)> {
+  @timers.map(timer => (timer.deadline, timer.number, timer.task))
+    + @calls.filter_map(call => call.deadline.map(deadline => (deadline, call.number, call.task)))
 }
 
 // Returns whether the line ends the task's step.
@@ -128,21 +140,30 @@ fn Model.follow_line(edit self, task: Int) -> Bool {
       @tasks[task].device = device
       @tasks[task].is_handle_stale = false
     }
-    :call(message) => {
-      device = @tasks[task].device else return false
-      if @tasks[task].is_handle_stale {
-        @ready.push((task, "stale_handle"))
-      } else {
-        @calls.push(ModelCall { task, device, message })
-      }
-    }
+    :call(message) => return @call(task, message, none)
+    :timed_call(message, limit) => return @call(task, message, limit)
     :exit => {
       @tasks[task].has_exited = true
       @timers.retain(timer => timer.task != task)
     }
   }
 
-  line is :again | :send(_, _) | :receive(_) | :sleep | :call(_) | :exit
+  line is :again | :send(_, _) | :receive(_) | :sleep | :exit
+}
+
+// Returns false if the task hasn't opened a device.
+fn Model.call(edit self, task: Int, message: Int, limit: Duration?) -> Bool {
+  device = @tasks[task].device else return false
+  if @tasks[task].is_handle_stale {
+    @ready.push((task, "stale_handle"))
+    return true
+  }
+
+  @last_number += 1
+  deadline = limit.map(time => if time > 0s { @progress.now + time } else { @progress.now })
+  @calls.push(ModelCall { number: @last_number, task, device, message, deadline })
+  @offered.push(@last_number)
+  true
 }
 
 fn Model.queue(self, id: QueueId) -> edit ModelQueue {
@@ -177,16 +198,16 @@ fn Model.receive(edit self, task: Int, id: QueueId) {
 }
 
 fn Model.start_timer(edit self, task: Int, delay: Duration, period: Duration?, message: Int) {
-  @timers_started += 1
+  @last_number += 1
   @timers.push(ModelTimer {
-    number: @timers_started,
+    number: @last_number,
     task,
     deadline: if delay > 0s { @progress.now + delay } else { @progress.now },
     period,
     message,
   })
 
-  @tasks[task].last_timer = @timers_started
+  @tasks[task].last_timer = @last_number
 }
 
 pub fn Model.overdue_timers(self) -> List<ModelTimer> {
@@ -213,14 +234,25 @@ fn Model.fire_timer(edit self, task: Int) -> Bool {
   true
 }
 
-pub fn Model.end_call(edit self, at: Int, event: Str) {
+pub fn Model.take_call(edit self) -> ModelCall? {
+  if @offered.is_empty() { return none }
+  number = @offered.remove(0)
+  @taken.add(number)
+  copy @calls.first_where(call => call.number == number)
+}
+
+// Returns false if the call has ended already.
+pub fn Model.end_call(edit self, number: Int, event: Str) -> Bool {
+  at = @calls.find_where(call => call.number == number) else return false
+  @offered.retain(other => other != number)
   @ready.push((@calls.remove(at).task, event))
+  true
 }
 
 // The model is as it was at a snapshot, and had got to `heartbeat` before the outage.
 pub fn Model.restart(edit self, heartbeat: Progress, wall: Duration) {
   @progress.now = heartbeat.now + if wall > heartbeat.wall { wall - heartbeat.wall } else { 0s }
   @progress.wall = wall
-  while not @calls.is_empty() { @end_call(0, "reset") }
+  for call in copy @calls { _ = @end_call(call.number, "reset") }
   for edit task in @tasks { task.is_handle_stale = true }
 }

@@ -18,6 +18,7 @@ pub type Line =
   | open(Int)
   // Calls the device that the task opened last, if there is one.
   | call(Int)
+  | timed_call(Int, Duration)
   | exit
 
 pub data Actor {
@@ -71,6 +72,9 @@ pub fn step(edit actor: Actor, event: Event<Int>, edit system: System<Int>) -> N
       :sleep => return :sleep
       :open(device) => actor.handle = system.open(device)
       :call(n) => if actor.handle is some(handle) { return :call(handle, n) }
+      :timed_call(n, limit) => if actor.handle is some(handle) {
+        return :timed_call(handle, n, limit)
+      }
       :exit => return :exit
     }
   }
