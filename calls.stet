@@ -68,5 +68,7 @@ pub type Next<Message: Owned> =
   | call(Handle, Message)
   // The same, but wakes with `:not_made` or `:timed_out` if there's no answer within the limit.
   | timed_call(Handle, Message, Duration)
+  // A timed call that no outage can repeat, since it's held until a snapshot has it.
+  | call_once(Handle, Message, Duration)
   // Ends the task, and cancels its timers.
   | exit

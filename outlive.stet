@@ -137,8 +137,8 @@ pub fn Kernel.try_send(edit self, queue: QueueId, take message: Message) -> Bool
   @world.system.try_send(queue, message)
 }
 
-// Returns the oldest call to a device that the host hasn't been given yet. Its task waits until the
-// host calls `reply` or `fail_request`, or the call's limit expires.
+// Returns the next call to a device, of those that the host hasn't been given and that aren't held.
+// Its task waits until the host calls `reply` or `fail_request`, or the call's limit expires.
 pub fn Kernel.next_request(edit self) -> Request<Message>? {
   @world.system.scheduler.requests.take_next()
 }
@@ -157,7 +157,7 @@ pub fn Kernel.fail_request(edit self, request: RequestId) -> ignorable Bool uses
 
 // How long the host can wait before it has to call `run` and `save` again.
 pub fn Kernel.idle_time(self) -> Duration {
-  until_save = @saver.idle_time(@world.totals().time.age)
+  until_save = @saver.idle_time(@world)
   min(until_save, @world.system.scheduler.idle_time() else until_save)
 }
 
@@ -196,7 +196,8 @@ pub fn Kernel.run(
 }
 
 // Does a little of the work of saving: a capture, one slice of a snapshot, or a heartbeat. Call it
-// after each `run`. It returns a snapshot's report when that's complete.
+// after each `run`. It returns a snapshot's report when that's complete, and releases the once-only
+// calls that were made before its capture.
 //
 // After a failure the tasks can go on running, and the kernel tries again by itself.
 pub fn Kernel.save<Memory: Owned + Copy + Bytes<Anywhere>, Message: Owned + Copy + Bytes<Anywhere>>(
@@ -208,7 +209,9 @@ pub fn Kernel.save<Memory: Owned + Copy + Bytes<Anywhere>, Message: Owned + Copy
       and (@was_system_swapped or @world.saved().is_same_as(@world.captured()))
   }
 
-  @saver.step(edit @world)
+  report = try @saver.step(edit @world)
+  @world.system.scheduler.requests.release()
+  report
 }
 
 // Asks for a snapshot without waiting for the next period. All that has happened so far is safe

@@ -19,6 +19,7 @@ type Trial {
   // How far the model had got when each root was written, by the root's sequence.
   heartbeats: Map<Int, Progress> = Map(),
   saves_without_room: Int = 0,
+  has_released: Bool = false,
 }
 
 fn Trial.new(seed: Int) -> Trial {
@@ -50,7 +51,7 @@ fn Trial.any_queue(edit self) -> QueueId { @model.queues[@rng.below(3)].id }
 
 fn Trial.any_line(edit self) -> Line {
   n = @rng.below(1000)
-  match @rng.below(18) {
+  match @rng.below(20) {
     0 => :again
     1..=3 => :send(@any_queue(), n)
     4 => :try_send(@any_queue(), n)
@@ -61,7 +62,8 @@ fn Trial.any_line(edit self) -> Line {
     12 => :sleep
     13 => :open(@rng.below(3))
     14 | 15 => :call(n)
-    else => :timed_call(n, @any_limit())
+    16 | 17 => :timed_call(n, @any_limit())
+    else => :call_once(n, @any_limit())
   }
 }
 
@@ -89,6 +91,7 @@ fn Trial.run(edit self) {
   max_steps = @rng.below(6)
   @kernel.run(at(wall), step, max_steps)
   @model.run(wall, max_steps)
+  @has_released = false
   @take_calls()
 }
 
@@ -133,6 +136,8 @@ fn Trial.save(edit self) {
 
   expect @kernel.last_snapshot() == (report?.number else last_reported)
   @note_saves()
+  saved = @captures.get(report?.number else return) else panic("that snapshot was never captured")
+  if @model.release(saved) { @has_released = true }
 }
 
 fn Trial.restart(edit self, medium: [u8]) {
@@ -140,6 +145,7 @@ fn Trial.restart(edit self, medium: [u8]) {
   last_reported = @kernel.last_snapshot()
   being_saved = @kernel.saver.last_captured
   @kernel = boot(wall, @options)
+  @has_released = false
 
   // A snapshot's root can reach the storage before the kernel hears that it has.
   report = @kernel.recovery else panic("every snapshot was lost")
@@ -186,6 +192,8 @@ fn Trial.compare_timers(self, found: [OverdueTimer<Int>], expected: [ModelTimer]
 }
 
 fn Trial.compare(self) {
+  expect @kernel.world.system.scheduler.requests.has_released == @has_released
+  expect not @has_released or @kernel.idle_time() == 0s
   idle_until = @model.progress.now + @kernel.idle_time()
   expect @model.calls.all(call => idle_until <= (call.deadline else idle_until))
   for queue in @model.queues { expect @kernel.queue_size(queue.id) == queue.messages.size }

@@ -1,22 +1,36 @@
 // The calls that the host has yet to take, and the limits of the calls that haven't ended. None of
 // this is saved, since an outage resets every call.
+//
+// Each call follows a snapshot, and the host can take it once that snapshot is safe. A once-only
+// call follows the next to be captured, and any other follows the last that was safe. So calls are
+// released all at once, without being moved. Here snapshots are counted from the boot.
 
 import sorted { SortedMap }
 import ../calls { Request, RequestId }
 import ./table { Slot }
 
+// The host takes calls in this order, which is the order in which they became free to take.
+pub data Position { snapshot: Int, ticket: Int }
+pub Position is Ordered
+
 // Its deadline is a time on the kernel's own clock.
-pub data Limit { call: RequestId, deadline: Duration }
+pub data Limit { call: RequestId, position: Position, deadline: Duration, is_once_only: Bool }
 
 pub type Requests<Message: Owned + Copy> {
-  // The host takes calls from both of these, by ticket. Only one with a limit can be withdrawn, so
-  // a plain queue does for the others.
-  unlimited: Deque<Request<Message>> = Deque(),
-  limited: SortedMap<Int, Request<Message>> = SortedMap.new(),
+  // Only a call with a limit can be held or withdrawn, so a plain queue does for the others.
+  unlimited: Deque<(Position, Request<Message>)> = Deque(),
+  limited: SortedMap<Position, Request<Message>> = SortedMap.new(),
 
   // The limits by task, and the same ones by deadline and ticket.
   limits: Map<Slot, Limit> = Map(),
   expiring: SortedMap<(Duration, Int), Limit> = SortedMap.new(),
+
+  pub readonly last_captured: Int = 0,
+  pub readonly last_safe: Int = 0,
+  // Whether a once-only call has been made or has ended since the last capture.
+  pub readonly needs_snapshot: Bool = false,
+  // Whether a call has been released since the last run.
+  pub readonly has_released: Bool = false,
 }
 
 pub fn Requests.new() -> Requests<Message> { Requests<Message> {} }
@@ -24,32 +38,60 @@ pub fn Requests.new() -> Requests<Message> { Requests<Message> {} }
 // The number of calls that the host has yet to take.
 pub spec fn Requests.size(self) -> Int { @unlimited.size + @limited.size }
 
-pub fn Requests.add(edit self, take request: Request<Message>) { @unlimited.push_back(request) }
+pub fn Requests.add(edit self, take request: Request<Message>) {
+  @unlimited.push_back((Position { snapshot: @last_safe, ticket: request.id.ticket }, request))
+}
 
-pub fn Requests.add_timed(edit self, take request: Request<Message>, deadline: Duration) {
-  limit = Limit { call: request.id, deadline }
+pub fn Requests.add_limited(
+  edit self,
+  take request: Request<Message>,
+  deadline: Duration,
+  is_once_only: Bool,
+) {
+  snapshot = if is_once_only { @last_captured + 1 } else { @last_safe }
+  position = Position { snapshot, ticket: request.id.ticket }
+  limit = Limit { call: request.id, position, deadline, is_once_only }
   @limits[limit.call.slot] = limit
-  _ = @expiring.put((deadline, limit.call.ticket), limit)
-  _ = @limited.put(limit.call.ticket, request)
+  _ = @expiring.put((deadline, position.ticket), limit)
+  _ = @limited.put(position, request)
+  if is_once_only { @needs_snapshot = true }
 }
 
 pub fn Requests.take_next(edit self) -> Request<Message>? {
-  first = @limited.first()?.key else return @unlimited.pop_front()
-  if @unlimited.first() is some(request) and request.id.ticket < first {
-    return @unlimited.pop_front()
+  if @limited.first()?.key is some(first)
+      and first.snapshot <= @last_safe
+      and (@unlimited.first().map(other => first < other.0) else true) {
+    return @limited.remove(first)
   }
 
-  @limited.remove(first)
+  (_, request) = try @unlimited.pop_front()
+  request
 }
 
 // The limit that expires first.
 pub fn Requests.next_limit(self) -> Limit? { @expiring.first()?.value }
 
-pub fn Requests.was_taken(self, limit: Limit) -> Bool { not @limited.has(limit.call.ticket) }
+pub fn Requests.was_taken(self, limit: Limit) -> Bool { not @limited.has(limit.position) }
 
 // If a task's call has a limit, this drops it, and withdraws the call unless it has been taken.
 pub fn Requests.end(edit self, task: Slot) {
   limit = @limits.swap_remove(task) else return
-  _ = @expiring.remove((limit.deadline, limit.call.ticket))
-  _ = @limited.remove(limit.call.ticket)
+  _ = @expiring.remove((limit.deadline, limit.position.ticket))
+  _ = @limited.remove(limit.position)
+  if limit.is_once_only { @needs_snapshot = true }
 }
+
+pub fn Requests.note_capture(edit self) {
+  @last_captured += 1
+  @needs_snapshot = false
+}
+
+// Releases the calls that were made before the last capture, now that its snapshot is safe.
+pub fn Requests.release(edit self) {
+  first_held = Position { snapshot: @last_safe + 1, ticket: 0 }
+  @last_safe = @last_captured
+  var held = @limited.iter().at_least(first_held)
+  if held.next() is some(call) and call.key.snapshot <= @last_safe { @has_released = true }
+}
+
+pub fn Requests.note_run(edit self) { @has_released = false }

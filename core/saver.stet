@@ -52,6 +52,8 @@ pub type Saver {
   pub readonly longest_pauses: Pauses = Pauses {},
   must_be_full: Bool,
   is_snapshot_requested: Bool = true,
+  // Once a snapshot hasn't fitted, once-only calls wait for the next period like everything else.
+  is_out_of_room: Bool = false,
   next_snapshot: Duration = 0s,
   next_heartbeat: Duration,
   has_just_beaten: Bool = false,
@@ -126,14 +128,24 @@ pub fn Saver.request_snapshot(edit self) -> Int {
 pub fn Saver.request_heartbeat(edit self) { @next_heartbeat = 0s }
 
 // How long it is until `step` has something to do.
-pub fn Saver.idle_time(self, now: Duration) -> Duration {
+pub fn Saver.idle_time<Memory: Owned + Copy, Message: Owned + Copy>(
+  self,
+  world: World<Memory, Message>,
+) -> Duration {
+  now = world.totals().time.age
   if now < @retry_at { return @retry_at - now }
-  if not @journal.is_idle() or @has_snapshot_work(now) { return 0s }
+  if not @journal.is_idle() or @has_snapshot_work(world) { return 0s }
   max(min(@next_snapshot, @next_heartbeat) - now, 0s)
 }
 
-fn Saver.has_snapshot_work(self, now: Duration) -> Bool {
-  @attempt is not none or @is_snapshot_requested or now >= @next_snapshot
+fn Saver.has_snapshot_work<Memory: Owned + Copy, Message: Owned + Copy>(
+  self,
+  world: World<Memory, Message>,
+) -> Bool {
+  @attempt is not none
+    or @is_snapshot_requested
+    or world.totals().time.age >= @next_snapshot
+    or (world.system.scheduler.requests.needs_snapshot and not @is_out_of_room)
 }
 
 // Does one slice of the work, which starts at most one write or flush. Returns a snapshot's report
@@ -179,9 +191,12 @@ pub fn Saver.step<Memory: Owned + Copy + Bytes<Anywhere>, Message: Owned + Copy 
       return none
     }
 
-    if error is :storage_failed {
-      @retry_at = now + min(@options.heartbeat_every, @options.snapshot_every)
-      @is_snapshot_requested = true
+    match error {
+      :no_room => @is_out_of_room = true
+      :storage_failed => {
+        @retry_at = now + min(@options.heartbeat_every, @options.snapshot_every)
+        @is_snapshot_requested = true
+      }
     }
 
     fail error
@@ -248,7 +263,7 @@ fn Saver.advance<Memory: Owned + Copy + Bytes<Anywhere>, Message: Owned + Copy +
   if not @journal.poll() { return none }
 
   // On slow storage a heartbeat may always be due, so it takes turns with the snapshot.
-  has_work = @has_snapshot_work(now)
+  has_work = @has_snapshot_work(world)
   is_heartbeat_due = now >= @next_heartbeat and not (has_work and @has_just_beaten)
   @has_just_beaten = is_heartbeat_due or @journal.needs_root()
   if @has_just_beaten {
@@ -319,6 +334,7 @@ fn Saver.capture<Memory: Owned + Copy, Message: Owned + Copy>(
   @note(Pauses { capture: pause })
   @must_be_full = false
   @is_snapshot_requested = false
+  @is_out_of_room = false
   @next_snapshot = now + @options.snapshot_every
 }
 

@@ -125,6 +125,7 @@ pub fn World.freeze(edit self, is_full: Bool) {
   @system.scheduler.queues.freeze(is_full)
   @system.scheduler.letters.freeze(is_full)
   @system.scheduler.timers.table.freeze(is_full)
+  @system.scheduler.requests.note_capture()
 }
 
 pub fn World.thaw(edit self) {

@@ -72,7 +72,8 @@ pub data Model {
   timers: List<ModelTimer> = [],
   last_number: Int = 0,
   calls: List<ModelCall> = [],
-  // The numbers of the calls that the host can take, and of those that it has taken.
+  // The numbers of the calls that the host can't take yet, can take and has taken.
+  held: List<Int> = [],
   offered: List<Int> = [],
   taken: Set<Int> = Set(),
 }
@@ -142,6 +143,7 @@ fn Model.follow_line(edit self, task: Int) -> Bool {
     }
     :call(message) => return @call(task, message, none)
     :timed_call(message, limit) => return @call(task, message, limit)
+    :call_once(message, limit) => return @call(task, message, limit, is_once_only: true)
     :exit => {
       @tasks[task].has_exited = true
       @timers.retain(timer => timer.task != task)
@@ -152,7 +154,13 @@ fn Model.follow_line(edit self, task: Int) -> Bool {
 }
 
 // Returns false if the task hasn't opened a device.
-fn Model.call(edit self, task: Int, message: Int, limit: Duration?) -> Bool {
+fn Model.call(
+  edit self,
+  task: Int,
+  message: Int,
+  limit: Duration?,
+  is_once_only: Bool = false,
+) -> Bool {
   device = @tasks[task].device else return false
   if @tasks[task].is_handle_stale {
     @ready.push((task, "stale_handle"))
@@ -162,7 +170,7 @@ fn Model.call(edit self, task: Int, message: Int, limit: Duration?) -> Bool {
   @last_number += 1
   deadline = limit.map(time => if time > 0s { @progress.now + time } else { @progress.now })
   @calls.push(ModelCall { number: @last_number, task, device, message, deadline })
-  @offered.push(@last_number)
+  if is_once_only { @held.push(@last_number) } else { @offered.push(@last_number) }
   true
 }
 
@@ -234,6 +242,15 @@ fn Model.fire_timer(edit self, task: Int) -> Bool {
   true
 }
 
+// A snapshot has been reported, and `saved` is the model as it was at its capture. Returns whether
+// any call was released.
+pub fn Model.release(edit self, saved: Model) -> Bool {
+  released = @held.filter(number => saved.held.has(number))
+  @held.retain(number => not released.has(number))
+  @offered.extend(released)
+  not released.is_empty()
+}
+
 pub fn Model.take_call(edit self) -> ModelCall? {
   if @offered.is_empty() { return none }
   number = @offered.remove(0)
@@ -244,6 +261,7 @@ pub fn Model.take_call(edit self) -> ModelCall? {
 // Returns false if the call has ended already.
 pub fn Model.end_call(edit self, number: Int, event: Str) -> Bool {
   at = @calls.find_where(call => call.number == number) else return false
+  @held.retain(other => other != number)
   @offered.retain(other => other != number)
   @ready.push((@calls.remove(at).task, event))
   true

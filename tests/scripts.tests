@@ -19,6 +19,7 @@ pub type Line =
   // Calls the device that the task opened last, if there is one.
   | call(Int)
   | timed_call(Int, Duration)
+  | call_once(Int, Duration)
   | exit
 
 pub data Actor {
@@ -74,6 +75,9 @@ pub fn step(edit actor: Actor, event: Event<Int>, edit system: System<Int>) -> N
       :call(n) => if actor.handle is some(handle) { return :call(handle, n) }
       :timed_call(n, limit) => if actor.handle is some(handle) {
         return :timed_call(handle, n, limit)
+      }
+      :call_once(n, limit) => if actor.handle is some(handle) {
+        return :call_once(handle, n, limit)
       }
       :exit => return :exit
     }
