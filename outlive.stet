@@ -35,6 +35,7 @@ pub type Pauses = pauses.Pauses
 pub type Recovery<Message: Owned> = recovery.Recovery<Message>
 pub type LostWork = recovery.LostWork
 pub type OverdueTimer<Message: Owned> = recovery.OverdueTimer<Message>
+pub type CallInDoubt<Message: Owned> = recovery.CallInDoubt<Message>
 pub type BootError = journal.BootError
 pub type SaveError = journal.SaveError
 

@@ -170,6 +170,12 @@ fn Trial.compare_report(self, report: Recovery<Int>, heartbeat: Progress) {
   expect report.lost == heartbeat.work_since(@model.progress)
   reset = @model.ready.filter(ready => ready.1 == "reset").map(ready => @tasks[ready.0])
   expect report.reset_tasks == reset
+  expect report.calls_in_doubt == @model.in_doubt.map(call => CallInDoubt<Int> {
+    task: @tasks[call.task],
+    device: call.device,
+    message: call.message,
+    made_at: at(call.wall),
+  })
 
   overdue = @model.overdue_timers()
   in_outage = overdue.filter(timer => timer.times_by(now) != timer.times_by(heartbeat.now))

@@ -6,7 +6,7 @@
 
 import bytes { Anywhere, Bytes }
 import ../calls { Event }
-import ./scheduler { Letter, Queue, State, Task }
+import ./scheduler { Letter, OnceOnlyCall, Queue, State, Task }
 import ./signature { Signature }
 import ./table { Entry }
 import ./timers { Timer }
@@ -135,7 +135,16 @@ fn map_state<Old: Owned, New: Owned, E>(state: State<Old>, f: fn(Old) -> New fai
     :receiving(queue) => :receiving(queue)
     :sleeping => :sleeping
     :calling => :calling
+    :calling_once(call) => :calling_once(map_call(call, f))
+    :in_doubt(call) => :in_doubt(map_call(call, f))
   }
+}
+
+fn map_call<Old: Owned, New: Owned, E>(
+  call: OnceOnlyCall<Old>,
+  f: fn(Old) -> New fails E,
+) -> OnceOnlyCall<New> fails E {
+  OnceOnlyCall { device: call.device, message: f(call.message), made_at: call.made_at }
 }
 
 fn map_event<Old: Owned, New: Owned, E>(event: Event<Old>, f: fn(Old) -> New fails E) -> Event<New>

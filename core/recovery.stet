@@ -22,6 +22,15 @@ pub data OverdueTimer<Message: Owned> {
   times: Int,
 }
 
+// A once-only call that an outage cut short. The device may or may not have acted on it.
+pub data CallInDoubt<Message: Owned> {
+  task: TaskId,
+  device: Int,
+  message: Message,
+  // What the wall clock said in the step that made it.
+  made_at: Moment,
+}
+
 pub data Recovery<Message: Owned> {
   // The number of the snapshot that was restored.
   snapshot: Int,
@@ -37,6 +46,8 @@ pub data Recovery<Message: Owned> {
   expired_before_outage: List<OverdueTimer<Message>> = [],
   // The tasks that are about to wake with `:device_error(:reset)`, in the order they'll run.
   reset_tasks: List<TaskId> = [],
+  // The once-only calls of those tasks, in the same order.
+  calls_in_doubt: List<CallInDoubt<Message>> = [],
 }
 
 pub fn assess<Message: Owned + Copy>(
@@ -57,6 +68,7 @@ pub fn assess<Message: Owned + Copy>(
     reset_tasks: restored.reset_tasks(),
   }
 
+  recovery.calls_in_doubt = recovery.reset_tasks.filter_map(task => call_in_doubt(restored, task))
   for slot in restored.timers.expired_by(now.age) {
     timer = restored.timers.table.at(slot)
     overdue = OverdueTimer {
@@ -75,4 +87,12 @@ pub fn assess<Message: Owned + Copy>(
   }
 
   recovery
+}
+
+fn call_in_doubt<Message: Owned + Copy>(
+  restored: Scheduler<Message>,
+  task: TaskId,
+) -> CallInDoubt<Message>? {
+  :in_doubt(call) = restored.tasks.at(task.slot).state else return none
+  CallInDoubt { task, device: call.device, message: call.message, made_at: call.made_at }
 }

@@ -324,7 +324,7 @@ fn Objects.fit_together(self) -> Bool {
       :sending(queue, _) | :receiving(queue) => if not is_occupied(@queues, queue.slot) {
         return false
       }
-      :ready(_) | :sleeping | :calling => {}
+      :ready(_) | :in_doubt(_) | :sleeping | :calling | :calling_once(_) => {}
     }
   }
 

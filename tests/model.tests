@@ -60,7 +60,15 @@ pub fn Progress.work_since(self, earlier: Progress) -> LostWork {
 }
 
 // Timers and calls are numbered together, in the order they were started.
-pub data ModelCall { number: Int, task: Int, device: Int, message: Int, deadline: Duration? }
+pub data ModelCall {
+  number: Int,
+  task: Int,
+  device: Int,
+  message: Int,
+  deadline: Duration?,
+  is_once_only: Bool,
+  wall: Duration,
+}
 
 // A task is known by its position in `tasks`.
 pub data Model {
@@ -76,6 +84,7 @@ pub data Model {
   held: List<Int> = [],
   offered: List<Int> = [],
   taken: Set<Int> = Set(),
+  in_doubt: List<ModelCall> = [],
 }
 
 pub fn Model.spawn(edit self, script: [Line]) {
@@ -105,6 +114,7 @@ pub fn Model.run(edit self, wall: Duration, max_steps: Int) {
   for _ in 0..max_steps {
     if @ready.is_empty() { return }
     (task, event) = @ready.remove(0)
+    @in_doubt.retain(call => call.task != task)
     @progress.steps += 1
     @tasks[task].notes.push(event)
     while not @follow_line(task) {}
@@ -169,7 +179,16 @@ fn Model.call(
 
   @last_number += 1
   deadline = limit.map(time => if time > 0s { @progress.now + time } else { @progress.now })
-  @calls.push(ModelCall { number: @last_number, task, device, message, deadline })
+  @calls.push(ModelCall {
+    number: @last_number,
+    task,
+    device,
+    message,
+    deadline,
+    is_once_only,
+    wall: @progress.wall,
+  })
+
   if is_once_only { @held.push(@last_number) } else { @offered.push(@last_number) }
   true
 }
@@ -271,6 +290,7 @@ pub fn Model.end_call(edit self, number: Int, event: Str) -> Bool {
 pub fn Model.restart(edit self, heartbeat: Progress, wall: Duration) {
   @progress.now = heartbeat.now + if wall > heartbeat.wall { wall - heartbeat.wall } else { 0s }
   @progress.wall = wall
+  @in_doubt.append(@calls.filter(call => call.is_once_only))
   for call in copy @calls { _ = @end_call(call.number, "reset") }
   for edit task in @tasks { task.is_handle_stale = true }
 }

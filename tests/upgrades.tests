@@ -145,10 +145,10 @@ test "the kinds that an earlier release recorded are still understood" {
 // of 91 has yet to hear that its call failed.
 const in_a_call: [u8] = embed "golden/in_a_call.bin"
 
-test "a task that an earlier release saved in a call wakes with a reset" {
+test "a task that an earlier release saved in a call wakes with a reset, and isn't in doubt" {
   Storage.medium[..in_a_call.size].copy_from(in_a_call)
   var kernel = boot<Fan<Int>, Int>(), events = List<(Int, Event<Int>)>()
-  expect kernel.recovery?.reset_tasks.size == 1
+  expect kernel.recovery?.reset_tasks.size == 1 and kernel.recovery?.calls_in_doubt.size == 0
   kernel.run(at(0s), (edit fan, event, edit _) => {
     events.push((fan.run_for, event))
     :sleep

@@ -6,10 +6,10 @@ part of scheduler
 spec fn place_of_task<Message: Owned + Copy>(entry: Task<Message>?) -> Place? {
   task = try entry
   match task.state {
-    :ready(_) => Place { line: :run_queue, ticket: task.ticket }
+    :ready(_) | :in_doubt(_) => Place { line: :run_queue, ticket: task.ticket }
     :sending(queue, _) => Place { line: :senders(queue.slot), ticket: task.ticket }
     :receiving(queue) => Place { line: :receivers(queue.slot), ticket: task.ticket }
-    :running | :sleeping | :calling => none
+    :running | :sleeping | :calling | :calling_once(_) => none
   }
 }
 
