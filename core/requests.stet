@@ -75,7 +75,10 @@ pub fn Requests.was_taken(self, limit: Limit) -> Bool { not @limited.has(limit.p
 
 // If a task's call has a limit, this drops it, and withdraws the call unless it has been taken.
 pub fn Requests.end(edit self, task: Slot) {
-  limit = @limits.swap_remove(task) else return
+  if not @limits.is_empty() and @limits.swap_remove(task) is some(limit) { @drop(limit) }
+}
+
+fn Requests.drop(edit self, limit: Limit) {
   _ = @expiring.remove((limit.deadline, limit.position.ticket))
   _ = @limited.remove(limit.position)
   if limit.is_once_only { @needs_snapshot = true }

@@ -461,7 +461,7 @@ inline fn Scheduler.wake(edit self, slot: Slot, take event: Event<Message>) {
   @make_ready(slot, :ready(event))
 }
 
-fn Scheduler.make_ready(edit self, slot: Slot, take state: State<Message>) {
+inline fn Scheduler.make_ready(edit self, slot: Slot, take state: State<Message>) {
   require state is :ready(_) | :in_doubt(_)
   claim @accounts_for(old self, message_in(state), message_in((old self).state_of(slot)))
   claim @has_moved(old self, slot, state)
@@ -770,7 +770,13 @@ pub fn Scheduler.open(self, device: Int) -> Handle { Handle { device, boot: @boo
 
 type CallKind = plain | timed(Duration) | once_only(Duration)
 
-fn Scheduler.call(edit self, slot: Slot, handle: Handle, take message: Message, kind: CallKind) {
+inline fn Scheduler.call(
+  edit self,
+  slot: Slot,
+  handle: Handle,
+  take message: Message,
+  kind: CallKind,
+) {
   claim if (old self).is_valid() and (old self).is_running(slot) {
     @accounts_for(old self, none, none)
   }
@@ -798,7 +804,7 @@ fn Scheduler.call(edit self, slot: Slot, handle: Handle, take message: Message, 
 
 // Tickets that were given out after the last snapshot are given out again after an outage, so the
 // boot has to match too.
-pub fn Scheduler.end_call(edit self, id: RequestId, take event: Event<Message>) -> Bool {
+pub inline fn Scheduler.end_call(edit self, id: RequestId, take event: Event<Message>) -> Bool {
   claim if event is not :message(_) { @accounts_for(old self, none, none) }
   claim if id.boot != old @boot { not result and identical(self, old self) }
   claim @follows(old self)
