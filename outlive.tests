@@ -20,6 +20,8 @@ type Trial {
   heartbeats: Map<Int, Progress> = Map(),
   saves_without_room: Int = 0,
   has_released: Bool = false,
+  // The once-only calls that the host has been given, by task and by how far its script had got.
+  doses: Set<(Int, Int)> = Set(),
 }
 
 fn Trial.new(seed: Int) -> Trial {
@@ -71,6 +73,14 @@ fn Trial.any_limit(edit self) -> Duration { 500ms * (@rng.below(12) - 2) }
 
 fn Trial.spawn(edit self) {
   var script: List<Line> = [:open(0)]
+
+  // Most tasks soon wait for good, so some begin with once-only calls that have time to be saved.
+  if @rng.below(2) == 0 {
+    for _ in 0..3 {
+      script.extend([:open(1), :call_once(@rng.below(1000), 3 * @any_limit())])
+    }
+  }
+
   for _ in 0..@rng.below(20) { script.push(@any_line()) }
   @tasks.push(@kernel.spawn(Actor { script }))
   @model.spawn(script)
@@ -100,8 +110,20 @@ fn Trial.take_calls(edit self) {
   while @rng.below(4) > 0 {
     (request, call) = (@kernel.next_request(), @model.take_call())
     expect request?.device == call?.device and request?.message == call?.message
-    @requests.push((request?.id else return, call?.number else return))
+    id = request?.id else return
+    @requests.push((id, call?.number else return))
+    @note_given(id)
   }
+}
+
+// This doesn't ask the model, so it would notice if both had the same mistake.
+fn Trial.note_given(edit self, id: RequestId) {
+  caller = @kernel.world.system.scheduler.task_id(id.slot)
+  task = @tasks.find(caller) else panic("nobody made that call")
+  actor = @kernel.memory(caller) else panic("the caller has exited")
+  if actor.script[actor.position - 1] is not :call_once(_, _) { return }
+  expect not @doses.has((task, actor.position))
+  @doses.add((task, actor.position))
 }
 
 fn Trial.answer_call(edit self) {
@@ -158,6 +180,9 @@ fn Trial.restart(edit self, medium: [u8]) {
   for (id, _) in replace(edit @requests, []) { @old_requests.push(id) }
   @heartbeats = Map.of_pairs([(@kernel.saver.journal.root.sequence, heartbeat)])
   @compare_report(report, heartbeat)
+  for (task, position) in @doses {
+    expect task < @tasks.size and (@kernel.memory(@tasks[task])?.position else position) >= position
+  }
 }
 
 fn newest_root(medium: [u8]) -> Int {
@@ -264,4 +289,12 @@ test "the kernel agrees with the model on storage that's often too small" (seed:
 test "some of those trials run out of room, and complete other snapshots" {
   trial = run_trial(each(2, 3, 4), sectors: 6)
   expect trial.saves_without_room > 0 and trial.kernel.last_snapshot() > 2
+}
+
+test "some of those trials give the host once-only calls, and have calls end with every error" {
+  trials = List.filled_by(20, seed => run_trial(seed, sectors: 160))
+  expect trials.sum(trial => trial.doses.size) >= 100
+  for ending in ["not_made", "timed_out", "reset", "stale_handle", "failed"] {
+    expect trials.any(trial => trial.model.tasks.any(task => task.notes.has(ending)))
+  }
 }
