@@ -62,6 +62,11 @@ pub unique type Kernel<Memory: Owned + Copy, Message: Owned + Copy> {
     @was_system_swapped or @world.has_same_snapshot((old self).world)
   }
 
+  // Nor does it release a held call.
+  claim every method except [save, save_now] {
+    @was_system_swapped or @world.requests().counts_same_snapshots((old self).world.requests())
+  }
+
 // Carries on from the last completed snapshot in the Storage. If there isn't one, it calls `set_up`
 // to add the first queues and tasks.
 pub fn Kernel.boot<Memory: Owned + Copy + Bytes<Anywhere>, Message: Owned + Copy + Bytes<Anywhere>>(
@@ -208,6 +213,16 @@ pub fn Kernel.save<Memory: Owned + Copy + Bytes<Anywhere>, Message: Owned + Copy
   claim if succeeds and result is not none {
     @saver.journal.has_committed()
       and (@was_system_swapped or @world.saved().is_same_as(@world.captured()))
+  }
+
+  // Calls are only released by that report, and only those from before the capture.
+  claim @world.requests().last_captured - (old self).world.requests().last_captured
+    == @saver.last_captured - old @saver.last_captured
+  claim if succeeds and result is some(completed) {
+    completed.number == @saver.last_captured
+      and @world.requests().last_safe == @world.requests().last_captured
+  } else {
+    @world.requests().last_safe == (old self).world.requests().last_safe
   }
 
   report = try @saver.step(edit @world)

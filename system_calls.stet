@@ -19,6 +19,7 @@ pub unique type System<Message: Owned + Copy> {
 internal spec fn System.is_used_properly_since(self, before: System<Message>) -> Bool {
   @scheduler.boot == before.scheduler.boot
     and @scheduler.has_same_snapshot(before.scheduler)
+    and identical(@scheduler.requests, before.scheduler.requests)
     and @scheduler.follows(before.scheduler)
 }
 

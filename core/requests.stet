@@ -15,6 +15,7 @@ pub Position is Ordered
 
 // Its deadline is a time on the kernel's own clock.
 pub data Limit { call: RequestId, position: Position, deadline: Duration, is_once_only: Bool }
+  where position.ticket == call.ticket
 
 pub type Requests<Message: Owned + Copy> {
   // Only a call with a limit can be held or withdrawn, so a plain queue does for the others.
@@ -32,13 +33,49 @@ pub type Requests<Message: Owned + Copy> {
   // Whether a call has been released since the last run.
   pub readonly has_released: Bool = false,
 }
+  claim @limited.is_valid() and @expiring.is_valid()
+  claim @last_safe <= @last_captured
+  claim every entry in @expiring.entries() { entry.key.0 == entry.value.deadline }
+  claim every entry in @limited.entries() { entry.key.ticket == entry.value.id.ticket }
+  claim every entry in @unlimited.items() {
+    entry.0.ticket == entry.1.id.ticket and entry.0.snapshot <= @last_safe
+  }
 
-pub fn Requests.new() -> Requests<Message> { Requests<Message> {} }
+  // A call never comes back, or moves to follow an earlier snapshot.
+  claim every method except [add, add_limited] {
+    every position: Position { (old self).has(position) or not @has(position) }
+  }
 
-// The number of calls that the host has yet to take.
-pub spec fn Requests.size(self) -> Int { @unlimited.size + @limited.size }
+pub fn Requests.new() -> Requests<Message> {
+  claim every position: Position { not result.has(position) }
+
+  Requests<Message> {}
+}
+
+// Whether the host has yet to take a call that's in this position.
+pub spec fn Requests.has(self, position: Position) -> Bool {
+  @limited.has(position) or @unlimited.items().any(entry => entry.0 == position)
+}
+
+pub spec fn Requests.can_withdraw(self, limit: Limit) -> Bool { @limited.has(limit.position) }
+
+pub spec fn Requests.has_no_limit_before(self, time: Duration) -> Bool {
+  every entry in @expiring.entries() { entry.value.deadline >= time }
+}
+
+pub spec fn Requests.only_gained(self, before: Requests<Message>, added: Position) -> Bool {
+  every position: Position {
+    @has(position) == (position == added or before.has(position))
+  }
+}
+
+pub spec fn Requests.counts_same_snapshots(self, other: Requests<Message>) -> Bool {
+  @last_captured == other.last_captured and @last_safe == other.last_safe
+}
 
 pub fn Requests.add(edit self, take request: Request<Message>) {
+  claim @only_gained(old self, Position { snapshot: @last_safe, ticket: request.id.ticket })
+
   @unlimited.push_back((Position { snapshot: @last_safe, ticket: request.id.ticket }, request))
 }
 
@@ -48,6 +85,11 @@ pub fn Requests.add_limited(
   deadline: Duration,
   is_once_only: Bool,
 ) {
+  claim @only_gained(old self, Position {
+    snapshot: if is_once_only { @last_captured + 1 } else { @last_safe },
+    ticket: request.id.ticket,
+  })
+
   snapshot = if is_once_only { @last_captured + 1 } else { @last_safe }
   position = Position { snapshot, ticket: request.id.ticket }
   limit = Limit { call: request.id, position, deadline, is_once_only }
@@ -58,6 +100,29 @@ pub fn Requests.add_limited(
 }
 
 pub fn Requests.take_next(edit self) -> Request<Message>? {
+  // The host is only given a call whose snapshot is safe.
+  claim if result is some(given) {
+    any position: Position {
+      (old self).has(position)
+        and position.ticket == given.id.ticket
+        and position.snapshot <= @last_safe
+    }
+  }
+
+  // One with a limit is gone once it's given, so it's neither given again nor taken for not made.
+  claim if result is some(given) and @unlimited.size == old @unlimited.size {
+    (old @limited).first() is some(entry)
+      and identical(entry.value, given)
+      and not @limited.has(entry.key)
+  }
+
+  // However many calls are held, they keep no other from the host.
+  claim if result is none {
+    every position: Position {
+      position.snapshot > @last_safe or not (old self).has(position)
+    }
+  }
+
   if @limited.first()?.key is some(first)
       and first.snapshot <= @last_safe
       and (@unlimited.first().map(other => first < other.0) else true) {
@@ -69,9 +134,22 @@ pub fn Requests.take_next(edit self) -> Request<Message>? {
 }
 
 // The limit that expires first.
-pub fn Requests.next_limit(self) -> Limit? { @expiring.first()?.value }
+pub fn Requests.next_limit(self) -> Limit? {
+  claim if result is some(limit) {
+    @has_no_limit_before(limit.deadline)
+  } else {
+    @expiring.entries().is_empty()
+  }
 
-pub fn Requests.was_taken(self, limit: Limit) -> Bool { not @limited.has(limit.position) }
+  @expiring.first()?.value
+}
+
+// Returns false if the host has taken the call.
+pub fn Requests.withdraw(edit self, limit: Limit) -> ignorable Bool {
+  claim result == (old self).can_withdraw(limit) and not @can_withdraw(limit)
+
+  @limited.remove(limit.position) is not none
+}
 
 // If a task's call has a limit, this drops it, and withdraws the call unless it has been taken.
 pub fn Requests.end(edit self, task: Slot) {
@@ -80,7 +158,7 @@ pub fn Requests.end(edit self, task: Slot) {
 
 fn Requests.drop(edit self, limit: Limit) {
   _ = @expiring.remove((limit.deadline, limit.position.ticket))
-  _ = @limited.remove(limit.position)
+  @withdraw(limit)
   if limit.is_once_only { @needs_snapshot = true }
 }
 

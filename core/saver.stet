@@ -167,9 +167,13 @@ pub fn Saver.step<Memory: Owned + Copy + Bytes<Anywhere>, Message: Owned + Copy 
     @last_captured == old @last_captured + 1 and identical(world.captured(), world.contents())
   }
 
+  claim world.requests().last_captured - (old world).requests().last_captured
+    == @last_captured - old @last_captured
+
   // It only counts as complete once it has all been read out, and both roots name it.
   claim if succeeds and result is some(report) {
     report.number == old @last_captured
+      and @last_captured == report.number
       and @last_completed == report.number
       and (if (old self).is_in_order() { @journal.has_committed() })
       and if (old self).is_in_step_with(old world) { world.saved().is_same_as(world.captured()) }
@@ -244,9 +248,13 @@ fn Saver.advance<Memory: Owned + Copy + Bytes<Anywhere>, Message: Owned + Copy +
     @last_captured == old @last_captured + 1 and identical(world.captured(), world.contents())
   }
 
+  claim world.requests().last_captured - (old world).requests().last_captured
+    == @last_captured - old @last_captured
+
   // It only counts as complete once it has all been read out, and both roots name it.
   claim if succeeds and result is some(report) {
     report.number == old @last_captured
+      and @last_captured == report.number
       and @last_completed == report.number
       and (if (old self).is_in_order() { @journal.has_committed() })
       and if (old self).is_in_step_with(old world) { world.saved().is_same_as(world.captured()) }
