@@ -427,6 +427,15 @@ pub fn Scheduler.end_turn(edit self, slot: Slot, take next: Next<Message>) {
 
   claim @follows_turn(old self, slot)
 
+  // Whatever its limit, a once-only call is held.
+  claim if next is :call_once(_, _, _) {
+    every position: Position {
+      if @requests.has(position) and not (old @requests).has(position) {
+        position.snapshot > @requests.last_captured
+      }
+    }
+  }
+
   match take next {
     :again => @wake(slot, :resumed)
     :send(queue, message) => @send(slot, queue, message)
