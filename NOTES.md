@@ -50,4 +50,5 @@ None.
 - A change of types that leaves each saved value as it was does boot: a new field with a default, a new case, a wider number (but not an i128, or the items of a list of u8), or a value that's now optional. So does a record with a new `version` and an `upgrade`, if the memory's or message's line says `is_saved = true`.
 - A file that an earlier release made may have holes, where a failed sync can still lose a later snapshot. A copy with its holes filled in is safe.
 - A snapshot never ends with a sector of zeros, so once in a while it takes one more. If one from an earlier release does, a power cut that garbles the file's growth can still damage it, until a new snapshot has been saved.
+- An earlier release can't boot from a log that has a once-only call, or a task that has yet to hear "not made" or "timed out".
 - Snapshots from before the kernel recorded kinds of value boot without that check. The first snapshot after such a boot, or after a change of kinds, is full.
