@@ -1,7 +1,8 @@
 # Notes
 
 ## Open questions about the spec
-None.
+- Should counting an outage bring forward a timer that was started after the boot? The ticket says "timers are brought forward", but such a timer didn't wait through the outage, and would fire early, against rule 5. So it keeps its deadline.
+- If a flat boot saves a heartbeat, the power fails before the clock is set, and the clock is right at the next boot, should that outage be unknown? No ticket names this, so it's still measured from that heartbeat, as decades, and timers fire early.
 
 ## Rules that must always hold
 1. After an outage, every task, queue and timer is exactly as it was at the last completed snapshot.
@@ -17,6 +18,8 @@ None.
 11. However the power or the storage fails, the host is never given a once-only call twice: once it has been given one, no outage takes that task back to before the call.
 12. A task is only told "not made" if the host never gets that call, and an answer never wakes any call but its own.
 13. A held call delays no other task or call, and a capture takes no longer when many are held.
+14. An outage is never counted twice, however often the clock is set or the power fails.
+15. Setting the clock after an outage whose length was known moves no timer.
 
 ## Other rules that a user would notice
 - Ready tasks, waiting senders and waiting receivers are each served first come, first served, and keep their places through an outage.
@@ -32,7 +35,12 @@ None.
 - A timer belongs to the task that started it. It waits while that task is ready, sending or calling a device, and goes ahead of a waiting message.
 - Timers with the same deadline fire in the order they were started. One whose delay is zero or less fires in the next `run`.
 - An overdue repeating timer fires once, says how many periods went by, and stays in step with its first deadline.
-- Time without power counts toward timers. If the wall clock has gone back, no time is counted, and the outage's length is reported as unknown. If it jumps forward and the host doesn't call `clock_was_set`, that's taken for time that has passed.
+- Time without power counts toward timers. If the wall clock has gone back, the boot counts no time, and reports the outage's length as unknown. If it jumps forward and the host doesn't call `clock_was_set`, that's taken for time that has passed.
+- `clock_was_set` counts an outage whose length is unknown. The length is the time that's given, less the wall time of the last heartbeat before the outage, less the time on the kernel's clock from the boot to the last `run`. If that's negative, nothing is counted, and the next setting tries again.
+- The count brings forward the timers from before the outage, and those that are then overdue fire in the next `run`. Timers and call limits that were started since the boot keep their deadlines.
+- The count gives the report its length, and lists the timers that it made overdue as having expired in the outage, as of that setting. One that was overdue already isn't listed, even if it repeats. The rest of the report stays as it was.
+- The count starts a snapshot, as `request_snapshot` does. Once that's safe no outage undoes it, but an outage before then may leave it uncounted for good.
+- If a boot with an unknown outage saves a heartbeat, and the power fails again before the count, setting the clock counts neither outage, nor any more that come first. The clock is trusted again from that setting, or from a boot that finds it no earlier than it was at any of those outages.
 - An id from lost work may be given out again, to a task or a queue that's added after the outage.
 - The storage has to level its own wear, since the roots never move.
 - `request_snapshot` never returns the number of a snapshot that's already being saved.
