@@ -156,3 +156,15 @@ test "a task that an earlier release saved in a call wakes with a reset, and isn
 
   expect events == [(91, :device_error(:failed)), (90, :device_error(:reset))]
 }
+
+// The release before outages were counted late saved this at 600 s. Its Fan has a timer for 1,200
+// s.
+const with_a_timer: [u8] = embed "golden/with_a_timer.bin"
+
+test "an outage is measured from a heartbeat that an earlier release saved" {
+  Storage.medium[..with_a_timer.size].copy_from(with_a_timer)
+  var kernel = Kernel<Fan<Int>, Int>.boot(at(4200s), (edit _) => {})
+  expect kernel.recovery is some(report)
+    and report.outage == 3600s
+    and report.expired_in_outage.map(timer => timer.late_by) == [3000s]
+}
