@@ -108,7 +108,8 @@ fn Kernel.carry_on<Memory: Owned + Copy + Bytes<Anywhere>, Message: Owned + Copy
   var (world, summary) = restored else fail :unreadable
   world.system.scheduler.set_time(heartbeat.totals.time.at(now))
   report = recovery.assess(world.system.scheduler, summary, heartbeat)
-  saver = Saver.start<Memory, Message>(store, options, summary)
+  var saver = Saver.start<Memory, Message>(store, options, summary)
+  saver.setback = heartbeat.setback_at(now)
   Kernel { world, saver, recovery: report }
 }
 
@@ -176,6 +177,7 @@ pub fn Kernel.clock_was_set(edit self, now: Moment) {
 
   // Until a heartbeat has the new time, a boot would count the jump as part of the outage.
   @saver.request_heartbeat()
+  @saver.setback = none
 }
 
 // Fires the timers and ends the calls whose time has come by `now`, and then runs the ready tasks

@@ -13,7 +13,24 @@ import ./totals { Totals }
 pub data Log { extent: Extent, base_size: Size, checksum: u32 }
 
 // How far the kernel had got when a root was written, which may be well past the last snapshot.
-pub data Heartbeat { totals: Totals, pauses: Pauses = Pauses {} }
+// While it has a setback, its wall time may be decades out.
+pub data Heartbeat { totals: Totals, pauses: Pauses = Pauses {}, setback: Setback? = none }
+
+// Earlier releases refuse a record with a field that they don't know, so a setback is written after
+// the record, where they don't look.
+Heartbeat is Bytes { skip setback }
+
+// A boot found the wall clock earlier than `from`, and it hasn't been put right since.
+pub data Setback { from: Moment }
+
+Setback is Bytes
+
+// The setback of a boot that finds this heartbeat. A flat clock may read later than it did at the
+// last heartbeat, and still be far behind where it was at an earlier outage.
+pub fn Heartbeat.setback_at(self, now: Moment) -> Setback? {
+  from = max(@totals.time.wall, @setback?.from else @totals.time.wall)
+  if now < from { Setback { from } } else { none }
+}
 
 pub data Root {
   // Of two copies, the one with the higher sequence is the newer.
@@ -32,8 +49,8 @@ pub fn Root.first(sector_size: SectorSize) -> Root {
   Root { sequence: 0, sector_size, boot: 1, log: none, heartbeat }
 }
 
-// A root has the magic, then a checksum of the rest, then the record, and then zeros. It takes the
-// same room in a sector of any size, so that it's still recognized if that size is wrong.
+// A root has the magic, then a checksum of the rest, then the record, any setback, and zeros. It
+// takes the same room in a sector of any size, so that it's still recognized if that size is wrong.
 const root_size = 512
 const magic = "outlive1"
 const record_offset = magic.size + 4
@@ -42,6 +59,7 @@ pub fn Root.encode(self) -> List<u8> {
   claim result.size == @sector_size
 
   var sector = concat([magic, [u8(0); 4], bytes.encode(self)])
+  if @heartbeat.setback is some(setback) { bytes.encode_to(setback, edit sector) }
   if sector.size > root_size { panic("a root is smaller than any sector") }
   sector.grow_to(@sector_size, 0)
   sector.store_le32(magic.size, crc.crc32c(0, sector[record_offset..root_size]))
@@ -53,7 +71,9 @@ pub fn Root.decode(sector: [u8]) -> Root? {
   record = try sector.slice(record_offset, root_size)
   if sector.le32(magic.size) != crc.crc32c(0, record) { return none }
   var at = 0
-  bytes.try_decode_at<Root>(record, edit at)
+  var root = try bytes.try_decode_at<Root>(record, edit at)
+  root.heartbeat.setback = bytes.try_decode_at<Setback>(record, edit at)
+  root
 }
 
 // New disks and files hold zeros, and erased flash holds ones.

@@ -11,3 +11,31 @@ test "a root with any byte changed isn't read" (root: Root) {
     sector[at] ^= 0x10
   }
 }
+
+test "a setback leaves the record as earlier releases read it" (root: Root, setback: Setback) {
+  var changed = Root { ..root, sector_size: 512 }
+  changed.heartbeat.setback = none
+  record = bytes.encode(changed)
+  changed.heartbeat.setback = setback
+  expect changed.encode()[record_offset..].starts_with(record)
+  expect Root.decode(changed.encode()) == changed
+}
+
+// Times are in seconds since 1970.
+fn setback_at(wall: Int, from: Int?, now: Int) -> Int? {
+  heartbeat = Heartbeat {
+    totals: Totals { time: Timeline { wall: Moment.from_seconds(wall) } },
+    setback: from.map(seconds => Setback { from: Moment.from_seconds(seconds) }),
+  }
+
+  heartbeat.setback_at(Moment.from_seconds(now))?.from.seconds()
+}
+
+test setback_at {
+  600, none, 600 => none
+  600, none, 599 => 600
+  20, 600, 0     => 600
+  20, 600, 30    => 600
+  20, 600, 600   => none
+  700, 600, 650  => 700
+}

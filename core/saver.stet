@@ -6,7 +6,7 @@ import ./batch { Summary }
 import ./disk { Disk }
 import ./journal { BootError, Journal, SaveError }
 import ./pauses { Pauses }
-import ./root { Heartbeat }
+import ./root { Heartbeat, Setback }
 import ./signature { Signature }
 import ./snapshot { State, World }
 import ./timers { Period }
@@ -50,6 +50,8 @@ pub type Saver {
   pub readonly last_captured: Int,
   pub readonly last_completed: Int,
   pub readonly longest_pauses: Pauses = Pauses {},
+  // Each heartbeat has this.
+  pub setback: Setback? = none,
   must_be_full: Bool,
   is_snapshot_requested: Bool = true,
   // Once a snapshot hasn't fitted, once-only calls wait for the next period like everything else.
@@ -276,7 +278,8 @@ fn Saver.advance<Memory: Owned + Copy + Bytes<Anywhere>, Message: Owned + Copy +
   @has_just_beaten = is_heartbeat_due or @journal.needs_root()
   if @has_just_beaten {
     @next_heartbeat = now + @options.heartbeat_every
-    @journal.write_root(Heartbeat { totals: world.totals(), pauses: @longest_pauses })
+    heartbeat = Heartbeat { totals: world.totals(), pauses: @longest_pauses, setback: @setback }
+    @journal.write_root(heartbeat)
     if @journal.is_idle() { @next_heartbeat = now }  // The storage wasn't ready, so it's still due.
     return none
   }
