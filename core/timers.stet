@@ -1,7 +1,7 @@
 // The tasks' timers. Deadlines are times on the kernel's own clock, which never goes back.
 //
-// A timer stays in the table, unchanged, until its task is woken with it. So whether it has expired
-// follows from the time alone, and only the table needs to be saved.
+// A timer stays in the table until its task is woken with it, and expiring doesn't change it. So
+// whether it has expired follows from the time alone, and only the table needs to be saved.
 
 part proofs/timers
 
@@ -91,7 +91,14 @@ pub fn Timers.restore(take saved: List<Timer<Message>?>) -> Timers<Message> {
   claim result.table.is_restored_from(saved) and identical(result.table.contents(), saved)
   claim result.is_valid() and every slot: Slot { not result.is_due(slot) }
 
-  var timers = Timers<Message> { table: Table.restore(saved) }
+  Timers.all_armed(Table.restore(saved))
+}
+
+fn Timers.all_armed(take table: Table<Timer<Message>>) -> Timers<Message> {
+  claim identical(result.table, table)
+  claim result.is_valid() and every slot: Slot { not result.is_due(slot) }
+
+  var timers = Timers<Message> { table }
   for slot in 0..u32(timers.table.size()) {
     invariant every other: Slot {
       not timers.is_due(other)
@@ -167,6 +174,19 @@ pub fn Timers.cancel_all(edit self, owner: Slot) {
       every other: Slot { other == slot or @is_filed(other) }
     }
   }
+}
+
+// Takes `length` off the deadline of each timer whose serial is up to `last_serial`. Any that were
+// due are armed again, so that they all expire in the order of the new deadlines.
+pub fn Timers.bring_forward(edit self, last_serial: Int, length: Duration) {
+  var table = replace(edit @table, Table.new())
+  for slot in 0..u32(table.size()) {
+    if table.get(slot) is some(timer) and timer.serial <= last_serial {
+      table.change(slot).deadline -= length
+    }
+  }
+
+  self = Timers.all_armed(table)
 }
 
 pub fn Timers.next_deadline(self) -> Duration? { @heap.first()?.deadline }
