@@ -8,7 +8,7 @@ import bytes { Anywhere, Bytes }
 import ./calls
 import ./core/journal { Journal }
 import ./core/pauses
-import ./core/recovery
+import ./core/recovery { UncountedOutage }
 import ./core/root { Root }
 import ./core/saver { Saver }
 import ./core/snapshot { State, World }
@@ -45,6 +45,7 @@ pub unique type Kernel<Memory: Owned + Copy, Message: Owned + Copy> {
   saver: Saver,
   // What the outage before this boot cost, or none if there was no snapshot to carry on from.
   pub readonly recovery: Recovery<Message>?,
+  uncounted: UncountedOutage? = none,
   // For proofs. A step can only make this true by swapping its System for another kernel's.
   was_system_swapped: ProofOnly<Bool> = proof_only(false),
 }
@@ -110,7 +111,15 @@ fn Kernel.carry_on<Memory: Owned + Copy + Bytes<Anywhere>, Message: Owned + Copy
   report = recovery.assess(world.system.scheduler, summary, heartbeat)
   var saver = Saver.start<Memory, Message>(store, options, summary)
   saver.setback = heartbeat.setback_at(now)
-  Kernel { world, saver, recovery: report }
+
+  // Nothing can be measured from a heartbeat whose own wall time was wrong.
+  uncounted = if report.outage is none and heartbeat.setback is none {
+    UncountedOutage { start: heartbeat.totals.time, last_serial: summary.totals.tickets }
+  } else {
+    none
+  }
+
+  Kernel { world, saver, recovery: report, uncounted }
 }
 
 // Forgets every snapshot in the Storage, so that the next boot is a first one. No kernel may be
@@ -169,15 +178,33 @@ pub fn Kernel.idle_time(self) -> Duration {
 }
 
 // Says that the wall clock has been corrected to `now`, so that the jump isn't taken for time that
-// has passed.
-pub fn Kernel.clock_was_set(edit self, now: Moment) {
+// has passed. If the boot couldn't tell how long the outage was and now it can, the timers from
+// before the outage are brought forward, `recovery` gains the length, and a snapshot is started.
+pub fn Kernel.clock_was_set(edit self, now: Moment) uses Clock {
   claim @world.totals().time == Timeline { age: (old self).world.totals().time.age, wall: now }
 
   @world.system.scheduler.set_time(Timeline { ..@world.totals().time, wall: now })
 
   // Until a heartbeat has the new time, a boot would count the jump as part of the outage.
   @saver.request_heartbeat()
+  if @uncounted is some(outage) {
+    // A time that's too early to be right leaves the setback as it is.
+    length = outage.length_at(@world.totals().time) else return
+    @count(outage, length)
+  }
+
   @saver.setback = none
+}
+
+// The deadlines move, and not the kernel's clock. A heartbeat would save the clock ahead of any
+// snapshot, and a boot from those two would fire the newer timers early.
+fn Kernel.count(edit self, outage: UncountedOutage, length: Duration) {
+  @world.system.scheduler.timers.bring_forward(outage.last_serial, length)
+  edit report = @recovery else panic("there was an outage, but no report")
+  report.outage = length
+  report.expired_in_outage = outage.made_overdue(@world.system.scheduler, length)
+  @uncounted = none
+  _ = @saver.request_snapshot()
 }
 
 // Fires the timers and ends the calls whose time has come by `now`, and then runs the ready tasks

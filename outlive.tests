@@ -8,6 +8,8 @@ import ./tests/scripts { Actor, Line, Stage, at, boot, new_flash, notes, step }
 type Trial {
   rng: random.Rng,
   options: Options,
+  // If so, most boots find that the wall clock has gone back, and every task has timers.
+  has_bad_clock: Bool = false,
   kernel: Stage,
   model: Model,
   tasks: List<TaskId> = [],
@@ -20,6 +22,8 @@ type Trial {
   heartbeats: Map<Int, Progress> = Map(),
   saves_without_room: Int = 0,
   has_released: Bool = false,
+  // How many timers were made overdue by outages that were counted late.
+  made_overdue: Int = 0,
   // The once-only calls that the host has been given, by task and by how far its script had got.
   doses: Set<(Int, Int)> = Set(),
 }
@@ -73,6 +77,9 @@ fn Trial.any_limit(edit self) -> Duration { 500ms * (@rng.below(12) - 2) }
 
 fn Trial.spawn(edit self) {
   var script: List<Line> = [:open(0)]
+  if @has_bad_clock {
+    script.extend([:repeat(1s * (2 + @rng.below(20)), 0), :after(1s * @rng.below(30), 1), :sleep])
+  }
 
   // Most tasks soon wait for good, so some begin with once-only calls that have time to be saved.
   if @rng.below(2) == 0 {
@@ -91,9 +98,19 @@ fn Trial.wall_after(edit self, time: Duration) -> Duration {
   @model.progress.wall + if @rng.below(8) == 0 { 0s - 5 * time } else { time }
 }
 
-fn Trial.set_clock(edit self) {
-  @model.progress.wall += 1s * (@rng.below(41) - 20)
-  @kernel.clock_was_set(at(@model.progress.wall))
+fn Trial.set_clock(edit self, wall: Duration) {
+  before = copy @kernel.recovery
+  @kernel.clock_was_set(at(wall))
+  (length, overdue) = @model.set_clock(wall) else {
+    expect @kernel.recovery == before
+    return
+  }
+
+  report = @kernel.recovery else panic("there's no report")
+  expect report.outage == length and @kernel.idle_time() == 0s
+  expect Recovery { ..report, outage: none, expired_in_outage: [] } == before
+  @compare_timers(report.expired_in_outage, overdue)
+  @made_overdue += overdue.size
 }
 
 fn Trial.run(edit self) {
@@ -163,7 +180,7 @@ fn Trial.save(edit self) {
 }
 
 fn Trial.restart(edit self, medium: [u8]) {
-  wall = @wall_after(1s * @rng.below(10))
+  wall = @wall_after(1s * @rng.below(10)) - if @has_bad_clock { 10s } else { 0s }
   last_reported = @kernel.last_snapshot()
   being_saved = @kernel.saver.last_captured
   @kernel = boot(wall, @options)
@@ -237,9 +254,10 @@ fn Trial.compare(self) {
   }
 }
 
-fn run_trial(seed: Int, sectors: u16) -> Trial {
+fn run_trial(seed: Int, sectors: u16, has_bad_clock: Bool = false) -> Trial {
   var flash = new_flash(seed, sectors)
   var trial = with Storage = edit flash { Trial.new(seed) }
+  trial.has_bad_clock = has_bad_clock
   flash.latency = trial.rng.below(2)
   for _ in 0..600 {
     choice = trial.rng.below(100)
@@ -266,8 +284,10 @@ fn run_trial(seed: Int, sectors: u16) -> Trial {
         }
         11..=17 => trial.answer_call()
         18..=37 => trial.run()
-        38 => trial.set_clock()
+        38 => trial.set_clock(trial.model.progress.wall + 1s * (trial.rng.below(41) - 20))
         39 | 40 => trial.request_snapshot()
+        45..=47 if has_bad_clock =>
+          trial.set_clock(trial.model.progress.wall + 1s * trial.rng.below(30))
         else => trial.save()
       }
     }
@@ -286,6 +306,10 @@ test "the kernel agrees with the model on storage that's often too small" (seed:
   _ = run_trial(seed, sectors: 4 + u16(seed % 8))
 }
 
+test "the kernel agrees with the model when the clock is often wrong and often set" (seed: u32) {
+  _ = run_trial(seed, sectors: each(8, 160), has_bad_clock: true)
+}
+
 test "some of those trials run out of room, and complete other snapshots" {
   trial = run_trial(each(2, 3, 4), sectors: 6)
   expect trial.saves_without_room > 0 and trial.kernel.last_snapshot() > 2
@@ -297,4 +321,9 @@ test "some of those trials give the host once-only calls, and have calls end wit
   for ending in ["not_made", "timed_out", "reset", "stale_handle", "failed"] {
     expect trials.any(trial => trial.model.tasks.any(task => task.notes.has(ending)))
   }
+}
+
+test "some of those trials count an outage late, and that makes timers overdue" {
+  trials = List.filled_by(10, seed => run_trial(seed, sectors: 160, has_bad_clock: true))
+  expect trials.sum(trial => trial.made_overdue) >= 50
 }

@@ -8,6 +8,8 @@ import ./batch { Summary }
 import ./pauses { Pauses }
 import ./root { Heartbeat }
 import ./scheduler { Scheduler }
+import ./table { Slot }
+import ./timeline { Timeline }
 import ./timers { expiries }
 
 // What was done between the snapshot and the last heartbeat. A little more may have been lost.
@@ -34,12 +36,14 @@ pub data CallInDoubt<Message: Owned> {
 pub data Recovery<Message: Owned> {
   // The number of the snapshot that was restored.
   snapshot: Int,
-  // It's none if the wall clock has gone back, and then timers act as if no time had passed.
+  // It's none if the wall clock has gone back, and then timers act as if no time had passed, until
+  // `clock_was_set` counts it.
   outage: Duration?,
   lost: LostWork,
   // The longest pauses between the previous boot and the outage.
   pauses: Pauses,
-  // The timers that expired during the outage, earliest deadline first. Each is about to fire.
+  // The timers that expired during the outage, earliest deadline first. Each is about to fire. If
+  // `clock_was_set` counted the outage, they're those that it made overdue, as of that call.
   expired_in_outage: List<OverdueTimer<Message>> = [],
   // The other timers that are about to fire. They may have fired already, in the work that was
   // lost.
@@ -71,14 +75,7 @@ pub fn assess<Message: Owned + Copy>(
   recovery.calls_in_doubt = recovery.reset_tasks.filter_map(task => call_in_doubt(restored, task))
   for slot in restored.timers.expired_by(now.age) {
     timer = restored.timers.table.at(slot)
-    overdue = OverdueTimer {
-      id: TimerId { slot, serial: timer.serial },
-      task: restored.task_id(timer.owner),
-      message: timer.message,
-      late_by: now.age - timer.deadline,
-      times: expiries(timer.deadline, timer.period, now.age),
-    }
-
+    overdue = overdue_timer(restored, slot)
     if overdue.times > expiries(timer.deadline, timer.period, last_seen.time.age) {
       recovery.expired_in_outage.push(overdue)
     } else {
@@ -87,6 +84,43 @@ pub fn assess<Message: Owned + Copy>(
   }
 
   recovery
+}
+
+// An outage that can be counted once the wall clock has been set. It began at `start`, and the
+// timers whose serials are up to `last_serial` waited through it.
+pub data UncountedOutage { start: Timeline, last_serial: Int }
+
+// The kernel's clock didn't move at the boot, so all that it has counted since `start` had power.
+pub fn UncountedOutage.length_at(self, now: Timeline) -> Duration? {
+  length = (now.wall - @start.wall) - (now.age - @start.age)
+  if length >= 0s { length } else { none }
+}
+
+// Lists the timers that are only overdue because they've just been brought forward by `length`.
+pub fn UncountedOutage.made_overdue<Message: Owned + Copy>(
+  self,
+  scheduler: Scheduler<Message>,
+  length: Duration,
+) -> List<OverdueTimer<Message>> {
+  expired = scheduler.timers.expired_by(scheduler.totals.time.age)
+  var timers = expired.map(slot => overdue_timer(scheduler, slot))
+  timers.retain(timer => timer.id.serial <= @last_serial and timer.late_by < length)
+  timers
+}
+
+fn overdue_timer<Message: Owned + Copy>(
+  scheduler: Scheduler<Message>,
+  slot: Slot,
+) -> OverdueTimer<Message> {
+  timer = scheduler.timers.table.at(slot)
+  now = scheduler.totals.time.age
+  OverdueTimer {
+    id: TimerId { slot, serial: timer.serial },
+    task: scheduler.task_id(timer.owner),
+    message: timer.message,
+    late_by: now - timer.deadline,
+    times: expiries(timer.deadline, timer.period, now),
+  }
 }
 
 fn call_in_doubt<Message: Owned + Copy>(

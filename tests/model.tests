@@ -30,6 +30,7 @@ pub data ModelTimer {
   period: Duration?,
   message: Int,
   has_expired: Bool = false,
+  is_from_before_boot: Bool = false,
 }
 
 pub fn ModelTimer.times_by(self, now: Duration) -> Int {
@@ -49,6 +50,8 @@ pub data Progress {
   time_with_power: Duration = 0s,
   steps: Int = 0,
   messages: Int = 0,
+  // What the wall clock said at each outage since it was last trusted.
+  walls_at_outages: List<Duration> = [],
 }
 
 pub fn Progress.work_since(self, earlier: Progress) -> LostWork {
@@ -85,6 +88,8 @@ pub data Model {
   offered: List<Int> = [],
   taken: Set<Int> = Set(),
   in_doubt: List<ModelCall> = [],
+  // The last heartbeat before the outage, while that's waiting to be counted.
+  uncounted: Progress? = none,
 }
 
 pub fn Model.spawn(edit self, script: [Line]) {
@@ -290,7 +295,32 @@ pub fn Model.end_call(edit self, number: Int, event: Str) -> Bool {
 pub fn Model.restart(edit self, heartbeat: Progress, wall: Duration) {
   @progress.now = heartbeat.now + if wall > heartbeat.wall { wall - heartbeat.wall } else { 0s }
   @progress.wall = wall
+  walls = heartbeat.walls_at_outages + [heartbeat.wall]
+  @progress.walls_at_outages = if walls.all(earlier => earlier <= wall) { [] } else { walls }
+  @uncounted = if @progress.walls_at_outages.size == 1 { heartbeat } else { none }
+  for edit timer in @timers { timer.is_from_before_boot = true }
   @in_doubt.append(@calls.filter(call => call.is_once_only))
   for call in copy @calls { _ = @end_call(call.number, "reset") }
   for edit task in @tasks { task.is_handle_stale = true }
+}
+
+// If this counts the outage, it returns the length and the timers that it made overdue.
+pub fn Model.set_clock(edit self, wall: Duration) -> (Duration, List<ModelTimer>)? {
+  @progress.wall = wall
+  heartbeat = copy @uncounted else {
+    @progress.walls_at_outages = []
+    return none
+  }
+
+  time_since_boot = @progress.now - heartbeat.now
+  if wall < heartbeat.wall + time_since_boot { return none }
+  length = wall - heartbeat.wall - time_since_boot
+  @progress.walls_at_outages = []
+  @uncounted = none
+  already_overdue = @overdue_timers().map(timer => timer.number)
+  for edit timer in @timers {
+    if timer.is_from_before_boot { timer.deadline -= length }
+  }
+
+  (length, @overdue_timers().filter(timer => not already_overdue.has(timer.number)))
 }
