@@ -193,3 +193,40 @@ test "if the power fails again before the clock is set, neither outage is counte
   station.run_to(6000s)
   expect station.firings == [(5580s, 1)]
 }
+
+test "the clock is trusted again from that setting, so the next outage is counted" {
+  var station = Station.new(:one_shot(7200s))
+  for time in [4200s, 5000s] { station.flat_boot_at(time) }
+  station.run_to(5020s)
+  station.flat_boot_at(5100s)
+  station.set_clock_at(5130s)
+  expect station.report().outage is none
+
+  station.flat_boot_at(6000s)
+  station.set_clock_at(6030s)
+  expect station.report().outage == 870s
+}
+
+test "however many flat boots come in a row, the decades since 1970 are never counted" {
+  var station = Station.new(:one_shot(1200s))
+
+  // After a boot that's cut short at once, the next one doesn't see the clock go back.
+  for time in [4200s, 5000s, 6000s] {
+    station.flat_boot_at(time)
+    station.run_to(time + each(0s, 20s))
+  }
+
+  station.flat_boot_at(7000s)
+  station.set_clock_at(7030s)
+  station.run_to(7500s)
+  expect station.firings.is_empty() and (station.report().outage else 0s) == 0s
+}
+
+test "a setting that was too early doesn't make the clock trusted" {
+  var station = Station.new(:one_shot(1200s))
+  station.flat_boot_at(4200s)
+  station.set_clock_at(4230s, error: 100s - 4230s)
+  station.flat_boot_at(5000s)
+  station.set_clock_at(5030s)
+  expect station.report().outage is none
+}

@@ -163,7 +163,10 @@ const with_a_timer: [u8] = embed "golden/with_a_timer.bin"
 
 test "an outage is measured from a heartbeat that an earlier release saved" {
   Storage.medium[..with_a_timer.size].copy_from(with_a_timer)
-  var kernel = Kernel<Fan<Int>, Int>.boot(at(4200s), (edit _) => {})
+  is_flat = each(false, true)
+  wall = if is_flat { Moment.epoch() } else { at(4200s) }
+  var kernel = Kernel<Fan<Int>, Int>.boot(wall, (edit _) => {})
+  if is_flat { kernel.clock_was_set(at(4200s)) }
   expect kernel.recovery is some(report)
     and report.outage == 3600s
     and report.expired_in_outage.map(timer => timer.late_by) == [3000s]
