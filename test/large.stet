@@ -100,6 +100,16 @@ fn run_until_outage(count: Int, now: Moment) -> List<TaskId> {
   traders
 }
 
+// It saves nothing, so the next boot has the same outage to report.
+fn count_outage_late(count: Int, now: Moment) {
+  var kernel = Ring.boot(now - 9h, (edit _) => panic("the snapshots were lost"))
+  start = Clock.monotonic()
+  kernel.clock_was_set(now)
+  Console.print("counting the outage once the clock is set: {Clock.monotonic() - start}")
+  expired = kernel.recovery?.expired_in_outage.size else 0
+  if expired != count { panic("the count made only {expired} timers overdue") }
+}
+
 fn count_coins_after_outage(traders: [TaskId], now: Moment) -> Int {
   var start = Clock.monotonic()
   var kernel = Ring.boot(now, (edit _) => panic("the snapshots were lost"))
@@ -126,6 +136,7 @@ fn main() -> u8 {
   var flash = SimulatedStorage.new(Geometry { sector_size: 4096, sectors: 16 + count / 5 })
   traders = with Storage = edit flash { run_until_outage(count, Moment.epoch()) }
   flash.cut_power()
+  with Storage = edit flash { count_outage_late(count, Moment.epoch() + 1h) }
   coins = with Storage = edit flash { count_coins_after_outage(traders, Moment.epoch() + 1h) }
   Console.print("{coins} coins, of {count * coins_each}")
   if coins == count * coins_each { 0 } else { 1 }
