@@ -12,8 +12,9 @@ import ./core/recovery { UncountedOutage }
 import ./core/root { Root }
 import ./core/saver { Saver }
 import ./core/snapshot { State, World }
+import ./core/table { Slot }
 import ./core/timeline { Timeline }
-import ./core/timers
+import ./core/timers { is_brought_forward }
 import ./storage { Storage }
 import ./system_calls
 
@@ -57,6 +58,19 @@ pub unique type Kernel<Memory: Owned + Copy, Message: Owned + Copy> {
 
   // A snapshot can only be captured between steps, when every task and message is in its line.
   claim @was_system_swapped or @world.is_at_rest()
+
+  // An outage only waits to be counted while its length is unknown, and heartbeats say meanwhile
+  // that the clock is wrong.
+  claim if @uncounted is not none {
+    @recovery is some(report) and report.outage is none and @saver.setback is not none
+  }
+
+  // Only setting the clock counts it, or has the clock trusted again.
+  claim every method except [clock_was_set, count] {
+    identical(@recovery, old @recovery)
+      and @uncounted == old @uncounted
+      and @saver.setback == old @saver.setback
+  }
 
   // Nothing that the tasks or the host do changes the snapshot that's being saved.
   claim every method except [save, save_now] {
@@ -103,6 +117,15 @@ fn Kernel.carry_on<Memory: Owned + Copy + Bytes<Anywhere>, Message: Owned + Copy
   claim if succeeds {
     result.world.totals().time == store.root.heartbeat.totals.time.at(now)
   }
+
+  // An outage is left to be counted just when the clock has gone back from a time that was trusted.
+  spec last = (old store).root.heartbeat
+  claim if succeeds {
+    result.uncounted?.start
+      == if now < last.totals.time.wall and last.setback is none { last.totals.time } else { none }
+  }
+
+  claim if succeeds { result.saver.setback == last.setback_at(now) }
 
   Root { sector_size, boot, heartbeat, .. } = store.root
   restored = snapshot.restore<Memory, Message>(log, sector_size, boot, heartbeat.totals.tickets)
@@ -183,6 +206,26 @@ pub fn Kernel.idle_time(self) -> Duration {
 pub fn Kernel.clock_was_set(edit self, now: Moment) uses Clock {
   claim @world.totals().time == Timeline { age: (old self).world.totals().time.age, wall: now }
 
+  // Once an outage's length is known, from the boot or from a count, no setting moves a timer.
+  claim if (old @recovery)?.outage is not none or old @recovery is none {
+    identical(@world.contents(), (old self).world.contents())
+      and identical(@recovery, old @recovery)
+  }
+
+  // It's counted just when the length isn't negative, and the timers move by what's reported.
+  spec age = (old self).world.totals().time.age
+  claim if old @uncounted is some(outage) and now - outage.start.wall >= age - outage.start.age {
+    @recovery?.outage == (now - outage.start.wall) - (age - outage.start.age)
+      and @has_counted(old self, outage)
+  } else {
+    identical(@world.contents(), (old self).world.contents())
+      and identical(@recovery, old @recovery)
+      and @uncounted == old @uncounted
+  }
+
+  // No call's limit moves.
+  claim identical(@world.requests(), (old self).world.requests())
+
   @world.system.scheduler.set_time(Timeline { ..@world.totals().time, wall: now })
 
   // Until a heartbeat has the new time, a boot would count the jump as part of the outage.
@@ -194,6 +237,32 @@ pub fn Kernel.clock_was_set(edit self, now: Moment) uses Clock {
   }
 
   @saver.setback = none
+}
+
+// Whether the timers up to the outage's last serial have been brought forward by the length in the
+// report, no other object has changed, and a snapshot is to come.
+spec fn Kernel.has_counted(self, before: Kernel<Memory, Message>, outage: UncountedOutage) -> Bool {
+  (timers, earlier) =
+    (@world.system.scheduler.timers.table, before.world.system.scheduler.timers.table)
+  @recovery is some(report)
+    and report.outage is some(length)
+    and length >= 0s
+    and (every slot: Slot {
+      is_brought_forward(timers.held_at(slot), earlier.held_at(slot), outage.last_serial, length)
+    })
+    and identical(
+      State { ..@world.contents(), timers: earlier.contents() },
+      before.world.contents(),
+    )
+    and identical(
+      some(Recovery {
+        ..report,
+        outage: none,
+        expired_in_outage: before.recovery?.expired_in_outage else [],
+      }),
+      before.recovery,
+    )
+    and @saver.is_snapshot_requested
 }
 
 // The deadlines move, and not the kernel's clock. A heartbeat would save the clock ahead of any

@@ -28,6 +28,12 @@ Setback is Bytes
 // The setback of a boot that finds this heartbeat. A flat clock may read later than it did at the
 // last heartbeat, and still be far behind where it was at an earlier outage.
 pub fn Heartbeat.setback_at(self, now: Moment) -> Setback? {
+  // The clock is only trusted again if it's back to where it has been.
+  claim (result is none) == (now >= @totals.time.wall and now >= (@setback?.from else now))
+  claim if result is some(next) {
+    next.from >= @totals.time.wall and next.from >= (@setback?.from else next.from)
+  }
+
   from = max(@totals.time.wall, @setback?.from else @totals.time.wall)
   if now < from { Setback { from } } else { none }
 }

@@ -53,7 +53,7 @@ pub type Saver {
   // Each heartbeat has this.
   pub setback: Setback? = none,
   must_be_full: Bool,
-  is_snapshot_requested: Bool = true,
+  pub readonly is_snapshot_requested: Bool = true,
   // Once a snapshot hasn't fitted, once-only calls wait for the next period like everything else.
   is_out_of_room: Bool = false,
   next_snapshot: Duration = 0s,
@@ -263,6 +263,10 @@ fn Saver.advance<Memory: Owned + Copy + Bytes<Anywhere>, Message: Owned + Copy +
   } else {
     @last_completed == old @last_completed
   }
+
+  // Each new heartbeat says whether its wall time can be trusted.
+  claim @journal.root.heartbeat == old @journal.root.heartbeat
+    or @journal.root.heartbeat.setback == @setback
 
   // However far a snapshot has got, one call writes no more than a slice of it.
   claim if @attempt is some(attempt) {

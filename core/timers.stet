@@ -176,11 +176,40 @@ pub fn Timers.cancel_all(edit self, owner: Slot) {
   }
 }
 
+// Whether a slot is as it was, but for `length` off the deadline of a timer up to `last_serial`.
+pub spec fn is_brought_forward<Message: Owned + Copy>(
+  after: Timer<Message>?,
+  before: Timer<Message>?,
+  last_serial: Int,
+  length: Duration,
+) -> Bool {
+  if before is some(timer) and timer.serial <= last_serial {
+    identical(after, some(Timer { ..timer, deadline: timer.deadline - length }))
+  } else {
+    identical(after, before)
+  }
+}
+
 // Takes `length` off the deadline of each timer whose serial is up to `last_serial`. Any that were
 // due are armed again, so that they all expire in the order of the new deadlines.
 pub fn Timers.bring_forward(edit self, last_serial: Int, length: Duration) {
+  claim every slot: Slot {
+    is_brought_forward(@table.held_at(slot), (old @table).held_at(slot), last_serial, length)
+  }
+
+  claim @table.has_same_snapshot(old @table)
+  claim @is_valid() and every slot: Slot { not @is_due(slot) }
+
   var table = replace(edit @table, Table.new())
   for slot in 0..u32(table.size()) {
+    invariant every other: Slot {
+      if other < slot {
+        is_brought_forward(table.held_at(other), (old @table).held_at(other), last_serial, length)
+      } else {
+        identical(table.held_at(other), (old @table).held_at(other))
+      }
+    }
+
     if table.get(slot) is some(timer) and timer.serial <= last_serial {
       table.change(slot).deadline -= length
     }
