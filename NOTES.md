@@ -40,7 +40,7 @@
 - The count brings forward the timers from before the outage, and those that are then overdue fire in the next `run`. Timers and call limits that were started since the boot keep their deadlines.
 - The count gives the report its length, and lists the timers that it made overdue as having expired in the outage, as of that setting. One that was overdue already isn't listed, even if it repeats. The rest of the report stays as it was.
 - The count starts a snapshot, as `request_snapshot` does. Once that's safe no outage undoes it, but an outage before then may leave it uncounted for good.
-- If a boot with an unknown outage saves a heartbeat, and the power fails again before the count, setting the clock counts neither outage, nor any more that come first. The clock is trusted again from that setting, or from a boot that finds it no earlier than it was at any of those outages.
+- If a boot with an unknown outage saves a heartbeat, and the power fails again before the count, setting the clock counts neither outage, nor any others before that setting. The clock is trusted again from that setting, or from a boot that finds it no earlier than it was at any of those outages.
 - An id from lost work may be given out again, to a task or a queue that's added after the outage.
 - The storage has to level its own wear, since the roots never move.
 - `request_snapshot` never returns the number of a snapshot that's already being saved.
