@@ -684,6 +684,8 @@ pub fn Scheduler.advance(edit self, now: Moment) {
   loop {
     invariant @follows(old self)
     invariant if (old self).is_valid() { @only_lost_fired_timers(old self) }
+
+    // Waking a task for a timer or a limit moves no message.
     invariant if (old self).is_valid() { @accounts_for(old self, none, none) }
 
     if @limit_to_expire() is some(limit) {
