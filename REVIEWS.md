@@ -38,3 +38,42 @@ README.md or NOTES.md gives each of these, but they could hurt. I saw each one, 
 5. **No dose is given while a large file grows.** With 262,144 sectors and a `save` every 100 ms, no snapshot completed from 11 s to 84 s. A once-only call at 25 s, with a limit of 30 s, ended as `:not_made`.
 6. **A late count leaves out a repeating timer that was overdue already.** One of 1 s, with the power off from 605 s to 4,200 s, is listed as expiring 3,600 times in the outage if the clock is right. If it's flat and set at once, the timer is only listed as expiring 5 times before the outage.
 7. **A file that holds something else is written over if it starts with zeros.** I tried 32 KiB of them, which is how a CD image starts.
+
+## 2027-01-09, of 620ff07
+A second review of the same code, which looks where the one above didn't. There are three more bugs. No once-only call was given twice, and no message was lost.
+
+**What I tried**
+- A day of doses after a backlog of up to 1,000,000 messages has come and gone, with hosts that save at different rates.
+- A power cut at each of the first 16 changes to a new file, with and without garbled writes.
+- 5,000 random runs of 12 boots with once-only calls: sectors of 512, 513, 777 and 4,096 bytes, storage that fails or is enlarged, and options from 1 µs to forever. Another 300 ran on a simulated file, with kills, failed syncs, a full disk and a dropped cache. None went back past a call that the host had been given.
+- 300 planned shutdowns by SIGTERM on a real file, most of them in the middle of a `save`. Each `save_now` worked, and the next boot had the last step.
+- A clock that's set often, a file that's gone when it's opened again, and three releases in a row.
+- 15 more values and changes of type, such as renamed fields, a SortedMap, a Deque and 100,000 empty records.
+
+### Bugs
+The options are the defaults.
+
+**1. After a backlog has come and gone, tiny snapshots take most of a minute, and doses are missed from then on.**
+- Input: the host sends 100,000 messages to a queue, and a task receives them all, so the queue is empty. Another task makes a `:call_once` every 65 s, with README.md's limit of 30 s. The host calls `run` and `save` every 100 ms, and answers each call at once. The storage is simulated, roomy and without latency.
+- Right answer: every dose is given, as all 1,329 in a day are without the backlog. A full snapshot now has 6 objects in 512 bytes, and README.md says that a small one takes about 8 calls of `save`.
+- What it did: 886 of the 1,328 calls in the next 24 hours ended as `:not_made`, and no `save` failed. Those 512 bytes took about 49 s to save, over and over, so an outage could lose about a minute of work. After 1,000,000 messages, 498 s went by between snapshots.
+- A host that saves once a second missed 39 of 55 doses after just 3,000 messages, and none without them. One that waits for `idle_time` missed none.
+- A boot cured it if every queue was empty. With one later message waiting in another queue, it was just as bad after the boot.
+
+**2. A power cut in the very first boot on a file can stop every later boot.**
+- Input: a FakeDisk with `garbles_torn_writes = true`, as in file_storage.tests, and `power_loss_after = 5`. Open a new file as a `FileStorage` of 64 sectors, and boot, which fails as the file first grows. Then call `Disk.restart(2)`, open the file again and boot. It's the same for 9 of the first 30 seeds.
+- Right answer: the tasks are set up afresh. NOTES.md says so "if the power fails before the very first [snapshot] is complete", and storage.stet allows a write that wasn't flushed to be garbled.
+- What it did: that boot and the next fail with `:not_recognized`, "the storage holds something else", though only the kernel has written to the file. It boots again after `erase`. Without garbling, no cut did this.
+
+**3. A completed snapshot can leave out a new field, so a later release changes the tasks' state.**
+- Input: three releases, with `type Mode = day | night`. The first saves 40 tasks of `{ n: Int }`. The second adds `mode: Mode = :day`, boots and calls `save_now`, so every task has `:day` at that snapshot. The third changes the default to `:night`, for new tasks, and boots.
+- Right answer: the tasks still have `:day`, by rule 1. If the field is a Bool, they do keep their value.
+- What it did: they have `:night`, with no warning. If the third release drops the default instead, the boot fails with `:unreadable`.
+- `stet doc SCHEMAS` says that `stet check` refuses both changes in a program that has run `stet accept`. Mine hadn't.
+
+### For the owner
+These may be deliberate, but they could hurt. I saw each one, and the worst are first.
+1. **Each setting of the clock makes every timer late by the time since the last `run`.** README.md only says that `clock_was_set` doesn't move the kernel's clock. My host waits for `idle_time`, and when a setting is due, it gives the right time and then calls `run`. With a setting each minute, a timer of 8 hours fired 488 s late. With one each hour, and both options at 10 minutes to spare the flash, it was 90 minutes late. With one each second, as from a GPS receiver, it hadn't fired after 24 hours, and there had been just one snapshot.
+2. **If the file is gone when it's opened again, a snapshot is reported as safe but can't be booted.** README.md says that when the disk fails, you "open the file again and keep the same kernel". I saved a task of 20,000 bytes, failed a heartbeat's sync, and removed the file, as if the card had been swapped. `save_now` then succeeded on the new file, and the next boot failed with `:damaged`.
+3. **Enlarging full storage may not get it saving again.** A log of 31 sectors is in the second half of 64, and the tasks grow to need 35. With 80 or 96 sectors, each try still fails with "the snapshot doesn't fit in half of the storage", though it would. With 100 it works. NOTES.md gives this, but README.md only says that it has to fit in half.
+4. **Whether a release may drop an unused case depends on the log.** The one task that had that case has exited, and two snapshots have completed since. With one other task, the release boots. With 100, it fails with `:unreadable`.
