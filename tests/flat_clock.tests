@@ -1,6 +1,7 @@
 // The clock's battery is flat, so it boots in 1970, and is told the right time a little later.
 
 import outlive { Kernel, Recovery, TaskId }
+import time { parse }
 import ../simulated_storage { SimulatedStorage }
 import ../storage { Storage }
 import ./scripts { at, new_flash }
@@ -13,20 +14,20 @@ type Station {
   kernel: Kernel<Int, Int>,
   task: TaskId,
   time: Duration = 0s,
-  wall: Moment = at(0s),
+  wall: Moment,
   // When the timer fired, and with what count. An outage doesn't take these back.
   firings: List<(Duration, Int)> = [],
 }
 
-// The task starts its timer at 0 s, and the power is about to be cut at 600 s.
-fn Station.new(timer: Timer) -> Station {
+// The task starts its timer at 0 s, and the power is about to be cut at `until`.
+fn Station.new(timer: Timer, wall: Moment = at(0s), until: Duration = 600s) -> Station {
   var flash = new_flash()
   var kernel = with Storage = edit flash {
-    Kernel<Int, Int>.boot(at(0s), (edit _) => {})
+    Kernel<Int, Int>.boot(wall, (edit _) => {})
   }
 
   task = kernel.spawn(0)
-  kernel.run(at(0s), (edit _, _, edit system) => {
+  kernel.run(wall, (edit _, _, edit system) => {
     match timer {
       :one_shot(delay) => system.after(delay, 0)
       :repeating(period) => system.repeat(period, 0)
@@ -35,8 +36,8 @@ fn Station.new(timer: Timer) -> Station {
     :sleep
   })
 
-  var station = Station { flash, kernel, task }
-  station.run_to(600s)
+  var station = Station { flash, kernel, task, wall }
+  station.run_to(until)
   station
 }
 
@@ -219,7 +220,7 @@ test "however many flat boots come in a row, the decades since 1970 are never co
   station.flat_boot_at(7000s)
   station.set_clock_at(7030s)
   station.run_to(7500s)
-  expect station.firings.is_empty() and (station.report().outage else 0s) == 0s
+  expect station.firings.is_empty() and station.report().outage is none
 }
 
 test "a setting that was too early doesn't make the clock trusted" {
@@ -229,4 +230,55 @@ test "a setting that was too early doesn't make the clock trusted" {
   station.flat_boot_at(5000s)
   station.set_clock_at(5030s)
   expect station.report().outage is none
+}
+
+test "a right clock after a flat boot doesn't count the decades, and the next outage is measured" {
+  var station = Station.new(:one_shot(1200s))
+  station.flat_boot_at(4200s)
+  station.run_to(4220s)
+  station.boot_at(5000s, at(5000s))
+  report = station.report()
+  expect report.outage is none
+  expect report.expired_in_outage.is_empty() and report.expired_before_outage.is_empty()
+
+  if each(false, true) {
+    station.run_to(5100s)
+    station.boot_at(5200s, at(5200s))
+    expect station.report().outage == 100s
+  }
+
+  station.run_to(6000s)
+  expect station.firings == [(5580s, 1)]
+}
+
+test "if the first boot was flat, neither the next boot nor a setting counts the outage" {
+  var station = Station.new(:one_shot(1200s), wall: Moment.epoch(), until: 20s)
+  station.boot_at(100s, each(Moment.epoch(), at(100s)))
+  expect station.report().outage is none
+  station.set_clock_at(130s)
+  expect station.report().outage is none
+  station.run_to(2000s)
+  expect station.firings == [(1280s, 1)]
+}
+
+test "the outage between two flat boots is unknown, even if the clock hasn't gone back" {
+  var station = Station.new(:one_shot(1200s))
+  station.flat_boot_at(4200s)
+  station.boot_at(5000s, Moment.epoch() + each(0s, 25s))
+  expect station.report().outage is none
+  station.set_clock_at(5030s)
+  expect station.report().outage is none
+  station.run_to(6000s)
+  expect station.firings == [(5600s, 1)]
+}
+
+test "an outage is measured from the very start of 2020, and not from the second before" {
+  (cut, length, firing) =
+    each<(Duration, Duration?, Duration)>((600s, 3600s, 4200s), (599s, none, 4801s))
+  ten_to_midnight = parse("2019-12-31T23:50:00Z") else panic("that's a time")
+  var station = Station.new(:one_shot(1200s), wall: ten_to_midnight, until: cut)
+  station.boot_at(4200s, ten_to_midnight + 4200s)
+  expect station.report().outage == length
+  station.run_to(6000s)
+  expect station.firings == [(firing, 1)]
 }
