@@ -13,7 +13,7 @@ import ./core/root { Root }
 import ./core/saver { Saver }
 import ./core/snapshot { State, World }
 import ./core/table { Slot }
-import ./core/timeline { Timeline }
+import ./core/timeline { Timeline, start_of_2020 }
 import ./core/timers { is_brought_forward }
 import ./storage { Storage }
 import ./system_calls
@@ -126,6 +126,14 @@ fn Kernel.carry_on<Memory: Owned + Copy + Bytes<Anywhere>, Message: Owned + Copy
   }
 
   claim if succeeds { result.saver.setback == last.setback_at(now) }
+
+  // No outage is measured from a time before 2020. It brings no timer nearer, and no setting of the
+  // clock is left to count it.
+  claim if succeeds and last.totals.time.wall < start_of_2020 {
+    result.recovery?.outage is none
+      and result.world.totals().time.age == last.totals.time.age
+      and result.uncounted is none
+  }
 
   Root { sector_size, boot, heartbeat, .. } = store.root
   restored = snapshot.restore<Memory, Message>(log, sector_size, boot, heartbeat.totals.tickets)

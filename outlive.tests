@@ -2,7 +2,7 @@
 
 import random
 import ./core/root { Root }
-import ./tests/model { Model, ModelQueue, ModelTimer, Progress }
+import ./tests/model { Model, ModelQueue, ModelTimer, Progress, new_year_2020 }
 import ./tests/scripts { Actor, Line, Stage, at, boot, new_flash, notes, step }
 
 type Trial {
@@ -28,14 +28,14 @@ type Trial {
   doses: Set<(Int, Int)> = Set(),
 }
 
-fn Trial.new(seed: Int) -> Trial {
-  var rng = random.new(seed), model = Model {}
+fn Trial.new(seed: Int, wall: Duration) -> Trial {
+  var rng = random.new(seed), model = Model { progress: Progress { wall } }
   options = Options {
     snapshot_every: 1s * (1 + rng.below(4)),
     objects_per_slice: 1 + rng.below(12),
   }
 
-  var kernel = boot(0s, options)
+  var kernel = boot(wall, options)
   for capacity in [0, 1, 4] {
     model.queues.push(ModelQueue { id: kernel.add_queue("queue {capacity}", capacity), capacity })
   }
@@ -208,7 +208,7 @@ fn newest_root(medium: [u8]) -> Int {
 
 fn Trial.compare_report(self, report: Recovery<Int>, heartbeat: Progress) {
   Progress { now, wall, .. } = @model.progress
-  expect report.outage == if wall >= heartbeat.wall { wall - heartbeat.wall } else { none }
+  expect report.outage == heartbeat.outage_until(wall)
   expect report.lost == heartbeat.work_since(@model.progress)
   reset = @model.ready.filter(ready => ready.1 == "reset").map(ready => @tasks[ready.0])
   expect report.reset_tasks == reset
@@ -254,9 +254,9 @@ fn Trial.compare(self) {
   }
 }
 
-fn run_trial(seed: Int, sectors: u16, has_bad_clock: Bool = false) -> Trial {
+fn run_trial(seed: Int, sectors: u16, has_bad_clock: Bool = false, wall: Duration = 0s) -> Trial {
   var flash = new_flash(seed, sectors)
-  var trial = with Storage = edit flash { Trial.new(seed) }
+  var trial = with Storage = edit flash { Trial.new(seed, wall) }
   trial.has_bad_clock = has_bad_clock
   flash.latency = trial.rng.below(2)
   for _ in 0..600 {
@@ -308,6 +308,12 @@ test "the kernel agrees with the model on storage that's often too small" (seed:
 
 test "the kernel agrees with the model when the clock is often wrong and often set" (seed: u32) {
   _ = run_trial(seed, sectors: each(8, 160), has_bad_clock: true)
+}
+
+// The clock starts a little before 2020, and is carried back and forth across the new year.
+test "the kernel agrees with the model when the clock is sometimes flat" (seed: u32) {
+  wall = new_year_2020 - 1s * (seed % 40)
+  _ = run_trial(seed, sectors: 160, has_bad_clock: each(false, true), wall)
 }
 
 test "some of those trials run out of room, and complete other snapshots" {

@@ -43,6 +43,9 @@ pub fn ModelTimer.times_by(self, now: Duration) -> Int {
   times
 }
 
+// The model's wall times count from 1,800,000,000 s after 1970. Any before this is a flat clock's.
+pub const new_year_2020 = 1_577_836_800s - 1_800_000_000s
+
 // `now` is the time that has passed for timers, and `wall` is what the wall clock last said.
 pub data Progress {
   now: Duration = 0s,
@@ -52,6 +55,11 @@ pub data Progress {
   messages: Int = 0,
   // What the wall clock said at each outage since it was last trusted.
   walls_at_outages: List<Duration> = [],
+}
+
+// The length that a boot gives an outage, if this was the last heartbeat before it.
+pub fn Progress.outage_until(self, wall: Duration) -> Duration? {
+  if new_year_2020 <= @wall <= wall { wall - @wall } else { none }
 }
 
 pub fn Progress.work_since(self, earlier: Progress) -> LostWork {
@@ -293,11 +301,12 @@ pub fn Model.end_call(edit self, number: Int, event: Str) -> Bool {
 
 // The model is as it was at a snapshot, and had got to `heartbeat` before the outage.
 pub fn Model.restart(edit self, heartbeat: Progress, wall: Duration) {
-  @progress.now = heartbeat.now + if wall > heartbeat.wall { wall - heartbeat.wall } else { 0s }
+  @progress.now = heartbeat.now + (heartbeat.outage_until(wall) else 0s)
   @progress.wall = wall
   walls = heartbeat.walls_at_outages + [heartbeat.wall]
   @progress.walls_at_outages = if walls.all(earlier => earlier <= wall) { [] } else { walls }
-  @uncounted = if @progress.walls_at_outages.size == 1 { heartbeat } else { none }
+  can_be_counted = @progress.walls_at_outages.size == 1 and heartbeat.wall >= new_year_2020
+  @uncounted = if can_be_counted { heartbeat } else { none }
   for edit timer in @timers { timer.is_from_before_boot = true }
   @in_doubt.append(@calls.filter(call => call.is_once_only))
   for call in copy @calls { _ = @end_call(call.number, "reset") }
