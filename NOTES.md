@@ -1,15 +1,14 @@
 # Notes
 
 ## Open questions about the spec
-- Should counting an outage bring forward a timer that was started after the boot? The ticket says "timers are brought forward", but such a timer didn't wait through the outage, and would fire early, against rule 5. So it keeps its deadline.
-- If a flat boot saves a heartbeat, the power fails before the clock is set, and the clock is right at the next boot, should that outage be unknown? No ticket names this, so it's still measured from that heartbeat, as decades, and timers fire early.
+None.
 
 ## Rules that must always hold
 1. After an outage, every task, queue and timer is exactly as it was at the last completed snapshot.
 2. A message is never both sent and unsent: it isn't lost, and it doesn't arrive twice or out of order.
 3. An unfinished snapshot is never used, and never harms the last completed one.
 4. A task that was waiting on a device wakes with a reset error, and a handle from before the outage never reaches a device.
-5. A one-shot timer that's overdue fires once, and no timer fires early. "Once" holds in the tasks' own history, and the wall clock is trusted through an outage.
+5. A one-shot timer that's overdue fires once, and no timer fires early. "Once" holds in the tasks' own history, and a wall clock that reads 2020 or later is trusted through an outage.
 6. Tasks keep running while a snapshot is saved, and capturing one doesn't take longer as they grow in number.
 7. A damaged last snapshot stops the boot. It never goes back to an older one unasked.
 8. The time that tasks wait for one call of `save` doesn't grow with the room that the file is allowed. No boot or call of `save` writes more than 2 MiB to it, apart from the snapshot's own bytes.
@@ -20,6 +19,7 @@
 13. A held call delays no other task or call, and a capture takes no longer when many are held.
 14. An outage is never counted twice, however often the clock is set or the power fails.
 15. Setting the clock after an outage whose length was known moves no timer.
+16. No outage is measured from a time before 2020.
 
 ## Other rules that a user would notice
 - Ready tasks, waiting senders and waiting receivers are each served first come, first served, and keep their places through an outage.
@@ -35,8 +35,8 @@
 - A timer belongs to the task that started it. It waits while that task is ready, sending or calling a device, and goes ahead of a waiting message.
 - Timers with the same deadline fire in the order they were started. One whose delay is zero or less fires in the next `run`.
 - An overdue repeating timer fires once, says how many periods went by, and stays in step with its first deadline.
-- Time without power counts toward timers. If the wall clock has gone back, the boot counts no time, and reports the outage's length as unknown. If it jumps forward and the host doesn't call `clock_was_set`, that's taken for time that has passed.
-- `clock_was_set` counts an outage whose length is unknown. The length is the time that's given, less the wall time of the last heartbeat before the outage, less the time on the kernel's clock from the boot to the last `run`. If that's negative, nothing is counted, and the next setting tries again.
+- Time without power counts toward timers. If the wall clock has gone back, or the last heartbeat was before 2020, the boot counts no time, and reports the outage's length as unknown. If it jumps forward and the host doesn't call `clock_was_set`, that's taken for time that has passed.
+- `clock_was_set` counts an outage whose length is unknown, unless its last heartbeat was before 2020. The length is the time that's given, less the wall time of the last heartbeat before the outage, less the time on the kernel's clock from the boot to the last `run`. If that's negative, nothing is counted, and the next setting tries again.
 - The count brings forward the timers from before the outage, and those that are then overdue fire in the next `run`. Timers and call limits that were started since the boot keep their deadlines.
 - The count gives the report its length, and lists the timers that it made overdue as having expired in the outage, as of that setting. One that was overdue already isn't listed, even if it repeats. The rest of the report stays as it was.
 - The count starts a snapshot, as `request_snapshot` does. Once that's safe no outage undoes it, but an outage before then may leave it uncounted for good.

@@ -114,15 +114,16 @@ fn Kernel.carry_on<Memory: Owned + Copy + Bytes<Anywhere>, Message: Owned + Copy
   }
 
   // The clock goes on from the last heartbeat, which may be later than the snapshot.
-  claim if succeeds {
-    result.world.totals().time == store.root.heartbeat.totals.time.at(now)
+  spec last = (old store).root.heartbeat
+  claim if succeeds and last.totals.time.wall >= start_of_2020 {
+    result.world.totals().time == last.totals.time.at(now)
   }
 
   // An outage is left to be counted just when the clock has gone back from a time that was trusted.
-  spec last = (old store).root.heartbeat
+  spec was_trusted = last.totals.time.wall >= start_of_2020 and last.setback is none
   claim if succeeds {
     result.uncounted?.start
-      == if now < last.totals.time.wall and last.setback is none { last.totals.time } else { none }
+      == if now < last.totals.time.wall and was_trusted { last.totals.time } else { none }
   }
 
   claim if succeeds { result.saver.setback == last.setback_at(now) }
@@ -131,20 +132,22 @@ fn Kernel.carry_on<Memory: Owned + Copy + Bytes<Anywhere>, Message: Owned + Copy
   // clock is left to count it.
   claim if succeeds and last.totals.time.wall < start_of_2020 {
     result.recovery?.outage is none
-      and result.world.totals().time.age == last.totals.time.age
+      and result.world.totals().time == Timeline { age: last.totals.time.age, wall: now }
       and result.uncounted is none
   }
 
   Root { sector_size, boot, heartbeat, .. } = store.root
   restored = snapshot.restore<Memory, Message>(log, sector_size, boot, heartbeat.totals.tickets)
   var (world, summary) = restored else fail :unreadable
-  world.system.scheduler.set_time(heartbeat.totals.time.at(now))
+  age = heartbeat.totals.time.age + (heartbeat.outage_until(now) else 0s)
+  world.system.scheduler.set_time(Timeline { age, wall: now })
   report = recovery.assess(world.system.scheduler, summary, heartbeat)
   var saver = Saver.start<Memory, Message>(store, options, summary)
   saver.setback = heartbeat.setback_at(now)
 
   // Nothing can be measured from a heartbeat whose own wall time was wrong.
-  uncounted = if report.outage is none and heartbeat.setback is none {
+  was_right = heartbeat.setback is none and not heartbeat.has_flat_clock()
+  uncounted = if report.outage is none and was_right {
     UncountedOutage { start: heartbeat.totals.time, last_serial: summary.totals.tickets }
   } else {
     none

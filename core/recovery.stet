@@ -37,7 +37,8 @@ pub data Recovery<Message: Owned> {
   // The number of the snapshot that was restored.
   snapshot: Int,
   // It's none if the wall clock has gone back, and then timers act as if no time had passed, until
-  // `clock_was_set` counts it.
+  // `clock_was_set` counts it. It's none for good if the clock read before 2020 when the power
+  // failed.
   outage: Duration?,
   lost: LostWork,
   // The longest pauses between the previous boot and the outage.
@@ -62,7 +63,7 @@ pub fn assess<Message: Owned + Copy>(
   (saved, last_seen, now) = (summary.totals, heartbeat.totals, restored.totals.time)
   var recovery = Recovery<Message> {
     snapshot: summary.number,
-    outage: if now.wall >= last_seen.time.wall { now.wall - last_seen.time.wall } else { none },
+    outage: heartbeat.outage_until(now.wall),
     lost: LostWork {
       time: last_seen.running_time - saved.running_time,
       steps: last_seen.steps - saved.steps,

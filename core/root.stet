@@ -6,7 +6,7 @@ import crc
 import ../storage { SectorSize }
 import ./layout { Extent }
 import ./pauses { Pauses }
-import ./timeline { Timeline }
+import ./timeline { Timeline, start_of_2020 }
 import ./totals { Totals }
 
 // `base_size` is how many sectors the full snapshot at the start of the log takes.
@@ -19,6 +19,13 @@ pub data Heartbeat { totals: Totals, pauses: Pauses = Pauses {}, setback: Setbac
 // Earlier releases refuse a record with a field that they don't know, so a setback is written after
 // the record, where they don't look.
 Heartbeat is Bytes { skip setback }
+
+pub fn Heartbeat.has_flat_clock(self) -> Bool { @totals.time.wall < start_of_2020 }
+
+// The length of an outage that began at this heartbeat, or none if a boot at `now` can't tell.
+pub fn Heartbeat.outage_until(self, now: Moment) -> Duration? {
+  if @has_flat_clock() or now < @totals.time.wall { none } else { now - @totals.time.wall }
+}
 
 // A boot found the wall clock earlier than `from`, and it hasn't been put right since.
 pub data Setback { from: Moment }

@@ -8,6 +8,7 @@ import ../simulated_storage { SimulatedStorage }
 import ../storage { Geometry, Storage }
 
 const coins_each = 3
+const start_time = Moment.from_seconds(1_800_000_000)
 
 // A coin leaves `coins` as it's sent, so one that's on its way is only in the kernel.
 data Trader { inbox: QueueId, neighbor: QueueId, coins: Int = coins_each }
@@ -134,10 +135,10 @@ fn main() -> u8 {
   }
 
   var flash = SimulatedStorage.new(Geometry { sector_size: 4096, sectors: 16 + count / 5 })
-  traders = with Storage = edit flash { run_until_outage(count, Moment.epoch()) }
+  traders = with Storage = edit flash { run_until_outage(count, start_time) }
   flash.cut_power()
-  with Storage = edit flash { count_outage_late(count, Moment.epoch() + 1h) }
-  coins = with Storage = edit flash { count_coins_after_outage(traders, Moment.epoch() + 1h) }
+  with Storage = edit flash { count_outage_late(count, start_time + 1h) }
+  coins = with Storage = edit flash { count_coins_after_outage(traders, start_time + 1h) }
   Console.print("{coins} coins, of {count * coins_each}")
   if coins == count * coins_each { 0 } else { 1 }
 }
