@@ -259,6 +259,9 @@ pub fn Table.freeze(edit self, is_full: Bool) {
   claim identical(@saved, if is_full { [] } else { old @saved })
   claim @was_thawed == (old @was_thawed and not is_full)
 
+  // However many objects have come and gone, a full freeze only has steps for those that are here.
+  claim if is_full { @steps_left() == @contents().count(value => value is not none) }
+
   @captured = proof_only(@contents())
   @saved = proof_only(if is_full { [] } else { @saved })
   @was_thawed = proof_only(@was_thawed and not is_full)
@@ -267,6 +270,9 @@ pub fn Table.freeze(edit self, is_full: Bool) {
   @epoch += 1
   @copying = Copying {}
 }
+
+// How many calls of `read_out` are still to come, if nothing changes meanwhile.
+spec fn Table.steps_left(self) -> Int { @copies.size + @full_end + @pending.size }
 
 pub fn Table.is_frozen(self) -> Bool {
   // Once it has all been read out, what was saved is the table as it was when it was frozen.
@@ -283,6 +289,7 @@ pub fn Table.read_out(edit self) -> Entry<T>? {
     if result is some(entry) { with_entry(old @saved, entry) } else { old @saved },
   )
   claim identical(@contents(), (old self).contents())
+  claim @steps_left() == max((old self).steps_left() - 1, 0)
 
   if @copies.pop() is some(entry) {
     @saved = proof_only(with_entry(@saved, entry))

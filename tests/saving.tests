@@ -222,6 +222,44 @@ test "the room that a snapshot needs depends on what's there, and not on what ha
   expect survivors.all(task => notes(kernel, task) == "started, sent")
 }
 
+// Returns the next snapshot's report, and how many calls of `save` it took.
+fn take_snapshot(edit kernel: Stage) -> (SnapshotReport, Int) {
+  kernel.request_snapshot()
+  var calls = 1
+  loop {
+    if kernel.save() is some(report) { return (report, calls) }
+    calls += 1
+  }
+}
+
+test "once a crowd's going has been saved, a snapshot takes 8 calls and one for each whole slice" (
+  rounds: [(Crowd, Few); 3],
+  slice: Few,
+  is_rebooted: Bool,
+) with Storage = new_flash(sectors: 4000) {
+  options = Options { objects_per_slice: 1 + slice * slice }
+  var kernel = boot(0s, options)
+  queue = kernel.add_queue("alarms", 9999)
+  for (count, saves) in rounds {
+    _ = come_and_go(edit kernel, queue, count)
+    for _ in 0..saves { _ = kernel.save() }
+  }
+
+  kernel.save_now()
+  if is_rebooted {
+    kernel = boot(0s, options)
+    kernel.save_now()
+  }
+
+  var full_snapshots = 0
+  while full_snapshots < 2 {
+    (report, calls) = take_snapshot(edit kernel)
+    expect report.objects == if report.is_full { 1 + 4 * 3 } else { 0 }
+    expect calls == 8 + report.objects / options.objects_per_slice
+    if report.is_full { full_snapshots += 1 }
+  }
+}
+
 test "`save_now` saves what's there now, even if the snapshot under way is too large" {
   var kernel = boot(0s, Options { objects_per_slice: 1 })
   _ = kernel.spawn(Actor { script: [:exit], notes: ["x".repeat(31 * 512)] })
