@@ -20,6 +20,7 @@ None.
 14. An outage is never counted twice, however often the clock is set or the power fails.
 15. Setting the clock after an outage whose length was known moves no timer.
 16. No outage is measured from a time before 2020.
+17. How soon a snapshot completes doesn't depend on objects that earlier snapshots have recorded as gone.
 
 ## Other rules that a user would notice
 - Ready tasks, waiting senders and waiting receivers are each served first come, first served, and keep their places through an outage.

@@ -2,7 +2,9 @@
 // at a time while they go on changing. An object that's about to change before it has been read out
 // is copied first.
 
-pub type Slot = u32
+import ./slots { Slots }
+
+pub type Slot = slots.Slot
 
 // What a slot held when the table was frozen. It's none if the slot was vacant.
 pub data Entry<T: Owned> { slot: Slot, value: T? }
@@ -41,13 +43,12 @@ pub data Copying { count: Int = 0, longest: Duration = 0s }
 
 pub type Table<T: Owned + Copy> {
   cells: List<Cell<T>> = [],
-  vacant: List<Slot> = [],
+  slots: Slots = Slots.new(),
   epoch: Size = 1,
   // The slots that have changed in this epoch.
   changed: List<Slot> = [],
 
-  // A full freeze still owes the slots below `full_end`, and any other owes those in `pending`.
-  full_end: Size = 0,
+  // A full freeze still owes the slots that are ahead in its walk, and any other owes these.
   pending: List<Slot> = [],
   copies: List<Entry<T>> = [],
   reserved: Size = 0,
@@ -62,6 +63,7 @@ pub type Table<T: Owned + Copy> {
   pub readonly was_thawed: ProofOnly<Bool> = proof_only(false),
 }
   claim @cells.size <= 1 << 32 and @captured.size <= @cells.size and @saved.size <= @cells.size
+  claim @slots.size() == @cells.size
 
   // A cell is as it was captured, unless it's known to have changed.
   claim every slot in 0..@cells.size {
@@ -80,20 +82,13 @@ pub type Table<T: Owned + Copy> {
   claim @was_thawed or every slot in 0..@cells.size {
     identical(value_at(@saved, slot), value_at(@captured, slot))
       or @copies.any(entry => entry.slot == slot)
-      or (@cells[slot].stamp != @epoch and slot < @full_end)
+      or (@cells[slot].stamp != @epoch and @slots.is_ahead(u32(slot)))
       or (@cells[slot].stamp == @epoch - 1 and @pending.any(pending => pending == slot))
   }
 
-  // A full freeze starts from nothing, which is why it can leave out the vacant slots.
-  claim @full_end == 0 or every slot in 0..@cells.size {
-    value_at(@saved, slot) is none or identical(value_at(@saved, slot), value_at(@captured, slot))
-  }
-
-  // Adding an object never overwrites another.
-  claim every slot in @vacant { slot < @cells.size and @cells[slot].value is none }
-  claim every j in 0..@vacant.size {
-    every i in 0..j { @vacant[i] != @vacant[j] }
-  }
+  // Adding an object never overwrites another, and a full freeze walks through just the objects.
+  claim every slot in 0..@cells.size { @slots.is_in_use(slot) == (@cells[slot].value is not none) }
+  claim @slots.in_use == @cells.count(cell => cell.value is not none)
 
 pub spec fn Table.contents(self) -> [T?] { @cells.map(cell => cell.value) }
 
@@ -122,17 +117,29 @@ pub fn Table.restore(take values: List<T?>) -> Table<T> {
   claim result.is_restored_from(values) and identical(result.contents(), values)
 
   spec known = values
-  var cells = List<Cell<T>>(), vacant = List<Slot>()
+  var cells = List<Cell<T>>(), slots = Slots.new()
   cells.reserve(values.size)
   for index, value in take values {
     invariant cells.size == index and index <= 1 << 32
+    invariant slots.size() == index and slots.in_use == index and slots.ahead == 0
 
-    slot = u32(index)
-    if value is none { vacant.push(slot) }
+    slots.add_vacant()
+    slots.take_next()
     cells.push(Cell { stamp: unchanged, value })
   }
 
-  var table = Table<T> { cells, vacant, captured: proof_only(known), saved: proof_only(known) }
+  for slot, cell in cells {
+    invariant slots.size() == cells.size and slots.ahead == 0
+    invariant slots.in_use
+      == cells.size - slot + cells[..slot].count(seen => seen.value is not none)
+    invariant every other in 0..cells.size {
+      slots.is_in_use(other) == (other >= slot or cells[other].value is not none)
+    }
+
+    if cell.value is none { slots.give_back(u32(slot)) }
+  }
+
+  var table = Table<T> { cells, slots, captured: proof_only(known), saved: proof_only(known) }
   table.reserve_for(table.cells.size)
   table
 }
@@ -186,17 +193,18 @@ pub fn Table.add(edit self, take value: T) -> Slot {
   )
   claim identical(@held_at(result), some(value)) and @keeps_all_but(old self, result)
 
-  slot = @vacant.pop() else { @add_slot() }
+  if @slots.in_use == @cells.size { @add_slot() }
+  slot = @slots.next_vacant()
   @touch(slot)
+  @slots.take_next()
   @cells[slot].value = value
   slot
 }
 
-fn Table.add_slot(edit self) -> Slot {
-  slot = u32(@cells.size)
+fn Table.add_slot(edit self) {
+  @slots.add_vacant()
   @cells.push(Cell { stamp: unchanged, value: none })
   if @cells.size > @reserved { @reserve_for(2 * @cells.size) }
-  slot
 }
 
 // These lists never have more items than the table has slots. Making room for them as the table
@@ -219,7 +227,7 @@ pub fn Table.remove(edit self, slot: Slot) -> T {
   claim @held_at(slot) is none and @keeps_all_but(old self, slot)
 
   @touch(slot)
-  @vacant.push(slot)
+  @slots.give_back(slot)
   @cells[slot].value.take() else panic("the slot is vacant")
 }
 
@@ -247,8 +255,7 @@ fn Table.note_first_change(edit self, slot: Slot) {
 
 // Whether a slot that hasn't changed in this epoch has yet to be read out.
 fn Table.owes(self, slot: Slot) -> Bool {
-  (slot < @full_end and @cells[slot].value is not none)
-    or (not @pending.is_empty() and @cells[slot].stamp == @epoch - 1)
+  @slots.is_ahead(slot) or (not @pending.is_empty() and @cells[slot].stamp == @epoch - 1)
 }
 
 // Fixes what `read_out` will give: every object if `is_full`, and otherwise the slots that have
@@ -260,25 +267,27 @@ pub fn Table.freeze(edit self, is_full: Bool) {
   claim @was_thawed == (old @was_thawed and not is_full)
 
   // However many objects have come and gone, a full freeze only has steps for those that are here.
-  claim if is_full { @steps_left() == @contents().count(value => value is not none) }
+  claim if is_full {
+    @steps_left() == @contents().count(value => value is not none)
+  }
 
   @captured = proof_only(@contents())
   @saved = proof_only(if is_full { [] } else { @saved })
   @was_thawed = proof_only(@was_thawed and not is_full)
-  if is_full { @full_end = @cells.size } else { swap(edit @changed, edit @pending) }
+  if is_full { @slots.start_walk() } else { swap(edit @changed, edit @pending) }
   @changed.clear()
   @epoch += 1
   @copying = Copying {}
 }
 
 // How many calls of `read_out` are still to come, if nothing changes meanwhile.
-spec fn Table.steps_left(self) -> Int { @copies.size + @full_end + @pending.size }
+spec fn Table.steps_left(self) -> Int { @copies.size + @slots.ahead + @pending.size }
 
 pub fn Table.is_frozen(self) -> Bool {
   // Once it has all been read out, what was saved is the table as it was when it was frozen.
   claim result or @was_thawed or are_same(@saved, @captured)
 
-  @full_end > 0 or not @pending.is_empty() or not @copies.is_empty()
+  @slots.ahead > 0 or not @pending.is_empty() or not @copies.is_empty()
 }
 
 // Does one step of reading out, and returns a frozen slot unless the step found one that isn't
@@ -296,26 +305,18 @@ pub fn Table.read_out(edit self) -> Entry<T>? {
     return entry
   }
 
-  is_full = @full_end > 0
-  slot = try next_owed(edit @full_end, edit @pending)
+  slot = try (@slots.next_in_walk() else @pending.pop())
   edit cell = @cells[slot]
   if cell.stamp == @epoch { return none }
   cell.stamp = unchanged
-  if is_full and cell.value is none { return none }
   entry = Entry { slot, value: cell.value }
   @saved = proof_only(with_entry(@saved, entry))
   entry
 }
 
-fn next_owed(edit full_end: Size, edit pending: List<Slot>) -> Slot? {
-  if full_end == 0 { return pending.pop() }
-  full_end -= 1
-  u32(full_end)
-}
-
 // Gives up on reading out. That forgets which slots had changed, so the next freeze has to be full.
 pub fn Table.thaw(edit self) {
-  @full_end = 0
+  @slots.end_walk()
   @pending.clear()
   @copies.clear()
   @was_thawed = proof_only(true)

@@ -57,7 +57,7 @@ fn give_doses(edit kernel: Station, tick: Duration) -> (Int, Duration) {
 }
 
 test "no dose is missed once a backlog of messages or tasks has gone, with or without a boot" {
-  (messages, tasks) = each((100_000, 0), (0, 100_000))
+  (messages, tasks) = each((100_000, 0), (1_000_000, 0), (0, 100_000))
   var kernel = after_backlog(messages, tasks)
   if each(false, true) {
     Storage.cut_power()
