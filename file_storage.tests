@@ -173,6 +173,48 @@ test "a write that's garbled as the file grows doesn't harm a snapshot that ends
   with Storage = open_with(sectors: 64) { expect boot_holder().memory(task) == memory }
 }
 
+test "after a heartbeat's sync fails, a snapshot is safe even if the file comes back empty" {
+  memory = List.filled(20_000, u8(7))
+  var kernel = with Storage = open_with(sectors: 64) { boot_holder() }
+  task = kernel.spawn(memory)
+  with Storage = open_with(sectors: 64) {
+    kernel.save_now()
+    kernel.run(at(1s), (edit _, _, edit _) => :sleep, max_steps: 0)
+    expect kernel.save() is none
+    Disk.failing_syncs = 1
+    expect kernel.save() fails :storage_failed
+  }
+
+  io.remove("tasks")
+  with Storage = open_with(sectors: 64) { kernel.save_now() }
+  Disk.restart(0)
+  with Storage = open_with(sectors: 64) { expect boot_holder().memory(task) == memory }
+}
+
+test "whichever sync of a snapshot fails, the first that's reported in an empty file is safe" {
+  memory = List.filled(20_000, u8(7))
+  var storage = open_with(sectors: 64)
+  var kernel = with Storage = edit storage { boot_holder() }
+  task = kernel.spawn(memory)
+  with Storage = edit storage {
+    kernel.save_now()
+
+    // A snapshot syncs its draft, and then each root.
+    Disk.syncs_before_failure = each(0..3)
+    expect kernel.save_now() fails :storage_failed
+    Disk.syncs_before_failure = none
+  }
+
+  io.remove("tasks")
+  with Storage = open_with(sectors: 64) {
+    kernel.request_snapshot()
+    while kernel.save() is none {}
+  }
+
+  Disk.restart(0)
+  with Storage = open_with(sectors: 64) { expect boot_holder().memory(task) == memory }
+}
+
 // An earlier release saved a task of 8,192 zeros in 16 sectors, and cut them off at its next boot.
 const ends_with_zeros: [u8] = embed "tests/golden/ends_with_zeros.bin"
 
