@@ -469,8 +469,7 @@ fn Trial.new(seed: Int) -> Trial {
 }
 
 // The memory may be larger than the limit, and its last sectors may be zeros or start with them.
-fn Trial.change_memory(edit self) {
-  size = if @rng.below(24) == 0 { 2_200_000 } else { 1 + @rng.below(20_000) }
+fn Trial.change_memory(edit self, size: Size) {
   var memory = List.filled(size, u8(7 * @rng.below(2)))
   memory[@rng.below(size)] = 9
   @kernel.run(at(@time), (edit held, _, edit _) => {
@@ -534,9 +533,22 @@ fn Trial.fail_to_grow_at_once(edit self) {
   expect file.sync() fails
 }
 
+// The card is changed as soon as it has failed, and the host saves again before it does any more.
+fn Trial.lose_file(edit self) {
+  @change_memory(size: 1 + @rng.below(20_000))
+  Disk.syncs_before_failure = @rng.below(5)
+  has_failed = not @save(calls: 20)
+  Disk.syncs_before_failure = none
+  if not has_failed { return }
+  io.remove("tasks")
+  @reopen()
+  with Storage = edit @storage { @kernel.save_now() }
+}
+
 fn Trial.act(edit self) {
-  match @rng.below(16) {
-    0..=2 => @change_memory()
+  match @rng.below(17) {
+    0..=2 =>
+      @change_memory(size: if @rng.below(24) == 0 { 2_200_000 } else { 1 + @rng.below(20_000) })
     3 => Disk.failing_syncs = 1
     4 => Disk.failing_changes = [@rng.below(4)]
     5 => @reopen()
@@ -551,6 +563,7 @@ fn Trial.act(edit self) {
       Disk.restart(@rng.below(9))
       @reboot()
     }
+    10 => @lose_file()
     else => if not @save(calls: 1 + @rng.below(16)) { @reopen() }
   }
 }

@@ -324,6 +324,13 @@ pub fn Kernel.save<Memory: Owned + Copy + Bytes<Anywhere>, Message: Owned + Copy
       and (@was_system_swapped or @world.saved().is_same_as(@world.captured()))
   }
 
+  // A failure may have lost any of the storage. So nothing that was written before one counts
+  // toward a later report, until a full snapshot has been captured for a new log.
+  claim if fails SaveError.storage_failed { @world.was_thawed() }
+  claim if succeeds and result is not none {
+    @was_system_swapped or not (old self).world.was_thawed()
+  }
+
   // Calls are only released by that report, and only those from before the capture.
   claim @world.requests().last_captured - (old self).world.requests().last_captured
     == @saver.last_captured - old @saver.last_captured

@@ -1,4 +1,5 @@
 import outlive { Kernel, Options, QueueId, SnapshotReport, TaskId }
+import random
 import tasks
 import ../storage { Storage }
 import ./scripts { Actor, Line, Stage, at, boot, new_flash, notes, step }
@@ -84,6 +85,45 @@ test "a failure at any point is reported, and the kernel recovers by itself" {
   expect not keep_saving(edit kernel, 1s, 3s, 100ms).is_empty()
   Storage.cut_power()
   expect notes(boot(1h), task) == "started"
+}
+
+// The sleepers make the log so large that most snapshots are added to it.
+test "whatever fails, and whatever is then left on the storage, each reported snapshot boots" (
+  failing: Set<u8>,
+  seed: u32,
+) {
+  var rng = random.new(seed), flash = new_flash(seed)
+  var kernel = with Storage = edit flash { boot(0s, Options { objects_per_slice: 16 }) }
+  sleepers = List.filled_by(40, _ => kernel.spawn(sleeper()))
+  for later in failing { flash.failing.add(flash.operations + later) }
+  flash.latency = rng.below(2)
+
+  var earlier = copy flash.medium, time = 0s, reports_since_failure = 0
+  while reports_since_failure < 2 or flash.failing.any(number => number > flash.operations) {
+    time += 300ms
+    kernel.run(at(time), step, max_steps: rng.below(2))
+    if rng.below(8) == 0 { kernel.request_snapshot() }
+    report = with Storage = edit flash { kernel.save() } catch error {
+      expect error is :storage_failed
+      reports_since_failure = 0
+      match rng.below(4) {
+        0 => flash.medium.fill(0)
+        1 => swap(edit flash.medium, edit earlier)
+        2 => flash.medium = rng.bytes(flash.medium.size)
+        else => {}
+      }
+
+      none
+    }
+
+    number = report?.number else continue
+    reports_since_failure += 1
+    var card = new_flash()
+    card.medium = flash.medium
+    restored = with Storage = edit card { boot(time) }
+    expect restored.last_snapshot() == number
+    expect sleepers.all(task => restored.memory(task) is not none)
+  }
 }
 
 test "however many zeros a snapshot ends with, its last sector has something else, and it boots" {
