@@ -21,6 +21,7 @@ None.
 15. Setting the clock after an outage whose length was known moves no timer.
 16. No outage is measured from a time before 2020.
 17. How soon a snapshot completes doesn't depend on objects that earlier snapshots have recorded as gone.
+18. A snapshot that's reported after the storage has failed can be booted.
 
 ## Other rules that a user would notice
 - Ready tasks, waiting senders and waiting receivers are each served first come, first served, and keep their places through an outage.
@@ -51,6 +52,7 @@ None.
 - A snapshot is started right after each boot. If the power fails before the very first is complete, the tasks are set up afresh and there's no report.
 - A snapshot whose root reached the storage just as the power failed counts as complete, though it was never reported.
 - When saving fails, the tasks keep running and the last snapshot is kept. If the storage failed, the kernel tries again after one heartbeat or one snapshot period, whichever is shorter. If there was no room, it tries at the next period.
+- After a failure of the storage, the next snapshot that's reported is a full one, captured after that failure. One that the failure cut short is never reported, but counts as complete if a root that names it reached the storage.
 - If the storage is resized so that the log in use crosses its middle, the next full snapshot has to fit on one side of that log, which may be less than half.
 - Storage that's damaged, holds something else, has shrunk below its snapshots or was saved with other types stops the boot, and isn't written to. `erase` starts afresh.
 - Boot numbers go on through `erase`, so a handle or a request from before it is still refused. They only start again if neither root can be read, and then the host has to drop any that it holds.

@@ -504,9 +504,13 @@ fn Trial.save(edit self, calls: Int) -> Bool {
   true
 }
 
-fn Trial.reopen(edit self) {
+fn end_faults() {
   Disk.failing_syncs = 0
   Disk.failing_changes = []
+}
+
+fn Trial.reopen(edit self) {
+  end_faults()
   if @rng.below(4) == 0 { Disk.drop_cache() }
   @storage = open_with(@sectors)
 }
@@ -540,6 +544,7 @@ fn Trial.lose_file(edit self) {
   has_failed = not @save(calls: 20)
   Disk.syncs_before_failure = none
   if not has_failed { return }
+  end_faults()
   io.remove("tasks")
   @reopen()
   with Storage = edit @storage { @kernel.save_now() }

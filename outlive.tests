@@ -20,6 +20,8 @@ type Trial {
   captures: Map<Int, Model> = Map(),
   // How far the model had got when each root was written, by the root's sequence.
   heartbeats: Map<Int, Progress> = Map(),
+  // The snapshots since the last report whose roots were being written when the storage failed.
+  unreported: Set<Int> = Set(),
   saves_without_room: Int = 0,
   has_released: Bool = false,
   // How many timers were made overdue by outages that were counted late.
@@ -170,12 +172,14 @@ fn Trial.save(edit self) {
   last_reported = @kernel.last_snapshot()
   report = @kernel.save() catch error {
     if error is :no_room { @saves_without_room += 1 }
+    if @kernel.saver.journal.needs_root() { @unreported.add(@kernel.saver.last_captured) }
     none
   }
 
   expect @kernel.last_snapshot() == (report?.number else last_reported)
   @note_saves()
   saved = @captures.get(report?.number else return) else panic("that snapshot was never captured")
+  @unreported.clear()
   if @model.release(saved) { @has_released = true }
 }
 
@@ -188,7 +192,10 @@ fn Trial.restart(edit self, medium: [u8]) {
 
   // A snapshot's root can reach the storage before the kernel hears that it has.
   report = @kernel.recovery else panic("every snapshot was lost")
-  expect report.snapshot == last_reported or report.snapshot == being_saved
+  expect report.snapshot == last_reported
+    or report.snapshot == being_saved
+    or @unreported.has(report.snapshot)
+  @unreported.clear()
   @captures.retain((number, _) => number == report.snapshot)
   @model = @captures.get(report.snapshot) else panic("that snapshot was never captured")
   heartbeat = copy @heartbeats.get(newest_root(medium)) else panic("that root was never written")

@@ -189,7 +189,7 @@ pub fn Saver.step<Memory: Owned + Copy + Bytes<Anywhere>, Message: Owned + Copy 
   report = @advance(edit world, now) catch error {
     @note(Pauses { slice: Clock.monotonic() - start })
     was_full = @attempt?.report.is_full else true
-    @drop_attempt(edit world)
+    @start_over(edit world)
 
     // A log that has no room left isn't a failure, since a full snapshot starts a new one.
     if error is :no_room and not was_full {
@@ -217,13 +217,13 @@ fn Saver.note(edit self, pauses: Pauses) {
   if edit @attempt is some(attempt) { attempt.report.pauses.include(pauses) }
 }
 
-// A snapshot whose root may have reached the storage is never dropped, since the next one would
-// then be written over it. Its root is written again until that works.
-fn Saver.drop_attempt<Memory: Owned + Copy, Message: Owned + Copy>(
+// After a failure the storage may come back without its log, so the next snapshot starts a new one.
+// If the dropped snapshot's root may have reached the storage, the journal still finishes writing
+// that first, so that nothing is written over a log that a boot could find.
+fn Saver.start_over<Memory: Owned + Copy, Message: Owned + Copy>(
   edit self,
   edit world: World<Memory, Message>,
 ) {
-  if @attempt is none or @journal.needs_root() { return }
   world.thaw()
   @attempt = none
   @buffer.clear()
@@ -235,10 +235,7 @@ fn Saver.advance<Memory: Owned + Copy + Bytes<Anywhere>, Message: Owned + Copy +
   edit world: World<Memory, Message>,
   now: Duration,
 ) -> SnapshotReport? fails SaveError {
-  claim if (old self).is_in_order() and (succeeds or @attempt is none or @journal.needs_root()) {
-    @is_in_order()
-  }
-
+  claim if (old self).is_in_order() and succeeds { @is_in_order() }
   claim if (old self).is_in_step_with(old world) { @is_in_step_with(world) }
   claim identical(world.contents(), (old world).contents())
   claim if (old world).is_at_rest() { world.is_at_rest() }
