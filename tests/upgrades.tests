@@ -117,6 +117,30 @@ test "an upgrade isn't given another kind of value than it takes" {
   expect boot<FanV2, Int>() fails :unreadable
 }
 
+data FridgeV1 { wait: Int }  // In minutes.
+FridgeV1 is Bytes
+
+data Fridge { wait: Int }  // In seconds.
+
+Fridge is Bytes {
+  version = 2
+  is_saved = true
+
+  fn upgrade(take old: FridgeV1) -> Fridge { Fridge { wait: old.wait * 60 } }
+}
+
+type Job<T: Owned> = fridge(T) | pager
+Job<T: Owned + Bytes<For>> is Bytes
+
+test "a record inside a task's memory is upgraded, and only once" {
+  task = save(Job.fridge(FridgeV1 { wait: 5 }))
+  for _ in 0..2 {
+    var kernel = boot<Job<Fridge>, Int>()
+    expect kernel.memory(task) == Job.fridge(Fridge { wait: 300 })
+    kernel.save_now()
+  }
+}
+
 // Each of these is the start of a storage with one Fan, whose `run_for` is 90, as a release of the
 // kernel saved it. The first release didn't record the kinds of value.
 const without_kinds: [u8] = embed "golden/without_kinds.bin"
