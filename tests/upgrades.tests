@@ -141,6 +141,63 @@ test "a record inside a task's memory is upgraded, and only once" {
   }
 }
 
+type MarkedJob<T: Owned> = fridge(T) | pager
+MarkedJob<T: Owned + Bytes<For>> is Bytes { is_saved = true }
+
+// A third version, in milliseconds, that says nothing about being saved.
+data FridgeV3 { wait: Int }
+
+FridgeV3 is Bytes {
+  version = 3
+
+  fn upgrade(take old: Fridge) -> FridgeV3 { FridgeV3 { wait: old.wait * 1000 } }
+}
+
+// Boots with a value in a task's memory and in a message, if this is the first release, or expects
+// them to hold it by now. Then it saves.
+fn expect_release_to_hold<T: Owned + Copy + Equal + Bytes<Anywhere>>(value: T) {
+  var kernel = Kernel<T, T>.boot(at(0s), (edit fresh) => {
+    queue = fresh.add_queue("mail", 40)
+    for _ in 0..40 { expect fresh.try_send(queue, value) }
+    _ = fresh.spawn(value)
+  })
+
+  queue = kernel.find_queue("mail") else panic("the queue was lost")
+  var steps = 0
+  kernel.run(at(0s), (edit memory, event, edit _) => {
+    expect memory == value and (event is :started or event == Event.message(value))
+    steps += 1
+    :receive(queue)
+  }, max_steps: 2)
+
+  expect steps == 2
+  kernel.save_now()
+}
+
+// The second and third releases may each be skipped, or boot more than once.
+fn expect_upgrades<A: Owned + Copy + Equal + Bytes<Anywhere>, B: Owned + Copy + Equal + Bytes<Anywhere>, C: Owned + Copy + Equal + Bytes<Anywhere>>(
+  first: A,
+  second: B,
+  third: C,
+) {
+  expect_release_to_hold(first)
+  for _ in 0..each(0..=2) { expect_release_to_hold(second) }
+  for _ in 0..2 { expect_release_to_hold(third) }
+}
+
+test "wherever a record is, and whichever type says `is_saved`, each upgrade is made just once" {
+  (a, b, c) = (FridgeV1 { wait: 5 }, Fridge { wait: 300 }, FridgeV3 { wait: 300_000 })
+  match each(0..7) {
+    0 => expect_upgrades(a, b, c)
+    1 => expect_upgrades(Fan { run_for: a }, Fan { run_for: b }, Fan { run_for: c })
+    2 => expect_upgrades(Job.fridge(a), Job.fridge(b), MarkedJob.fridge(c))
+    3 => expect_upgrades(Job.fridge(a), MarkedJob.fridge(b), Job.fridge(c))
+    4 => expect_upgrades([a, a].list(), [b, b].list(), [c, c].list())
+    5 => expect_upgrades((1, some(a)), (1, some(b)), (1, some(c)))
+    else => expect_upgrades(Map.of_pairs([(1, a)]), Map.of_pairs([(1, b)]), Map.of_pairs([(1, c)]))
+  }
+}
+
 // Each of these is the start of a storage with one Fan, whose `run_for` is 90, as a release of the
 // kernel saved it. The first release didn't record the kinds of value.
 const without_kinds: [u8] = embed "golden/without_kinds.bin"
@@ -194,4 +251,44 @@ test "an outage is measured from a heartbeat that an earlier release saved" {
   expect kernel.recovery is some(report)
     and report.outage == 3600s
     and report.expired_in_outage.map(timer => timer.late_by) == [3000s]
+}
+
+// The release before versions were always saved wrote these same snapshots for a Job with a
+// FridgeV1 of 5, and for one with a Fridge of 5.
+const without_versions: [u8] = embed "golden/without_versions.bin"
+
+fn boot_and_save<Memory: Owned + Copy + Bytes<Anywhere>>() -> Memory? {
+  var kernel = boot<Memory, Int>(), found: Memory? = none
+  kernel.run(at(0s), (edit memory, _, edit _) => {
+    found = copy memory
+    :again
+  }, max_steps: 1)
+
+  kernel.save_now()
+  found
+}
+
+test "a record that an earlier release saved without its version reads as it did then" {
+  Storage.medium[..without_versions.size].copy_from(without_versions)
+  for _ in 0..each(0, 1) { _ = boot<Job<Fridge>, Int>() }
+  for _ in 0..2 {
+    expect boot_and_save<Job<Fridge>>() == Job.fridge(Fridge { wait: 5 })
+  }
+
+  expect boot_and_save<MarkedJob<Fridge>>() == MarkedJob.fridge(Fridge { wait: 5 })
+}
+
+test "it's upgraded if the outermost type says `is_saved`" {
+  Storage.medium[..without_versions.size].copy_from(without_versions)
+  for _ in 0..2 {
+    expect boot_and_save<MarkedJob<Fridge>>() == MarkedJob.fridge(Fridge { wait: 300 })
+  }
+}
+
+test "so it is if the old types have saved a snapshot since" {
+  Storage.medium[..without_versions.size].copy_from(without_versions)
+  expect boot_and_save<Job<FridgeV1>>() == Job.fridge(FridgeV1 { wait: 5 })
+  for _ in 0..2 {
+    expect boot_and_save<Job<Fridge>>() == Job.fridge(Fridge { wait: 300 })
+  }
 }
