@@ -1,7 +1,7 @@
 # Notes
 
 ## Open questions about the spec
-None.
+- Should a record that an earlier release of the kernel saved without its version be upgraded, if just its own line says `is_saved`? Its bytes are the same whether or not it was already the new version, and upgrading it twice would break rule 1. So it's read as that release read it, and README.md says how to get it upgraded.
 
 ## Rules that must always hold
 1. After an outage, every task, queue and timer is exactly as it was at the last completed snapshot.
@@ -58,8 +58,8 @@ None.
 - Boot numbers go on through `erase`, so a handle or a request from before it is still refused. They only start again if neither root can be read, and then the host has to drop any that it holds.
 - With no good root, the tasks are only set up afresh if sectors 0 and 2 are both blank, as they are until a first boot has got going. Otherwise the boot fails, with `:storage_failed` if a root couldn't be read. So used storage that an earlier release erased, and never booted, has to be erased again.
 - "Other types" are those that would read a saved value as another kind, or not at all. A type is known by the names of its fields and cases and the kinds of value in them, and not by its own name. So an Int that has become a Duration stops the boot, but one that has become a `distinct Int`, or now counts other units, isn't noticed.
-- A change of types that leaves each saved value as it was does boot: a new field with a default, a new case, a wider number (but not an i128, or the items of a list of u8), or a value that's now optional. So does a record with a new `version` and an `upgrade`, if the memory's or message's line says `is_saved = true`.
+- A change of types that leaves each saved value as it was does boot: a new field with a default, a new case, a wider number (but not an i128, or the items of a list of u8), or a value that's now optional (but not a list's numbers or records). So does a record with a new `version` and an `upgrade`, wherever it is.
 - A file that an earlier release made may have holes, where a failed sync can still lose a later snapshot. A copy with its holes filled in is safe.
 - A snapshot never ends with a sector of zeros, so once in a while it takes one more. If one from an earlier release does, a power cut that garbles the file's growth can still damage it, until a new snapshot has been saved.
-- An earlier release can't boot from a log that has a once-only call, or a task that has yet to hear "not made" or "timed out".
-- Snapshots from before the kernel recorded kinds of value boot without that check. The first snapshot after such a boot, or after a change of kinds, is full.
+- An earlier release can't boot from a log that has a once-only call, or a task that has yet to hear "not made" or "timed out". Nor can it read a record whose version is above 1, unless the memory's or message's own line says `is_saved`.
+- Snapshots from before the kernel recorded kinds of value boot without that check. The first snapshot after such a boot, or after a change of kinds or versions, is full.

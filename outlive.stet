@@ -108,8 +108,10 @@ fn Kernel.carry_on<Memory: Owned + Copy + Bytes<Anywhere>, Message: Owned + Copy
   options: Options,
 ) -> Kernel<Memory, Message> fails BootError {
   // Every object is what the log adds up to, except that the calls to devices have been reset.
+  spec is_versioned = (old store).root.log?.has_versions == true
   claim if succeeds {
-    snapshot.replay(State<Memory, Message> {}, log, 0, store.geometry.sector_size) is some(saved)
+    snapshot.replay(State<Memory, Message> {}, log, 0, store.geometry.sector_size, is_versioned)
+        is some(saved)
       and result.world.carries_on_from(saved)
   }
 
@@ -137,7 +139,10 @@ fn Kernel.carry_on<Memory: Owned + Copy + Bytes<Anywhere>, Message: Owned + Copy
   }
 
   Root { sector_size, boot, heartbeat, .. } = store.root
-  restored = snapshot.restore<Memory, Message>(log, sector_size, boot, heartbeat.totals.tickets)
+  has_versions = store.root.log?.has_versions == true
+  restored = snapshot.restore<Memory, Message>(
+    log, sector_size, boot, heartbeat.totals.tickets, has_versions,
+  )
   var (world, summary) = restored else fail :unreadable
   age = heartbeat.totals.time.age + (heartbeat.outage_until(now) else 0s)
   world.system.scheduler.set_time(Timeline { age, wall: now })

@@ -374,11 +374,15 @@ fn Draft.added_to(self, in_use: Log?) -> Log {
     == if not @is_full and in_use is some(log) { log.extent.start } else { @room.start }
 
   Draft { is_full, room, end, checksum } = self
-  if not is_full and in_use is some(log) {
-    Log { ..log, extent: Extent { start: log.extent.start, end }, checksum }
+  (start, base_size) = if not is_full and in_use is some(log) {
+    (log.extent.start, log.base_size)
   } else {
-    Log { extent: Extent { start: room.start, end }, base_size: end - room.start, checksum }
+    (room.start, end - room.start)
   }
+
+  // An earlier release's log is only added to if it has the same signature, and so lacks no
+  // version.
+  Log { extent: Extent { start, end }, base_size, checksum, has_versions: true }
 }
 
 // Forgets every snapshot, by writing roots that name no log. They keep the last boot's number, if a

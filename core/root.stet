@@ -10,7 +10,12 @@ import ./timeline { Timeline, start_of_2020 }
 import ./totals { Totals }
 
 // `base_size` is how many sectors the full snapshot at the start of the log takes.
-pub data Log { extent: Extent, base_size: Size, checksum: u32 }
+// It `has_versions` if each record of the user's types has its version, unless that's 1. Earlier
+// releases only saved those for a memory or a message whose own line said `is_saved`.
+pub data Log { extent: Extent, base_size: Size, checksum: u32, has_versions: Bool = false }
+
+// This is written after the root's record, like a setback.
+Log is Bytes { skip has_versions }
 
 // How far the kernel had got when a root was written, which may be well past the last snapshot.
 // While it has a setback, its wall time may be decades out.
@@ -62,19 +67,22 @@ pub fn Root.first(sector_size: SectorSize) -> Root {
   Root { sequence: 0, sector_size, boot: 1, log: none, heartbeat }
 }
 
-// A root has the magic, then a checksum of the rest, then the record, any setback, and zeros. It
-// takes the same room in a sector of any size, so that it's still recognized if that size is wrong.
+// A root has the magic, then a checksum of the rest, then the record, any setback, zeros, and a 1
+// if its log has versions. It takes the same room in a sector of any size, so that it's still
+// recognized if that size is wrong.
 const root_size = 512
 const magic = "outlive1"
 const record_offset = magic.size + 4
+const versions_offset = root_size - 1
 
 pub fn Root.encode(self) -> List<u8> {
   claim result.size == @sector_size
 
   var sector = concat([magic, [u8(0); 4], bytes.encode(self)])
   if @heartbeat.setback is some(setback) { bytes.encode_to(setback, edit sector) }
-  if sector.size > root_size { panic("a root is smaller than any sector") }
+  if sector.size > versions_offset { panic("a root is smaller than any sector") }
   sector.grow_to(@sector_size, 0)
+  if @log is some(log) and log.has_versions { sector[versions_offset] = 1 }
   sector.store_le32(magic.size, crc.crc32c(0, sector[record_offset..root_size]))
   sector
 }
@@ -86,6 +94,7 @@ pub fn Root.decode(sector: [u8]) -> Root? {
   var at = 0
   var root = try bytes.try_decode_at<Root>(record, edit at)
   root.heartbeat.setback = bytes.try_decode_at<Setback>(record, edit at)
+  if edit root.log is some(log) { log.has_versions = sector[versions_offset] == 1 }
   root
 }
 

@@ -21,6 +21,14 @@ test "a setback leaves the record as earlier releases read it" (root: Root, setb
   expect Root.decode(changed.encode()) == changed
 }
 
+test "so does the mark that a log has versions" (root: Root, log: Log) {
+  plain = Root { ..root, sector_size: 512, log: Log { ..log, has_versions: false } }
+  marked = Root { ..plain, log: Log { ..log, has_versions: true } }
+  expect marked.encode()[record_offset..versions_offset]
+    == plain.encode()[record_offset..versions_offset]
+  expect Root.decode(marked.encode()) == marked and Root.decode(plain.encode()) == plain
+}
+
 // Times are in seconds since 1970.
 fn setback_at(wall: Int, from: Int?, now: Int) -> Int? {
   heartbeat = Heartbeat {

@@ -26,10 +26,13 @@ pub type Kind =
 // A part is known by a checksum of its path through the fields, cases and items that hold it.
 pub data Signature { kinds: Map<u32, Kind> = Map() }
 
-pub fn Signature.of<Memory: Bytes<Anywhere>, Message: Bytes<Anywhere>>() -> Signature {
+// Without `has_versions`, it's the signature of these types as an earlier release would save them.
+pub fn Signature.of<Memory: Bytes<Anywhere>, Message: Bytes<Anywhere>>(
+  has_versions: Bool = true,
+) -> Signature {
   var signature = Signature {}
-  signature.add_root(bytes.layout<Memory, Anywhere>, "memory")
-  signature.add_root(bytes.layout<Message, Anywhere>, "message")
+  signature.add_root(bytes.layout<Memory, Anywhere>, "memory", has_versions)
+  signature.add_root(bytes.layout<Message, Anywhere>, "message", has_versions)
   signature
 }
 
@@ -38,7 +41,9 @@ pub fn Signature.agrees_with(self, saved: Signature) -> Bool {
   @kinds.all((path, kind) => (saved.kinds.get(path) else kind) == kind)
 }
 
-fn Signature.add_root(edit self, layout: Layout, path: Str) { @add(layout, layout.root, path) }
+fn Signature.add_root(edit self, layout: Layout, path: Str, has_versions: Bool) {
+  @add(Layout { ..layout, has_versions: has_versions or layout.has_versions }, layout.root, path)
+}
 
 fn Signature.add(edit self, layout: Layout, part: Written, path: Str) {
   match part {
@@ -58,7 +63,11 @@ fn Signature.add_declared(edit self, layout: Layout, declared: Laid, path: Str) 
     :record(record) => {
       version = if layout.has_versions { record.version } else { 1 }
       for member in record.members { @add(layout, member.value, "{path}/{version}.{member.name}") }
-      if version > 1 and record.before is some(before) { @add(layout, before, path) }
+      if version > 1 and record.before is some(before) {
+        // Even if no field has a kind, a log that lacks this version has another signature.
+        @note("{path}/{version}", :other)
+        @add(layout, before, path)
+      }
     }
     :variant(variant) => for case in variant.cases {
       for index, value in case.values { @add(layout, value, "{path}:{case.name}[{index}]") }

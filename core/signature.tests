@@ -1,0 +1,17 @@
+type Mode = day | night
+
+data LampV1 { mode: Mode }
+LampV1 is Bytes
+
+data Lamp { mode: Mode }
+
+Lamp is Bytes {
+  version = 2
+
+  fn upgrade(take old: LampV1) -> Lamp { Lamp { mode: old.mode } }
+}
+
+test "types have another signature with versions just if one of their records has a later version" {
+  expect Signature.of<LampV1, Int>() == Signature.of<LampV1, Int>(has_versions: false)
+  expect Signature.of<Lamp, Int>() != Signature.of<Lamp, Int>(has_versions: false)
+}
