@@ -35,6 +35,22 @@ test "a file that holds something else is left alone" {
   expect io.read_text("tasks") == "Call the dentist"
 }
 
+test "wherever the power is cut in the very first boot, the next one sets the tasks up afresh" {
+  Disk.garbles_torn_writes = true
+  Disk.power_loss_after = each(0..=16)
+  {
+    with Storage = open_with(sectors: 64) { _ = boot(0s) }
+  } catch _ {}
+
+  Disk.restart(each(0..30))
+  var set_ups = 0
+  kernel = with Storage = open_with(sectors: 64) {
+    Holder.boot(at(0s), (edit _) => { set_ups += 1 })
+  }
+
+  expect set_ups == 1 and kernel.recovery is none
+}
+
 test "a snapshot is safe even if the disk failed when the file first grew to hold one" {
   var kernel = with Storage = open() { boot(0s) }
   _ = kernel.spawn(Actor { script: [] })
