@@ -3,7 +3,7 @@ import sim
 import system { FakeDisk }
 import ./core/layout { Extent, root_copies }
 import ./core/root { Root }
-import ./outlive { Event, Kernel, Next, System, TaskId }
+import ./outlive { BootError, Event, Kernel, Next, System, TaskId }
 import ./tests/scripts { Actor, at, boot, notes, step }
 
 with Fs, Disk, FileInfo, FileControl = FakeDisk.new()
@@ -601,4 +601,67 @@ test "whatever befalls the file, no call does much to it, and what's reported is
 
   Disk.restart(0)
   trial.reboot()
+}
+
+// Tries to boot from the file, or to erase it, as the disk fails or the power does.
+fn suffer_mishap(edit rng: random.Rng, sectors: Sectors) {
+  (mishap, changes) = (rng.below(4), rng.below(16))
+  match mishap {
+    0 => Disk.syncs_before_failure = changes / 2
+    1 => Disk.failing_changes = [changes]
+    else => Disk.power_loss_after = changes
+  }
+
+  {
+    with Storage = open_with(sectors) {
+      if rng.below(8) == 0 { outlive.erase() } else { _ = boot_holder() }
+    }
+  } catch error {
+    expect error is not BootError(:not_recognized)
+  }
+
+  end_faults()
+  Disk.syncs_before_failure = none
+  if mishap >= 2 or rng.below(3) == 0 { Disk.restart(rng.below(100)) }
+  if rng.below(3) == 0 { Disk.drop_cache() }
+}
+
+fn expect_new_file_to_recover(edit rng: random.Rng) {
+  sectors: Sectors = [4, 8, 64, 300][rng.below(4)]
+  for _ in 0..1 + rng.below(5) { suffer_mishap(edit rng, sectors) }
+
+  task = with Storage = open_with(sectors) {
+    var kernel = boot_holder()
+    expect kernel.recovery is none
+    spawned = kernel.spawn([7])
+    for _ in 0..1 + rng.below(3) { kernel.save_now() }
+    spawned
+  }
+
+  Disk.restart(0)
+  expect named_logs().size == root_copies and file_size() <= sectors * sector_size
+  with Storage = open_with(sectors) { expect boot_holder().memory(task) == [u8(7)].list() }
+}
+
+test "whatever befalls a new file, the tasks are set up afresh, and are then safe in it" (
+  seed: u32,
+) {
+  var rng = random.new(seed)
+  Disk.garbles_torn_writes = true
+  for _ in 0..10 {
+    expect_new_file_to_recover(edit rng)
+    io.remove("tasks")
+  }
+}
+
+// These are mostly zeros, as a garbled growth is.
+test "a file with anything else in sector 0 or 2 is left alone, whatever its size" (seed: u32) {
+  var rng = random.new(seed)
+  size = sector_size * [0, 2, 3, 63][rng.below(4)] + [1 + rng.below(64), 512, 4096][rng.below(3)]
+  var contents = List.filled(size, u8(0))
+  start = if size > 2 * sector_size and rng.below(2) == 0 { 2 * sector_size } else { 0 }
+  contents[start + rng.below(min(size - start, sector_size))] = 7
+  io.save("tasks", contents)
+  with Storage = open_with(sectors: 64) { expect boot_holder() fails :not_recognized }
+  expect io.read("tasks") == contents
 }
