@@ -57,6 +57,7 @@
 - Storage that's damaged, holds something else, has shrunk below its snapshots or was saved with other types stops the boot, and isn't written to. `erase` starts afresh.
 - Boot numbers go on through `erase`, so a handle or a request from before it is still refused. They only start again if neither root can be read, and then the host has to drop any that it holds.
 - With no good root, the tasks are only set up afresh if sectors 0 and 2 are both blank, as they are until a first boot has got going. Otherwise the boot fails, with `:storage_failed` if a root couldn't be read. So used storage that an earlier release erased, and never booted, has to be erased again.
+- A file that still ends with the mark that `FileStorage` puts after a new one's first three sectors reads as blank, and is made again.
 - "Other types" are those that would read a saved value as another kind, or not at all. A type is known by the names of its fields and cases and the kinds of value in them, and not by its own name. So an Int that has become a Duration stops the boot, but one that has become a `distinct Int`, or now counts other units, isn't noticed.
 - A change of types that leaves each saved value as it was does boot: a new field with a default, a new case, a wider number (but not an i128, or the items of a list of u8), or a value that's now optional (but not a list's numbers or records). So does a record with a new `version` and an `upgrade`, wherever it is.
 - A file that an earlier release made may have holes, where a failed sync can still lose a later snapshot. A copy with its holes filled in is safe.

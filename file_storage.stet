@@ -16,6 +16,13 @@ const sector_size = 4096
 // even if it needs fewer, so that few writes have to wait for that.
 const growth = 256
 
+// A boot looks in the first three sectors to tell a new file from one that holds something else.
+// While they're being made, the file ends with this mark, just after them. It's never that size at
+// any other time, since the mark isn't a whole number of the disk's blocks.
+const first_sectors = 3
+const mark = "outlive is making this file"
+const mark_offset = first_sectors * sector_size
+
 pub type FileStorage {
   file: io.File,
   sectors: Sectors,
@@ -35,6 +42,7 @@ pub fn FileStorage.new(take file: io.File, sectors: Sectors) -> FileStorage {
 fn FileStorage.grow_toward(edit self, end: Int) -> Bool {
   require end <= @sectors
 
+  if @synced is none and @is_half_made() { @synced = 0 }
   if @synced is none {
     // A sector with data has been used before. So a boot or a heartbeat needn't wait for the zeros
     // to be cut off, however many there are.
@@ -45,11 +53,38 @@ fn FileStorage.grow_toward(edit self, end: Int) -> Bool {
   start = @synced else return false
   if end <= start { return true }
 
+  if start == 0 and @sectors > first_sectors {
+    @make_first_sectors()
+    @synced = first_sectors
+    return end <= first_sectors
+  }
+
   new_end = min(start + growth, @sectors)
   @file.write_at(start * sector_size, List.filled((new_end - start) * sector_size, u8(0)))
   @file.sync()
   @synced = new_end
   end <= new_end
+}
+
+// A power cut may garble even a write of zeros, so the mark is safe before that starts, and stays
+// until it's safe itself. Each step has to be on the disk before the next.
+fn FileStorage.make_first_sectors(self) {
+  @file.resize(0)
+  @file.sync()
+  @file.write_at(mark_offset, mark)
+  @file.sync()
+  @file.write_at(0, [u8(0); mark_offset])
+  @file.sync()
+  @file.resize(mark_offset)
+  @file.sync()
+}
+
+// Whether `make_first_sectors` was cut short. If the mark itself was garbled, nothing came after
+// it.
+fn FileStorage.is_half_made(self) -> Bool {
+  if @file.size() != mark_offset + mark.size { return false }
+  contents = @file.read_all()
+  contents.ends_with(mark) or contents[..mark_offset].all(byte => byte == 0)
 }
 
 // Zeros at the end may be what an earlier run failed to sync. Cuts off some of them, and returns
@@ -72,18 +107,28 @@ pub FileStorage is Storage {
   fn geometry(self) -> Geometry { Geometry { sector_size, sectors: @sectors } }
 
   fn read(self, sector: Int, edit into: [u8]) -> Storage.read uses files.read {
-    size = @file.read_at(sector * sector_size, edit into) catch _ { return :failed }
-    into[size..].fill(0)  // What lies past the end of the file has never been written.
+    size = {
+      if @is_half_made() { 0 } else { @file.read_at(sector * sector_size, edit into) }
+    } catch _ {
+      return :failed
+    }
+
+    into[size..].fill(0)  // The rest has never been written.
     :done
   }
 
   fn write(edit self, sector: Int, bytes: [u8]) -> Storage.write uses files {
     // However large the file may be, this writes at most 1 MiB more, and keeps within its sectors.
-    claim io.File.write_at.calls.size <= 2
+    // That's one growth, or else the mark and the first sectors.
+    claim io.File.write_at.calls.size <= 3
+    claim io.File.write_at.calls.size <= 2 or io.File.write_at(data: mark) called
     claim before io.File.write_at(_, at, written) {
       is_asked_for = at == sector * sector_size and written == bytes
-      (is_asked_for or (written.size <= 1 << 20 and io.File.write_at never called))
-        and at + written.size <= old @sectors * sector_size
+      is_first = written.size <= 1 << 20 and io.File.write_at never called
+      follows_mark = written.size == mark_offset
+        and io.File.write_at.calls.size == 1
+        and io.File.write_at(data: mark) called
+      (is_asked_for or is_first or follows_mark) and at + written.size <= old @sectors * sector_size
     }
 
     end = sector + bytes.size.ceil_div(sector_size)
