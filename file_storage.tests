@@ -51,6 +51,23 @@ test "wherever the power is cut in the very first boot, the next one sets the ta
   expect set_ups == 1 and kernel.recovery is none
 }
 
+test "so it does if a sync failed in the first boot, and the power is cut in the second" {
+  Disk.garbles_torn_writes = true
+  with Storage = open() {
+    Disk.syncs_before_failure = each(0..=6)
+    expect boot(0s) fails :storage_failed
+    Disk.syncs_before_failure = none
+  }
+
+  with Storage = open() {
+    Disk.power_loss_after = each(0..8)
+    { _ = boot(0s) } catch _ {}
+  }
+
+  Disk.restart(each(0..30))
+  with Storage = open() { expect boot(0s).recovery is none }
+}
+
 test "a snapshot is safe even if the disk failed when the file first grew to hold one" {
   var kernel = with Storage = open() { boot(0s) }
   _ = kernel.spawn(Actor { script: [] })
