@@ -47,7 +47,17 @@ fn FileStorage.grow_toward(edit self, end: Int) -> Bool {
     // A sector with data has been used before. So a boot or a heartbeat needn't wait for the zeros
     // to be cut off, however many there are.
     if (@has_data(end - 1) catch _ { false }) { return true }
-    @synced = @cut_off_zeros()
+    kept = @cut_off_zeros() else return false
+
+    // A first boot stopped after one root, which may only read back because its sync failed. It has
+    // to be on the disk before the other is written.
+    if kept == 2 and kept <= @sectors and not @has_data(0) {
+      @write_again(1)
+      @synced = kept
+      return end <= kept
+    }
+
+    @synced = kept
   }
 
   start = @synced else return false
@@ -87,6 +97,13 @@ fn FileStorage.is_half_made(self) -> Bool {
   contents.ends_with(mark) or contents[..mark_offset].all(byte => byte == 0)
 }
 
+fn FileStorage.write_again(self, sector: Int) {
+  var bytes = [u8(0); sector_size]
+  _ = @file.read_at(sector * sector_size, edit bytes)
+  @file.write_at(sector * sector_size, bytes)
+  @file.sync()
+}
+
 // Zeros at the end may be what an earlier run failed to sync. Cuts off some of them, and returns
 // how many sectors are left, or none if there may be more to cut.
 fn FileStorage.cut_off_zeros(self) -> Int? {
@@ -119,7 +136,7 @@ pub FileStorage is Storage {
 
   fn write(edit self, sector: Int, bytes: [u8]) -> Storage.write uses files {
     // However large the file may be, this writes at most 1 MiB more, and keeps within its sectors.
-    // That's one growth, or else the mark and the first sectors.
+    // That's one growth or one root, or else the mark and the first sectors.
     claim io.File.write_at.calls.size <= 3
     claim io.File.write_at.calls.size <= 2 or io.File.write_at(data: mark) called
     claim before io.File.write_at(_, at, written) {
