@@ -3,7 +3,7 @@
 // little each time that it's asked, and answers `not_ready` until it's large enough.
 //
 // Once a flush has failed, so does every later write. Open the file again, and carry on with the
-// same kernel, which writes again whatever wasn't saved.
+// same kernel, which then saves everything again.
 
 pub module
 
