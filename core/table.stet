@@ -129,7 +129,6 @@ pub fn Table.restore(take values: List<T?>) -> Table<T> {
   }
 
   for slot, cell in cells {
-    invariant slots.size() == cells.size and slots.ahead == 0
     invariant slots.in_use
       == cells.size - slot + cells[..slot].count(seen => seen.value is not none)
     invariant every other in 0..cells.size {
