@@ -35,6 +35,32 @@ test "a file that holds something else is left alone" {
   expect io.read_text("tasks") == "Call the dentist"
 }
 
+test "a file that holds something else can be used once it has been erased" {
+  io.save("tasks", "Call the dentist")
+  task = with Storage = open_with(sectors: 64) {
+    expect Kernel<Int, Int>.boot(at(0s), (edit _) => {}) fails :not_recognized
+    outlive.erase()
+    var kernel = Kernel<Int, Int>.boot(at(0s), (edit _) => {})
+    expect kernel.recovery is none
+    spawned = kernel.spawn(7)
+    kernel.save_now()
+    spawned
+  }
+
+  kernel = with Storage = open_with(sectors: 64) {
+    Kernel<Int, Int>.boot(at(0s), (edit _) => {})
+  }
+
+  expect kernel.recovery?.snapshot == 1 and kernel.memory(task) == 7
+}
+
+test "a file that holds something else is written over if it starts with three sectors of zeros" {
+  contents = concat([[u8(0); 3 * sector_size], "Call the dentist"])
+  io.save("tasks", contents)
+  with Storage = open_with(sectors: 64) { expect boot(0s).recovery is none }
+  expect io.read("tasks") != contents
+}
+
 test "wherever the power is cut in the very first boot, the next one sets the tasks up afresh" {
   Disk.garbles_torn_writes = true
   Disk.power_loss_after = each(0..=16)

@@ -1,6 +1,6 @@
-import outlive { Options }
+import outlive { Event, Kernel, Options }
 import ../storage { Storage }
-import ./scripts { Actor, Line, Stage, at, boot, new_flash, next_request, notes, step }
+import ./scripts { Actor, Line, Stage, at, boot, new_card, new_flash, next_request, notes, step }
 
 with Storage = new_flash()
 
@@ -50,6 +50,47 @@ test "a task that was calling a device wakes with a reset, and has to open it ag
   kernel.run(at(1h), step)
   expect notes(kernel, task) == "started, reset, stale_handle"
   expect next_request(edit kernel).message == 3 and kernel.next_request() is none
+}
+
+test "after a boot, a task that has its reply goes first, then a reset call, and then a timer"
+    with Storage = new_card() {
+  var kernel = Kernel<Int, Int>.boot(at(0s), (edit _) => {})
+  tasks = [1, 2, 3].map(number => kernel.spawn(number))
+  kernel.run(at(0s), (edit number, _, edit system) => {
+    if number > 1 { return :call(system.open(1), number) }
+    system.after(1m, 0)
+    :sleep
+  })
+
+  expect kernel.next_request()?.message == 2
+  third = kernel.next_request() else panic("the third task made no call")
+  expect kernel.reply(third.id, 8)
+  kernel.save_now()
+
+  Storage.cut_power()
+  kernel = Kernel<Int, Int>.boot(at(1h), (edit _) => {})
+  expect kernel.recovery?.reset_tasks == [tasks[1]].list()
+  var events = List<(Int, Event<Int>)>()
+  kernel.run(at(1h), (edit number, event, edit _) => {
+    events.push((number, event))
+    :sleep
+  })
+
+  expect events == [(3, :reply(8)), (2, :device_error(:reset)), (1, :timer(0, 1))]
+}
+
+test "a task's id and a snapshot's number from lost work are given out again"
+    with Storage = new_card() {
+  var kernel = Kernel<Int, Int>.boot(at(0s), (edit _) => {})
+  kernel.save_now()
+  lost = kernel.spawn(1)
+  expect kernel.request_snapshot() == 2
+
+  Storage.cut_power()
+  kernel = Kernel<Int, Int>.boot(at(1h), (edit _) => {})
+  expect kernel.memory(lost) is none
+  expect kernel.spawn(2) == lost and kernel.memory(lost) == 2
+  expect kernel.save_now().number == 2
 }
 
 test "an answer to a call that an outage undid isn't taken for its repeat" {

@@ -2,7 +2,7 @@ import outlive { Kernel, Options, QueueId, SnapshotReport, TaskId }
 import random
 import tasks
 import ../storage { Storage }
-import ./scripts { Actor, Line, Stage, at, boot, new_flash, notes, step }
+import ./scripts { Actor, Line, Stage, at, boot, new_card, new_flash, notes, step }
 
 with Storage = new_flash()
 
@@ -152,6 +152,34 @@ test "a snapshot that doesn't fit is refused, and the last one is kept" {
   Storage.cut_power()
   kernel = boot(1h)
   expect kernel.memory(first) is not none and kernel.memory(huge) is none
+}
+
+test "in enlarged storage, a snapshot has to fit on one side of a log that crosses the middle" {
+  (large, small) = (List.filled(123_000, u8(7)), List.filled(16_384, u8(7)))
+  var original = new_card()
+  first = with Storage = edit original {
+    var kernel = Kernel<List<u8>, Int>.boot(at(0s), (edit _) => {})
+    task = kernel.spawn(large)
+    for _ in 0..2 { kernel.save_now() }
+    task
+  }
+
+  (sectors, fits) = each<(u16, Bool)>((98, false), (99, true))
+  var enlarged = new_card(sectors)
+  enlarged.medium[..original.medium.size].copy_from(original.medium)
+  with Storage = edit enlarged {
+    var kernel = Kernel<List<u8>, Int>.boot(at(0s), (edit _) => {})
+    second = kernel.spawn(small)
+    if fits {
+      expect kernel.save_now().bytes == 35 * 4096
+    } else {
+      expect kernel.save_now() fails :no_room
+    }
+
+    kernel = Kernel<List<u8>, Int>.boot(at(0s), (edit _) => {})
+    expect kernel.memory(first) == large
+    expect kernel.memory(second) == if fits { some(small) } else { none }
+  }
 }
 
 test "when the changes don't fit after the log, a new log is started" {

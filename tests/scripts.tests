@@ -40,6 +40,11 @@ pub fn new_flash(seed: Int = 0, sectors: u16 = 64) -> SimulatedStorage {
   SimulatedStorage.new(Geometry { sector_size: 512, sectors }, seed)
 }
 
+// Its sectors are as large as a file's.
+pub fn new_card(sectors: u16 = 64) -> SimulatedStorage {
+  SimulatedStorage.new(Geometry { sector_size: 4096, sectors })
+}
+
 pub fn boot(time: Duration, options: Options = Options {}) -> Stage {
   Stage.boot(at(time), (edit _) => {}, options)
 }

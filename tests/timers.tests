@@ -1,5 +1,7 @@
+import outlive { Kernel }
 import ../storage { Storage }
-import ./scripts { Actor, at, boot, new_flash, notes, step }
+import ./host { Host }
+import ./scripts { Actor, at, boot, new_card, new_flash, notes, step }
 
 with Storage = new_flash()
 
@@ -84,4 +86,46 @@ test "a timer whose delay is zero or less fires in the next run, in the order it
   expect notes(kernel, task) == "started"
   kernel.run(at(5s), step)
   expect notes(kernel, task) == "started, timer 1, timer 2, timer 3"
+}
+
+test "each setting of the clock makes a timer late by the time since the last run"
+    with Storage = new_card() {
+  (set_every, is_run_first, firing) = each<(Int, Bool, Duration?)>(
+    (60, false, 29_288s),
+    (60, true, 28_800s),
+    (1, true, 28_800s),
+    (1, false, none),
+  )
+
+  var host = Host.boot(0s), fired_at: Duration? = none
+  task = host.kernel.spawn(Actor { script: [:after(8h, 1), :sleep, :sleep] })
+  while fired_at is none and host.time < 9h {
+    if host.time > 0s and host.time.seconds() % set_every == 0 {
+      if is_run_first { host.kernel.run(at(host.time), step) }
+      host.kernel.clock_was_set(at(host.time))
+    }
+
+    host.take_turn()
+    if notes(host.kernel, task) == "started, timer 1" { fired_at = host.time }
+    host.time += 1s
+  }
+
+  expect fired_at == firing and host.failures.is_empty()
+}
+
+fn note_time_at(edit kernel: Kernel<List<Moment>, Int>, time: Duration) {
+  kernel.run(at(time), (edit noted, _, edit system) => {
+    noted.push(system.now())
+    :again
+  }, max_steps: 1)
+}
+
+test "a task sees the wall clock as it is, even if that has gone back or been set"
+    with Storage = new_card() {
+  var kernel = Kernel<List<Moment>, Int>.boot(at(0s), (edit _) => {})
+  task = kernel.spawn([])
+  for time in [10s, 4s] { note_time_at(edit kernel, time) }
+  kernel.clock_was_set(at(5h))
+  note_time_at(edit kernel, 5h + 1s)
+  expect kernel.memory(task) == [at(10s), at(4s), at(5h + 1s)].list()
 }

@@ -3,7 +3,7 @@
 import bytes { Anywhere, Bytes }
 import outlive { Event, Kernel, TaskId }
 import ../storage { Storage }
-import ./scripts { at, new_flash }
+import ./scripts { at, new_card, new_flash }
 
 with Storage = new_flash()
 
@@ -76,6 +76,31 @@ test "a change that leaves every value as it was is welcome" {
 
 test "two ways to widen a number are refused, since the kind of value changes too" {
   expect is_refused<Int, i128>(90) and is_refused<List<u8>, List<Int>>([90])
+}
+
+test "a list's texts can become optional, but its numbers can't" with Storage = new_card() {
+  _ = save(Fan { run_for: [4, 5].list() })
+  before = Storage.medium
+  expect boot<Fan<List<Int?>>, Int>() fails :unreadable
+  Storage.cut_power()
+  expect Storage.medium == before
+
+  outlive.erase()
+  task = save(Fan<List<Text>> { run_for: ["fan", "pump"] })
+  expect boot<Fan<List<Text?>>, Int>().memory(task) == Fan<List<Text?>> { run_for: ["fan", "pump"] }
+}
+
+test "a dropped case stops the boot while the log has it, even in a task that has exited" {
+  _ = save(LaterOrder.stop)
+  var kernel = boot<LaterOrder, Int>()
+  task = kernel.spawn(:reverse_for(1m))
+  kernel.save_now()
+  kernel.run(at(0s), (edit order, _, edit _) => if order is :stop { :sleep } else { :exit })
+  expect kernel.memory(task) is none and not kernel.save_now().is_full
+  expect boot<Order<Int>, Int>() fails :unreadable
+
+  while not kernel.save_now().is_full {}
+  expect boot<Order<Int>, Int>() succeeds
 }
 
 test "a new field gets its default, and can't change its kind later" {
