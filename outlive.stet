@@ -8,13 +8,14 @@ import bytes { Anywhere, Bytes }
 import ./calls
 import ./core/journal { Journal }
 import ./core/pauses
-import ./core/recovery { UncountedOutage }
+import ./core/recovery
 import ./core/root { Root }
 import ./core/saver { Saver }
 import ./core/snapshot { State, World }
 import ./core/table { Slot }
-import ./core/timeline { Timeline, start_of_2020 }
+import ./core/timeline { Timeline }
 import ./core/timers { is_brought_forward }
+import ./core/wall_clock { Trust, start_of_2020 }
 import ./storage { Storage }
 import ./system_calls
 
@@ -46,7 +47,9 @@ pub unique type Kernel<Memory: Owned + Copy, Message: Owned + Copy> {
   saver: Saver,
   // What the outage before this boot cost, or none if there was no snapshot to carry on from.
   pub readonly recovery: Recovery<Message>?,
-  uncounted: UncountedOutage? = none,
+  trust: Trust = :trusted,
+  // The timers whose serials are up to this waited through that outage.
+  last_restored_serial: Int = 0,
   // For proofs. A step can only make this true by swapping its System for another kernel's.
   was_system_swapped: ProofOnly<Bool> = proof_only(false),
 }
@@ -61,16 +64,16 @@ pub unique type Kernel<Memory: Owned + Copy, Message: Owned + Copy> {
 
   // An outage only waits to be counted while its length is unknown, and heartbeats say meanwhile
   // that the clock is wrong.
-  claim if @uncounted is not none {
-    @recovery is some(report) and report.outage is none and @saver.setback is not none
+  claim if @trust is :awaiting_count(_) {
+    @recovery is some(report) and report.outage is none and @trust.setback() is not none
   }
 
   // Only setting the clock counts it, or has the clock trusted again.
   claim every method except [clock_was_set, count] {
-    identical(@recovery, old @recovery)
-      and @uncounted == old @uncounted
-      and @saver.setback == old @saver.setback
+    identical(@recovery, old @recovery) and @trust == old @trust
   }
+
+  claim every method { @last_restored_serial == old @last_restored_serial }
 
   // Nothing that the tasks or the host do changes the snapshot that's being saved.
   claim every method except [save, save_now] {
@@ -124,41 +127,40 @@ fn Kernel.carry_on<Memory: Owned + Copy + Bytes<Anywhere>, Message: Owned + Copy
   // An outage is left to be counted just when the clock has gone back from a time that was trusted.
   spec was_trusted = last.totals.time.wall >= start_of_2020 and last.setback is none
   claim if succeeds {
-    result.uncounted?.start
-      == if now < last.totals.time.wall and was_trusted { last.totals.time } else { none }
+    if now < last.totals.time.wall and was_trusted {
+      result.trust == Trust.awaiting_count(last.totals.time)
+    } else {
+      result.trust is not :awaiting_count(_)
+    }
   }
 
-  claim if succeeds { result.saver.setback == last.setback_at(now) }
+  claim if succeeds {
+    result.trust == wall_clock.judge(last.totals.time, last.setback, now).trust
+  }
 
   // No outage is measured from a time before 2020. It brings no timer nearer, and no setting of the
   // clock is left to count it.
   claim if succeeds and last.totals.time.wall < start_of_2020 {
     result.recovery?.outage is none
       and result.world.totals().time == Timeline { age: last.totals.time.age, wall: now }
-      and result.uncounted is none
+      and result.trust is not :awaiting_count(_)
   }
 
   Root { sector_size, boot, heartbeat, .. } = store.root
   has_versions = store.root.log?.has_versions == true
+  verdict = wall_clock.judge(heartbeat.totals.time, heartbeat.setback, now)
   restored = snapshot.restore<Memory, Message>(
-    log, sector_size, boot, heartbeat.totals.tickets, has_versions,
+    log, sector_size, boot, heartbeat.totals.tickets, verdict.time, has_versions,
   )
-  var (world, summary) = restored else fail :unreadable
-  age = heartbeat.totals.time.age + (heartbeat.outage_until(now) else 0s)
-  world.system.scheduler.set_time(Timeline { age, wall: now })
-  report = recovery.assess(world.system.scheduler, summary, heartbeat)
-  var saver = Saver.start<Memory, Message>(store, options, summary)
-  saver.setback = heartbeat.setback_at(now)
-
-  // Nothing can be measured from a heartbeat whose own wall time was wrong.
-  was_right = heartbeat.setback is none and not heartbeat.has_flat_clock()
-  uncounted = if report.outage is none and was_right {
-    UncountedOutage { start: heartbeat.totals.time, last_serial: summary.totals.tickets }
-  } else {
-    none
+  (world, summary) = take restored else fail :unreadable
+  report = recovery.assess(world.system.scheduler, summary, heartbeat, verdict.outage)
+  Kernel {
+    world,
+    saver: Saver.start<Memory, Message>(store, options, summary),
+    recovery: report,
+    trust: verdict.trust,
+    last_restored_serial: summary.totals.tickets,
   }
-
-  Kernel { world, saver, recovery: report, uncounted }
 }
 
 // Forgets every snapshot in the Storage, so that the next boot is a first one. No kernel may be
@@ -230,41 +232,34 @@ pub fn Kernel.clock_was_set(edit self, now: Moment) uses Clock {
 
   // It's counted just when the length isn't negative, and the timers move by what's reported.
   spec age = (old self).world.totals().time.age
-  claim if old @uncounted is some(outage) and now - outage.start.wall >= age - outage.start.age {
-    @recovery?.outage == (now - outage.start.wall) - (age - outage.start.age)
-      and @has_counted(old self, outage)
+  claim if old @trust is :awaiting_count(start) and now - start.wall >= age - start.age {
+    @recovery?.outage == (now - start.wall) - (age - start.age) and @has_counted(old self)
   } else {
     identical(@world.contents(), (old self).world.contents())
       and identical(@recovery, old @recovery)
-      and @uncounted == old @uncounted
+      and @trust == if old @trust is :awaiting_count(_) { old @trust } else { Trust.trusted }
   }
 
   // No call's limit moves.
   claim identical(@world.requests(), (old self).world.requests())
 
-  @world.system.scheduler.set_time(Timeline { ..@world.totals().time, wall: now })
+  @world.system.scheduler.set_wall_time(now)
 
   // Until a heartbeat has the new time, a boot would count the jump as part of the outage.
   @saver.request_heartbeat()
-  if @uncounted is some(outage) {
-    // A time that's too early to be right leaves the setback as it is.
-    length = outage.length_at(@world.totals().time) else return
-    @count(outage, length)
-  }
-
-  @saver.setback = none
+  if @trust.note_setting(@world.totals().time) is some(length) { @count(length) }
 }
 
-// Whether the timers up to the outage's last serial have been brought forward by the length in the
-// report, no other object has changed, and a snapshot is to come.
-spec fn Kernel.has_counted(self, before: Kernel<Memory, Message>, outage: UncountedOutage) -> Bool {
+// Whether the timers from before the outage have been brought forward by the length in the report,
+// no other object has changed, and a snapshot is to come.
+spec fn Kernel.has_counted(self, before: Kernel<Memory, Message>) -> Bool {
   (timers, earlier) =
     (@world.system.scheduler.timers.table, before.world.system.scheduler.timers.table)
   @recovery is some(report)
     and report.outage is some(length)
     and length >= 0s
     and (every slot: Slot {
-      is_brought_forward(timers.held_at(slot), earlier.held_at(slot), outage.last_serial, length)
+      is_brought_forward(timers.held_at(slot), earlier.held_at(slot), @last_restored_serial, length)
     })
     and identical(
       State { ..@world.contents(), timers: earlier.contents() },
@@ -283,12 +278,12 @@ spec fn Kernel.has_counted(self, before: Kernel<Memory, Message>, outage: Uncoun
 
 // The deadlines move, and not the kernel's clock. A heartbeat would save the clock ahead of any
 // snapshot, and a boot from those two would fire the newer timers early.
-fn Kernel.count(edit self, outage: UncountedOutage, length: Duration) {
-  @world.system.scheduler.timers.bring_forward(outage.last_serial, length)
+fn Kernel.count(edit self, length: Duration) {
+  @world.system.scheduler.timers.bring_forward(@last_restored_serial, length)
   edit report = @recovery else panic("there was an outage, but no report")
   report.outage = length
-  report.expired_in_outage = outage.made_overdue(@world.system.scheduler, length)
-  @uncounted = none
+  report.expired_in_outage =
+    recovery.made_overdue(@world.system.scheduler, @last_restored_serial, length)
   _ = @saver.request_snapshot()
 }
 
@@ -346,7 +341,11 @@ pub fn Kernel.save<Memory: Owned + Copy + Bytes<Anywhere>, Message: Owned + Copy
     @world.requests().last_safe == (old self).world.requests().last_safe
   }
 
-  report = try @saver.step(edit @world)
+  // Each new heartbeat says whether its wall time can be trusted.
+  claim @saver.journal.root.heartbeat == old @saver.journal.root.heartbeat
+    or @saver.journal.root.heartbeat.setback == @trust.setback()
+
+  report = try @saver.step(edit @world, @trust.setback())
   @world.system.scheduler.requests.release()
   report
 }

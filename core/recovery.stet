@@ -9,7 +9,6 @@ import ./pauses { Pauses }
 import ./root { Heartbeat }
 import ./scheduler { Scheduler }
 import ./table { Slot }
-import ./timeline { Timeline }
 import ./timers { expiries }
 
 // What was done between the snapshot and the last heartbeat. A little more may have been lost.
@@ -59,11 +58,12 @@ pub fn assess<Message: Owned + Copy>(
   restored: Scheduler<Message>,
   summary: Summary,
   heartbeat: Heartbeat,
+  outage: Duration?,
 ) -> Recovery<Message> {
   (saved, last_seen, now) = (summary.totals, heartbeat.totals, restored.totals.time)
   var recovery = Recovery<Message> {
     snapshot: summary.number,
-    outage: heartbeat.outage_until(now.wall),
+    outage,
     lost: LostWork {
       time: last_seen.running_time - saved.running_time,
       steps: last_seen.steps - saved.steps,
@@ -87,25 +87,16 @@ pub fn assess<Message: Owned + Copy>(
   recovery
 }
 
-// An outage that can be counted once the wall clock has been set. It began at `start`, and the
-// timers whose serials are up to `last_serial` waited through it.
-pub data UncountedOutage { start: Timeline, last_serial: Int }
-
-// The kernel's clock didn't move at the boot, so all that it has counted since `start` had power.
-pub fn UncountedOutage.length_at(self, now: Timeline) -> Duration? {
-  length = (now.wall - @start.wall) - (now.age - @start.age)
-  if length >= 0s { length } else { none }
-}
-
-// Lists the timers that are only overdue because they've just been brought forward by `length`.
-pub fn UncountedOutage.made_overdue<Message: Owned + Copy>(
-  self,
+// Lists the timers that are only overdue because those whose serials are up to `last_serial` have
+// just been brought forward by `length`.
+pub fn made_overdue<Message: Owned + Copy>(
   scheduler: Scheduler<Message>,
+  last_serial: Int,
   length: Duration,
 ) -> List<OverdueTimer<Message>> {
   expired = scheduler.timers.expired_by(scheduler.totals.time.age)
   var timers = expired.map(slot => overdue_timer(scheduler, slot))
-  timers.retain(timer => timer.id.serial <= @last_serial and timer.late_by < length)
+  timers.retain(timer => timer.id.serial <= last_serial and timer.late_by < length)
   timers
 }
 

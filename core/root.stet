@@ -6,8 +6,9 @@ import crc
 import ../storage { SectorSize }
 import ./layout { Extent }
 import ./pauses { Pauses }
-import ./timeline { Timeline, start_of_2020 }
+import ./timeline { Timeline }
 import ./totals { Totals }
+import ./wall_clock { Setback }
 
 // `base_size` is how many sectors the full snapshot at the start of the log takes.
 // It `has_versions` if each record of the user's types has its version, unless that's 1. Earlier
@@ -18,37 +19,11 @@ pub data Log { extent: Extent, base_size: Size, checksum: u32, has_versions: Boo
 Log is Bytes { skip has_versions }
 
 // How far the kernel had got when a root was written, which may be well past the last snapshot.
-// While it has a setback, its wall time may be decades out.
 pub data Heartbeat { totals: Totals, pauses: Pauses = Pauses {}, setback: Setback? = none }
 
 // Earlier releases refuse a record with a field that they don't know, so a setback is written after
 // the record, where they don't look.
 Heartbeat is Bytes { skip setback }
-
-pub fn Heartbeat.has_flat_clock(self) -> Bool { @totals.time.wall < start_of_2020 }
-
-// The length of an outage that began at this heartbeat, or none if a boot at `now` can't tell.
-pub fn Heartbeat.outage_until(self, now: Moment) -> Duration? {
-  if @has_flat_clock() or now < @totals.time.wall { none } else { now - @totals.time.wall }
-}
-
-// A boot found the wall clock earlier than `from`, and it hasn't been put right since.
-pub data Setback { from: Moment }
-
-Setback is Bytes
-
-// The setback of a boot that finds this heartbeat. A flat clock may read later than it did at the
-// last heartbeat, and still be far behind where it was at an earlier outage.
-pub fn Heartbeat.setback_at(self, now: Moment) -> Setback? {
-  // The clock is only trusted again if it's back to where it has been.
-  claim (result is none) == (now >= @totals.time.wall and now >= (@setback?.from else now))
-  claim if result is some(next) {
-    next.from >= @totals.time.wall and next.from >= (@setback?.from else next.from)
-  }
-
-  from = max(@totals.time.wall, @setback?.from else @totals.time.wall)
-  if now < from { Setback { from } } else { none }
-}
 
 pub data Root {
   // Of two copies, the one with the higher sequence is the newer.

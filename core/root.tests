@@ -28,22 +28,3 @@ test "so does the mark that a log has versions" (root: Root, log: Log) {
     == plain.encode()[record_offset..versions_offset]
   expect Root.decode(marked.encode()) == marked and Root.decode(plain.encode()) == plain
 }
-
-// Times are in seconds since 1970.
-fn setback_at(wall: Int, from: Int?, now: Int) -> Int? {
-  heartbeat = Heartbeat {
-    totals: Totals { time: Timeline { wall: Moment.from_seconds(wall) } },
-    setback: from.map(seconds => Setback { from: Moment.from_seconds(seconds) }),
-  }
-
-  heartbeat.setback_at(Moment.from_seconds(now))?.from.seconds()
-}
-
-test setback_at {
-  600, none, 600 => none
-  600, none, 599 => 600
-  20, 600, 0     => 600
-  20, 600, 30    => 600
-  20, 600, 600   => none
-  700, 600, 650  => 700
-}

@@ -6,10 +6,11 @@ import ./batch { Summary }
 import ./disk { Disk }
 import ./journal { BootError, Journal, SaveError }
 import ./pauses { Pauses }
-import ./root { Heartbeat, Setback }
+import ./root { Heartbeat }
 import ./signature { Signature }
 import ./snapshot { State, World }
 import ./timers { Period }
+import ./wall_clock { Setback }
 
 pub type SliceSize = Int where 1 <= it <= 1 << 56
 
@@ -50,8 +51,6 @@ pub type Saver {
   pub readonly last_captured: Int,
   pub readonly last_completed: Int,
   pub readonly longest_pauses: Pauses = Pauses {},
-  // Each heartbeat has this.
-  pub setback: Setback? = none,
   must_be_full: Bool,
   pub readonly is_snapshot_requested: Bool = true,
   // Once a snapshot hasn't fitted, once-only calls wait for the next period like everything else.
@@ -151,10 +150,11 @@ fn Saver.has_snapshot_work<Memory: Owned + Copy, Message: Owned + Copy>(
 }
 
 // Does one slice of the work, which starts at most one write or flush. Returns a snapshot's report
-// when it's complete.
+// when it's complete. If it writes a heartbeat, that has the `setback`.
 pub fn Saver.step<Memory: Owned + Copy + Bytes<Anywhere>, Message: Owned + Copy + Bytes<Anywhere>>(
   edit self,
   edit world: World<Memory, Message>,
+  setback: Setback?,
 ) -> SnapshotReport? fails SaveError {
   claim if (old self).is_in_order() { @is_in_order() }
   claim never uses Storage except [Disk.write_root, Disk.write_log, Disk.flush, Disk.poll]
@@ -183,10 +183,13 @@ pub fn Saver.step<Memory: Owned + Copy + Bytes<Anywhere>, Message: Owned + Copy 
     @last_completed == old @last_completed
   }
 
+  claim @journal.root.heartbeat == old @journal.root.heartbeat
+    or @journal.root.heartbeat.setback == setback
+
   now = world.totals().time.age
   if now < @retry_at { return none }
   start = Clock.monotonic()
-  report = @advance(edit world, now) catch error {
+  report = @advance(edit world, now, setback) catch error {
     @note(Pauses { slice: Clock.monotonic() - start })
     was_full = @attempt?.report.is_full else true
     @start_over(edit world)
@@ -234,6 +237,7 @@ fn Saver.advance<Memory: Owned + Copy + Bytes<Anywhere>, Message: Owned + Copy +
   edit self,
   edit world: World<Memory, Message>,
   now: Duration,
+  setback: Setback?,
 ) -> SnapshotReport? fails SaveError {
   claim if (old self).is_in_order() and succeeds { @is_in_order() }
   claim if (old self).is_in_step_with(old world) { @is_in_step_with(world) }
@@ -263,7 +267,7 @@ fn Saver.advance<Memory: Owned + Copy + Bytes<Anywhere>, Message: Owned + Copy +
 
   // Each new heartbeat says whether its wall time can be trusted.
   claim @journal.root.heartbeat == old @journal.root.heartbeat
-    or @journal.root.heartbeat.setback == @setback
+    or @journal.root.heartbeat.setback == setback
 
   // However far a snapshot has got, one call writes no more than a slice of it.
   claim if @attempt is some(attempt) {
@@ -279,7 +283,7 @@ fn Saver.advance<Memory: Owned + Copy + Bytes<Anywhere>, Message: Owned + Copy +
   @has_just_beaten = is_heartbeat_due or @journal.needs_root()
   if @has_just_beaten {
     @next_heartbeat = now + @options.heartbeat_every
-    heartbeat = Heartbeat { totals: world.totals(), pauses: @longest_pauses, setback: @setback }
+    heartbeat = Heartbeat { totals: world.totals(), pauses: @longest_pauses, setback }
     @journal.write_root(heartbeat)
     if @journal.is_idle() { @next_heartbeat = now }  // The storage wasn't ready, so it's still due.
     return none

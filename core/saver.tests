@@ -10,7 +10,7 @@ test "however large a snapshot is, no step writes more than a slice of it" {
   var saver = Saver.start<Int, Int>(Journal.open(), Options { objects_per_slice }, none)
   var written = 0
 
-  while saver.step(edit world) is none {
+  while saver.step(edit world, setback: none) is none {
     so_far = saver.attempt?.report.objects else 0
     expect so_far - written <= objects_per_slice
     written = so_far

@@ -9,6 +9,7 @@ import ./requests { Requests }
 import ./scheduler { Letter, Queue, Scheduler, Task, are_tickets_issued, carry_on_from }
 import ./signature { Signature }
 import ./table { Copying, Entry, Slot, Table, are_same, with_entries }
+import ./timeline { Timeline }
 import ./timers { Timer }
 import ./totals { Totals }
 
@@ -243,14 +244,16 @@ fn batch_at<Memory: Owned + Bytes<Anywhere>, Message: Owned + Bytes<Anywhere>>(
   if next > at { (batch, next) } else { none }
 }
 
-// Returns the world as it was at the last snapshot in a log, with that snapshot's summary and the
-// log's signature. Returns none if the log can't be read as these types, or if its objects don't
-// fit together. At most `tickets` had been given out by the time of that snapshot.
+// Returns the world as it was at the last snapshot in a log, with its clock at `time`, and that
+// snapshot's summary with the log's signature. Returns none if the log can't be read as these
+// types, or if its objects don't fit together. At most `tickets` had been given out by that
+// snapshot.
 pub fn restore<Memory: Owned + Copy + Bytes<Anywhere>, Message: Owned + Copy + Bytes<Anywhere>>(
   log: [u8],
   sector_size: Int,
   boot: Int,
   tickets: Int,
+  time: Timeline,
   has_versions: Bool = true,
 ) -> (World<Memory, Message>, Summary)? {
   claim if result is some((world, _)) {
@@ -263,6 +266,7 @@ pub fn restore<Memory: Owned + Copy + Bytes<Anywhere>, Message: Owned + Copy + B
       and world.is_at_rest()
       and (every slot: Slot { not world.system.scheduler.timers.is_due(slot) })
       and world.system.scheduler.boot == boot
+      and world.totals().time == time
   }
 
   var objects = Objects<Memory, Message> {}, at = 0, last: Summary? = none
@@ -288,7 +292,8 @@ pub fn restore<Memory: Owned + Copy + Bytes<Anywhere>, Message: Owned + Copy + B
   if signature is some(saved) and not expected.agrees_with(saved) { return none }
   if not objects.fit_together() or objects.has_ticket_after(summary.totals.tickets) { return none }
   Objects { memories, tasks, queues, letters, timers } = take objects
-  scheduler = Scheduler.restore(boot, summary.totals, tasks, queues, letters, timers)
+  totals = Totals { ..summary.totals, time }
+  scheduler = Scheduler.restore(boot, totals, tasks, queues, letters, timers)
   (World { memories: Table.restore(memories), system: System { scheduler } }, summary)
 }
 

@@ -44,8 +44,8 @@ test "run queues and wait queues come back in their order, and not in their slot
   expect world.system.scheduler.try_send(queue, 2)  // This is too late for the snapshot.
   write_out(edit world, edit log, 2)
 
-  (found, summary) =
-    restore<Text, Int>(log, 512, 2, world.totals().tickets) else panic("the log wasn't read")
+  (found, summary) = restore<Text, Int>(log, 512, 2, world.totals().tickets, world.totals().time)
+    else panic("the log wasn't read")
   var restored = found
   expect summary.number == 2 and restored.system.scheduler.find_queue("calls") == queue
   for message in [3, 4] { expect restored.system.scheduler.try_send(queue, message) }
@@ -62,7 +62,7 @@ test "a log of other types isn't read" {
   start(edit world, "ann", :sleep)
   world.freeze(is_full: true)
   write_out(edit world, edit log, 1)
-  expect restore<Int, Int>(log, 512, 2, world.totals().tickets) is none
+  expect restore<Int, Int>(log, 512, 2, world.totals().tickets, world.totals().time) is none
 }
 
 test "a log whose objects don't fit together isn't read" {
@@ -89,5 +89,6 @@ test "a log whose objects don't fit together isn't read" {
   }
 
   saved.encode_to(edit log, 512)
-  expect (restore<Text, Int>(log, 512, 2, world.totals().tickets) is none) == (flaw > 0)
+  expect (restore<Text, Int>(log, 512, 2, world.totals().tickets, world.totals().time) is none)
+    == (flaw > 0)
 }

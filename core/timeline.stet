@@ -1,8 +1,6 @@
-// The kernel's own clock. It follows the wall clock forward, through outages too, but never back.
-// So a wall clock that has lost its battery doesn't put every timer off for decades.
-
-// A wall time before this is a flat clock's, and says nothing about when it was.
-pub const start_of_2020 = Moment.from_seconds(1_577_836_800)
+// The kernel's own clock. It follows the wall clock forward, but never back, so a wall clock that
+// has lost its battery doesn't put every timer off for decades. It only moves through an outage if
+// the boot can measure that, which wall_clock.stet decides.
 
 // `age` is the time since the first boot, and `wall` is what the wall clock last said.
 pub data Timeline { age: Duration = 0s, wall: Moment }
