@@ -8,6 +8,7 @@
 pub module
 
 import io
+import ./core/layout { first_sectors, root_copies, root_written_first, root_written_second }
 import ./storage { Geometry, Sectors, Storage }
 
 const sector_size = 4096
@@ -16,19 +17,20 @@ const sector_size = 4096
 // even if it needs fewer, so that few writes have to wait for that.
 const growth = 256
 
-// A boot looks in the first three sectors to tell a new file from one that holds something else.
-// While they're being made, the file ends with this mark, just after them. It's never that size at
-// any other time, since the mark isn't a whole number of the disk's blocks.
-const first_sectors = 3
+// While a new file's first sectors are being made, it ends with this mark, just after them. It's
+// never that size at any other time, since the mark isn't a whole number of the disk's blocks.
 const mark = "outlive is making this file"
 const mark_offset = first_sectors * sector_size
 
-pub type FileStorage {
-  file: io.File,
-  sectors: Sectors,
-  // How many sectors are known to be on the disk. It's none until `cut_off_zeros` is done.
-  synced: Int? = none,
-}
+// If a block's very first sync fails, it can stay lost however often it's written, until it's
+// truncated away. So a sector is only used once it has been synced as zeros, and all before it too.
+type Stage =
+  // An earlier run may have left the end of the file in any state.
+  | just_opened
+  // That has been dealt with, and the sectors before this one can be used.
+  | usable_up_to(Int)
+
+pub type FileStorage { file: io.File, sectors: Sectors, stage: Stage = :just_opened }
 
 // The file has to be open for writing, and nothing else may write to it. It may be empty, and grows
 // to at most `sectors` sectors of 4096 bytes.
@@ -36,44 +38,47 @@ pub fn FileStorage.new(take file: io.File, sectors: Sectors) -> FileStorage {
   FileStorage { file, sectors }
 }
 
-// If a block's very first sync fails, it can stay lost however often it's written, until it's
-// truncated away. So a sector is only used once it has been synced as zeros, and all before it too.
-// This takes one step toward that, and returns whether the sectors before `end` can now be used.
-fn FileStorage.grow_toward(edit self, end: Int) -> Bool {
+// Takes one step toward using the sectors before `end`, and returns whether they can now be used.
+fn FileStorage.prepare_for(edit self, end: Int) -> Bool {
   require end <= @sectors
 
-  if @synced is none and @is_half_made() { @synced = 0 }
-  if @synced is none {
-    // A sector with data has been used before. So a boot or a heartbeat needn't wait for the zeros
-    // to be cut off, however many there are.
-    if (@has_data(end - 1) catch _ { false }) { return true }
-    kept = @cut_off_zeros() else return false
-
-    // A first boot stopped after one root, which may only read back because its sync failed. It has
-    // to be on the disk before the other is written.
-    if kept == 2 and kept <= @sectors and not @has_data(0) {
-      @write_again(1)
-      @synced = kept
-      return end <= kept
-    }
-
-    @synced = kept
+  match @stage {
+    :just_opened => @take_over(end)
+    :usable_up_to(usable) => @grow_from(usable, end)
   }
+}
 
-  start = @synced else return false
-  if end <= start { return true }
+// Finds how much to keep of what an earlier run left, and goes on from there.
+fn FileStorage.take_over(edit self, end: Int) -> Bool {
+  if @is_half_made() { return @grow_from(0, end) }
 
-  if start == 0 and @sectors > first_sectors {
-    @make_first_sectors()
-    @synced = first_sectors
-    return end <= first_sectors
-  }
+  // A sector with data has been used before. So a boot or a heartbeat needn't wait for the zeros to
+  // be cut off, however many there are.
+  if (@has_data(end - 1) catch _ { false }) { return true }
+  kept = @cut_off_zeros() else return false
+  if not @has_lone_root(kept) { return @grow_from(kept, end) }
 
-  new_end = min(start + growth, @sectors)
-  @file.write_at(start * sector_size, List.filled((new_end - start) * sector_size, u8(0)))
+  // That root may only read back because its sync failed, and it has to be on the disk before the
+  // other is written.
+  @write_again(root_written_first)
+  @stage = :usable_up_to(kept)
+  end <= kept
+}
+
+// Keeps the first `usable` sectors, and grows the file once if they don't reach `end`.
+fn FileStorage.grow_from(edit self, usable: Int, end: Int) -> Bool {
+  @stage = :usable_up_to(usable)
+  if end <= usable { return true }
+  is_new = usable == 0 and @sectors > first_sectors
+  grown = if is_new { first_sectors } else { min(usable + growth, @sectors) }
+  if is_new { @make_first_sectors() } else { @add_zeros(usable, grown) }
+  @stage = :usable_up_to(grown)
+  end <= grown
+}
+
+fn FileStorage.add_zeros(self, start: Int, end: Int) {
+  @file.write_at(start * sector_size, List.filled((end - start) * sector_size, u8(0)))
   @file.sync()
-  @synced = new_end
-  end <= new_end
 }
 
 // A power cut may garble even a write of zeros, so the mark is safe before that starts, and stays
@@ -95,6 +100,11 @@ fn FileStorage.is_half_made(self) -> Bool {
   if @file.size() != mark_offset + mark.size { return false }
   contents = @file.read_all()
   contents.ends_with(mark) or contents[..mark_offset].all(byte => byte == 0)
+}
+
+// Whether a file of `size` sectors is from a first boot that stopped after one root.
+fn FileStorage.has_lone_root(self, size: Int) -> Bool {
+  size == root_copies and size <= @sectors and not @has_data(root_written_second)
 }
 
 fn FileStorage.write_again(self, sector: Int) {
@@ -150,7 +160,7 @@ pub FileStorage is Storage {
 
     end = sector + bytes.size.ceil_div(sector_size)
     if end > @sectors { return :failed }
-    is_ready = @grow_toward(end) catch _ { return :failed }
+    is_ready = @prepare_for(end) catch _ { return :failed }
     if not is_ready { return :not_ready }
     @file.write_at(sector * sector_size, bytes) catch _ { return :failed }
     :started

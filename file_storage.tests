@@ -1,7 +1,7 @@
 import random
 import sim
 import system { FakeDisk }
-import ./core/layout { Extent, root_copies }
+import ./core/layout { Extent }
 import ./core/root { Root }
 import ./outlive { BootError, Event, Kernel, Next, System, TaskId }
 import ./tests/scripts { Actor, at, boot, notes, step }

@@ -7,7 +7,10 @@
 import crc
 import ../storage { Geometry, Sectors, Storage }
 import ./disk { Disk, RootSector }
-import ./layout { Extent, min_sectors, room_after, room_for_new_log, root_copies }
+import ./layout {
+  Extent, min_sectors, room_after, room_for_new_log, root_copies, root_written_first,
+  root_written_second,
+}
 import ./root { Heartbeat, Log, Root, is_blank }
 
 pub table BootError | explanation: Str {
@@ -155,11 +158,15 @@ pub fn Journal.open() -> Journal fails BootError {
     return Journal { geometry, root: Root { ..root, boot: root.boot + 1 }, spare: 1 - newest, disk }
   }
 
-  if not is_unused(geometry, sectors[0] else fail :storage_failed) {
-    fail if sectors[1] is none { BootError.storage_failed } else { BootError.not_recognized }
+  if not is_unused(geometry, sectors[root_written_second] else fail :storage_failed) {
+    fail if sectors[root_written_first] is none {
+      BootError.storage_failed
+    } else {
+      BootError.not_recognized
+    }
   }
 
-  Journal { geometry, root: Root.first(geometry.sector_size), spare: 1, disk }
+  Journal { geometry, root: Root.first(geometry.sector_size), spare: root_written_first, disk }
 }
 
 // If the program was restarted without losing power, what it wrote last may not be durable yet.
@@ -170,10 +177,10 @@ fn settle_storage() -> Geometry fails BootError {
   geometry
 }
 
-// The first boot writes copy 1 of the root first, so an outage may have left anything there. But
-// copy 0 is blank until there's a good root, and so is the sector where the first log starts.
-fn is_unused(geometry: Geometry, first_root: [u8]) -> Bool fails BootError {
-  is_blank(first_root) and is_blank(read_sector(geometry, root_copies) else fail :storage_failed)
+// An outage in the first boot may have left anything in the root that's written first. But the
+// other is blank until there's a good root, and so is the sector where the first log starts.
+fn is_unused(geometry: Geometry, second_root: [u8]) -> Bool fails BootError {
+  is_blank(second_root) and is_blank(read_sector(geometry, root_copies) else fail :storage_failed)
 }
 
 fn is_newer(root: Root?, other: Root?) -> Bool {

@@ -9,6 +9,14 @@ import ../storage { Sectors }
 
 pub const root_copies = 2
 
+// A first boot writes this copy of the root, and flushes it, before it writes the other.
+pub const root_written_first = 1
+pub const root_written_second = 0
+
+// A boot looks in the roots and the start of the first log, to tell new storage from storage that
+// holds something else.
+pub const first_sectors = root_copies + 1
+
 // Each half needs a sector.
 pub const min_sectors = root_copies + 2
 
