@@ -7,6 +7,7 @@ pub module
 import bytes { Anywhere, Bytes }
 import ./calls
 import ./core/journal { Journal }
+import ./core/log_format { LogFormat }
 import ./core/pauses
 import ./core/recovery
 import ./core/root { Root }
@@ -111,9 +112,10 @@ fn Kernel.carry_on<Memory: Owned + Copy + Bytes<Anywhere>, Message: Owned + Copy
   options: Options,
 ) -> Kernel<Memory, Message> fails BootError {
   // Every object is what the log adds up to, except that the calls to devices have been reset.
-  spec is_versioned = (old store).root.log?.has_versions == true
+  spec sector_size = (old store).geometry.sector_size
   claim if succeeds {
-    snapshot.replay(State<Memory, Message> {}, log, 0, store.geometry.sector_size, is_versioned)
+    (old store).root.log?.versioning is some(versioning)
+      and snapshot.replay(State<Memory, Message> {}, log, 0, LogFormat { sector_size, versioning })
         is some(saved)
       and result.world.carries_on_from(saved)
   }
@@ -146,11 +148,14 @@ fn Kernel.carry_on<Memory: Owned + Copy + Bytes<Anywhere>, Message: Owned + Copy
       and result.trust is not :awaiting_count(_)
   }
 
-  Root { sector_size, boot, heartbeat, .. } = store.root
-  has_versions = store.root.log?.has_versions == true
+  Root { boot, heartbeat, .. } = store.root
   verdict = wall_clock.judge(heartbeat.totals.time, heartbeat.setback, now)
   restored = snapshot.restore<Memory, Message>(
-    log, sector_size, boot, heartbeat.totals.tickets, verdict.time, has_versions,
+    log,
+    store.root.log_format(),
+    boot,
+    heartbeat.totals.tickets,
+    verdict.time,
   )
   (world, summary) = take restored else fail :unreadable
   report = recovery.assess(world.system.scheduler, summary, heartbeat, verdict.outage)

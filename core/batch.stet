@@ -6,6 +6,7 @@
 
 import bytes { Anywhere, Bytes }
 import ../calls { Event }
+import ./log_format { LogFormat, read_value, write_value }
 import ./scheduler { Letter, OnceOnlyCall, Queue, State, Task }
 import ./signature { Signature }
 import ./table { Entry }
@@ -27,7 +28,6 @@ pub data Batch<Memory: Owned, Message: Owned> {
 
 data Hole {}
 data Outline { batch: Batch<Hole, Hole> }
-data Unreadable {}
 
 Outline is Bytes
 
@@ -70,22 +70,18 @@ pub fn Batch.encode_to<Memory: Owned + Bytes<Anywhere>, Message: Owned + Bytes<A
 pub fn decode_at<Memory: Owned + Bytes<Anywhere>, Message: Owned + Bytes<Anywhere>>(
   log: [u8],
   edit at: Int,
-  sector_size: Int,
-  has_versions: Bool,
+  format: LogFormat,
 ) -> Batch<Memory, Message>? {
   outline = (try read_outline(log, edit at)).batch
-  memories = map_entries(
-    outline.memories,
-    _ => fill_in<Memory>(log, edit at, has_versions),
-  ) catch _ {
+  filled = {
+    memories =
+      map_entries(outline.memories, _ => read_value<Memory>(log, edit at, format.versioning))
+    rebuild(outline, memories, _ => read_value<Message>(log, edit at, format.versioning))
+  } catch _ {
     return none
   }
 
-  filled = rebuild(outline, memories, _ => fill_in<Message>(log, edit at, has_versions)) catch _ {
-    return none
-  }
-
-  if filled.summary is not none { at = at.round_up(sector_size) }
+  if filled.summary is not none { at = at.round_up(format.sector_size) }
   filled
 }
 
@@ -94,32 +90,8 @@ fn write_outline(outline: Outline, edit out: List<u8>) { bytes.encode_to(outline
 fn read_outline(log: [u8], edit at: Int) -> Outline? { bytes.try_decode_at<Outline>(log, edit at) }
 
 fn cut_out<T: Bytes<Anywhere>>(value: T, edit out: List<u8>) -> Hole {
-  // This call is also what makes `stet check` refuse a type that contains itself.
-  if bytes.layout<T, Anywhere>.has_versions {
-    bytes.encode_to(value, edit out)
-    return Hole {}
-  }
-
-  // Without `is_saved`, that would leave out the versions of the records in the value.
-  var writer = bytes.Out.onto(edit out)
-  writer.use_versions()
-  value.put_whole(edit writer)
-  if not writer.fits() { panic("a value is nested too deeply to be saved") }
-  writer.back(edit out)
+  write_value(value, edit out)
   Hole {}
-}
-
-fn fill_in<T: Owned + Bytes<Anywhere>>(log: [u8], edit at: Int, has_versions: Bool) -> T
-    fails Unreadable {
-  if not has_versions {
-    return bytes.try_decode_at<T>(log, edit at) else fail Unreadable {}
-  }
-
-  var reader = bytes.In.of(log, at) else fail Unreadable {}
-  _ = reader.use_versions(true)
-  value = T.get_whole(edit reader) else fail Unreadable {}
-  reader.moved(edit at)
-  value
 }
 
 // Returns a batch with other memories, and with each message replaced by what `f` returns.

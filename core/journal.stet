@@ -11,6 +11,7 @@ import ./layout {
   Extent, min_sectors, room_after, room_for_new_log, root_copies, root_written_first,
   root_written_second,
 }
+import ./log_format { current_versioning }
 import ./root { Heartbeat, Log, Root, is_blank }
 
 pub table BootError | explanation: Str {
@@ -387,9 +388,10 @@ fn Draft.added_to(self, in_use: Log?) -> Log {
     (room.start, end - room.start)
   }
 
-  // An earlier release's log is only added to if it has the same signature, and so lacks no
-  // version.
-  Log { extent: Extent { start, end }, base_size, checksum, has_versions: true }
+  // This relabels an earlier release's log, if the draft was added to one. That's safe because
+  // `Saver.start` asks for a full snapshot unless the log's signature is the current one. A version
+  // that the log had left out would make them differ, so it reads the same with either versioning.
+  Log { extent: Extent { start, end }, base_size, checksum, versioning: current_versioning }
 }
 
 // Forgets every snapshot, by writing roots that name no log. They keep the last boot's number, if a

@@ -5,18 +5,23 @@ import bytes { Bytes }
 import crc
 import ../storage { SectorSize }
 import ./layout { Extent }
+import ./log_format { LogFormat, Versioning }
 import ./pauses { Pauses }
 import ./timeline { Timeline }
 import ./totals { Totals }
 import ./wall_clock { Setback }
 
 // `base_size` is how many sectors the full snapshot at the start of the log takes.
-// It `has_versions` if each record of the user's types has its version, unless that's 1. Earlier
-// releases only saved those for a memory or a message whose own line said `is_saved`.
-pub data Log { extent: Extent, base_size: Size, checksum: u32, has_versions: Bool = false }
+pub data Log {
+  extent: Extent,
+  base_size: Size,
+  checksum: u32,
+  versioning: Versioning = :if_is_saved,
+}
 
-// This is written after the root's record, like a setback.
-Log is Bytes { skip has_versions }
+// The versioning is written after the root's record, like a setback. Its default is what a record
+// with nothing after it means.
+Log is Bytes { skip versioning }
 
 // How far the kernel had got when a root was written, which may be well past the last snapshot.
 pub data Heartbeat { totals: Totals, pauses: Pauses = Pauses {}, setback: Setback? = none }
@@ -42,9 +47,14 @@ pub fn Root.first(sector_size: SectorSize) -> Root {
   Root { sequence: 0, sector_size, boot: 1, log: none, heartbeat }
 }
 
+pub fn Root.log_format(self) -> LogFormat {
+  log = @log else panic("the root names no log")
+  LogFormat { sector_size: @sector_size, versioning: log.versioning }
+}
+
 // A root has the magic, then a checksum of the rest, then the record, any setback, zeros, and a 1
-// if its log has versions. It takes the same room in a sector of any size, so that it's still
-// recognized if that size is wrong.
+// if its log always has versions. It takes the same room in a sector of any size, so that it's
+// still recognized if that size is wrong.
 const root_size = 512
 const magic = "outlive1"
 const record_offset = magic.size + 4
@@ -57,7 +67,7 @@ pub fn Root.encode(self) -> List<u8> {
   if @heartbeat.setback is some(setback) { bytes.encode_to(setback, edit sector) }
   if sector.size > versions_offset { panic("a root is smaller than any sector") }
   sector.grow_to(@sector_size, 0)
-  if @log is some(log) and log.has_versions { sector[versions_offset] = 1 }
+  if @log?.versioning is some(:always) { sector[versions_offset] = 1 }
   sector.store_le32(magic.size, crc.crc32c(0, sector[record_offset..root_size]))
   sector
 }
@@ -69,7 +79,7 @@ pub fn Root.decode(sector: [u8]) -> Root? {
   var at = 0
   var root = try bytes.try_decode_at<Root>(record, edit at)
   root.heartbeat.setback = bytes.try_decode_at<Setback>(record, edit at)
-  if edit root.log is some(log) { log.has_versions = sector[versions_offset] == 1 }
+  if edit root.log is some(log) and sector[versions_offset] == 1 { log.versioning = :always }
   root
 }
 

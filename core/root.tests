@@ -22,8 +22,8 @@ test "a setback leaves the record as earlier releases read it" (root: Root, setb
 }
 
 test "so does the mark that a log has versions" (root: Root, log: Log) {
-  plain = Root { ..root, sector_size: 512, log: Log { ..log, has_versions: false } }
-  marked = Root { ..plain, log: Log { ..log, has_versions: true } }
+  plain = Root { ..root, sector_size: 512, log: Log { ..log, versioning: :if_is_saved } }
+  marked = Root { ..plain, log: Log { ..log, versioning: :always } }
   expect marked.encode()[record_offset..versions_offset]
     == plain.encode()[record_offset..versions_offset]
   expect Root.decode(marked.encode()) == marked and Root.decode(plain.encode()) == plain

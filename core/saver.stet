@@ -5,6 +5,7 @@ import ../storage { Storage }
 import ./batch { Summary }
 import ./disk { Disk }
 import ./journal { BootError, Journal, SaveError }
+import ./log_format { current_versioning }
 import ./pauses { Pauses }
 import ./root { Heartbeat }
 import ./signature { Signature }
@@ -87,8 +88,8 @@ pub spec fn Saver.is_in_order(self) -> Bool {
   }
 }
 
-// Records the boot. If the types have changed since the snapshot that was `restored`, the next one
-// starts a new log.
+// Records the boot. If the types have changed since the snapshot that was `restored`, or its log
+// lacks some of their versions, the next one starts a new log.
 pub fn Saver.start<Memory: Owned + Copy + Bytes<Anywhere>, Message: Owned + Copy + Bytes<Anywhere>>(
   take journal: Journal,
   options: Options,
@@ -102,7 +103,7 @@ pub fn Saver.start<Memory: Owned + Copy + Bytes<Anywhere>, Message: Owned + Copy
   claim if succeeds { result.is_in_order() }
 
   journal.record_boot()
-  signature = Signature.of<Memory, Message>()
+  signature = Signature.of<Memory, Message>(current_versioning)
   last = restored?.number else 0
   Saver {
     // Until there's a new heartbeat, another boot would report the same outage.

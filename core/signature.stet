@@ -5,7 +5,8 @@
 
 import bytes { Anywhere, Bytes }
 import crc
-import format { Laid, Layout, Written }
+import format { Declared, Laid, Layout, Written }
+import ./log_format { Versioning }
 
 pub type Kind =
   | bool
@@ -26,13 +27,13 @@ pub type Kind =
 // A part is known by a checksum of its path through the fields, cases and items that hold it.
 pub data Signature { kinds: Map<u32, Kind> = Map() }
 
-// Without `has_versions`, it's the signature of these types as an earlier release would save them.
+// The signature of these types in a log with this versioning.
 pub fn Signature.of<Memory: Bytes<Anywhere>, Message: Bytes<Anywhere>>(
-  has_versions: Bool = true,
+  versioning: Versioning,
 ) -> Signature {
   var signature = Signature {}
-  signature.add_root(bytes.layout<Memory, Anywhere>, "memory", has_versions)
-  signature.add_root(bytes.layout<Message, Anywhere>, "message", has_versions)
+  signature.add_root(bytes.layout<Memory, Anywhere>, "memory", versioning)
+  signature.add_root(bytes.layout<Message, Anywhere>, "message", versioning)
   signature
 }
 
@@ -41,38 +42,42 @@ pub fn Signature.agrees_with(self, saved: Signature) -> Bool {
   @kinds.all((path, kind) => (saved.kinds.get(path) else kind) == kind)
 }
 
-fn Signature.add_root(edit self, layout: Layout, path: Str, has_versions: Bool) {
-  @add(Layout { ..layout, has_versions: has_versions or layout.has_versions }, layout.root, path)
+// The types that make up a memory or a message.
+type Types { declared: [Declared], are_versions_saved: Bool }
+
+fn Signature.add_root(edit self, layout: Layout, path: Str, versioning: Versioning) {
+  types = Types { declared: layout.types, are_versions_saved: versioning.covers(layout) }
+  @add(types, layout.root, path)
 }
 
-fn Signature.add(edit self, layout: Layout, part: Written, path: Str) {
+fn Signature.add(edit self, types: Types, part: Written, path: Str) {
   match part {
     // allow(may-not-terminate): a type that contains itself can't be saved.
-    :named(index) => @add_declared(layout, layout.types[index].laid, path)
-    :optional(_) | :boxed(_) | :frozen(_) => for inner in part.parts() { @add(layout, inner, path) }
+    :named(index) => @add_declared(types, types.declared[index].laid, path)
+    :optional(_) | :boxed(_) | :frozen(_) => for inner in part.parts() { @add(types, inner, path) }
     else => {
       @note(path, kind_of(part))
-      for index, inner in part.parts() { @add(layout, inner, "{path}[{index}]") }
+      for index, inner in part.parts() { @add(types, inner, "{path}[{index}]") }
     }
   }
 }
 
-fn Signature.add_declared(edit self, layout: Layout, declared: Laid, path: Str) {
+fn Signature.add_declared(edit self, types: Types, declared: Laid, path: Str) {
   match declared {
     // If versions are saved, each has paths of its own, so `upgrade` is free to change a field.
     :record(record) => {
-      version = if layout.has_versions { record.version } else { 1 }
-      for member in record.members { @add(layout, member.value, "{path}/{version}.{member.name}") }
+      version = if types.are_versions_saved { record.version } else { 1 }
+      for member in record.members { @add(types, member.value, "{path}/{version}.{member.name}") }
       if version > 1 and record.before is some(before) {
         // Even if no field has a kind, a log that lacks this version has another signature.
         @note("{path}/{version}", :other)
-        @add(layout, before, path)
+        @add(types, before, path)
       }
     }
     :variant(variant) => for case in variant.cases {
-      for index, value in case.values { @add(layout, value, "{path}:{case.name}[{index}]") }
+      for index, value in case.values { @add(types, value, "{path}:{case.name}[{index}]") }
     }
-    :wrapper(inner, _, _) | :stand_in(inner, _) | :cells(inner, _, _) => @add(layout, inner, path)
+    :wrapper(inner, _, _) | :stand_in(inner, _) | :cells(inner, _, _) => @add(types, inner, path)
     :text(_) => @note(path, :text)
     :store(_) | :by_hand => @note(path, :other)
   }

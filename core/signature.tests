@@ -12,6 +12,6 @@ Lamp is Bytes {
 }
 
 test "types have another signature with versions just if one of their records has a later version" {
-  expect Signature.of<LampV1, Int>() == Signature.of<LampV1, Int>(has_versions: false)
-  expect Signature.of<Lamp, Int>() != Signature.of<Lamp, Int>(has_versions: false)
+  expect Signature.of<LampV1, Int>(:always) == Signature.of<LampV1, Int>(:if_is_saved)
+  expect Signature.of<Lamp, Int>(:always) != Signature.of<Lamp, Int>(:if_is_saved)
 }

@@ -1,4 +1,5 @@
 import ../calls { Event, Next }
+import ./log_format { current_versioning }
 
 type Sample = World<Text, Int>
 
@@ -15,6 +16,15 @@ fn write_out(edit world: Sample, edit log: List<u8>, number: Int) {
     batch.encode_to(edit log, 512)
     if batch.summary is not none { return }
   }
+}
+
+// Restores a log that `world` wrote, as the second boot would.
+fn restore_as<Memory: Owned + Copy + Bytes<Anywhere>>(
+  log: [u8],
+  world: Sample,
+) -> (World<Memory, Int>, Summary)? {
+  format = LogFormat { sector_size: 512, versioning: current_versioning }
+  restore<Memory, Int>(log, format, 2, world.totals().tickets, world.totals().time)
 }
 
 fn ready_tasks(edit world: Sample) -> List<(Text, Event<Int>)> {
@@ -44,8 +54,7 @@ test "run queues and wait queues come back in their order, and not in their slot
   expect world.system.scheduler.try_send(queue, 2)  // This is too late for the snapshot.
   write_out(edit world, edit log, 2)
 
-  (found, summary) = restore<Text, Int>(log, 512, 2, world.totals().tickets, world.totals().time)
-    else panic("the log wasn't read")
+  (found, summary) = restore_as<Text>(log, world) else panic("the log wasn't read")
   var restored = found
   expect summary.number == 2 and restored.system.scheduler.find_queue("calls") == queue
   for message in [3, 4] { expect restored.system.scheduler.try_send(queue, message) }
@@ -62,7 +71,7 @@ test "a log of other types isn't read" {
   start(edit world, "ann", :sleep)
   world.freeze(is_full: true)
   write_out(edit world, edit log, 1)
-  expect restore<Int, Int>(log, 512, 2, world.totals().tickets, world.totals().time) is none
+  expect restore_as<Int>(log, world) is none
 }
 
 test "a log whose objects don't fit together isn't read" {
@@ -89,6 +98,5 @@ test "a log whose objects don't fit together isn't read" {
   }
 
   saved.encode_to(edit log, 512)
-  expect (restore<Text, Int>(log, 512, 2, world.totals().tickets, world.totals().time) is none)
-    == (flaw > 0)
+  expect (restore_as<Text>(log, world) is none) == (flaw > 0)
 }
