@@ -3,6 +3,7 @@
 import random
 import ./core/root { Root }
 import ./tests/model { Model, ModelQueue, ModelTimer, Progress, new_year_2020 }
+import ./tests/reporting
 import ./tests/scripts { Actor, Line, Stage, at, boot, new_flash, notes, step }
 
 type Trial {
@@ -108,7 +109,7 @@ fn Trial.set_clock(edit self, wall: Duration) {
     return
   }
 
-  report = @kernel.recovery else panic("there's no report")
+  report = reporting.recovery(@kernel)
   expect report.outage == length and @kernel.idle_time() == 0s
   expect Recovery { ..report, outage: none, expired_in_outage: [] } == before
   @compare_timers(report.expired_in_outage, overdue)
@@ -191,7 +192,7 @@ fn Trial.restart(edit self, medium: [u8]) {
   @has_released = false
 
   // A snapshot's root can reach the storage before the kernel hears that it has.
-  report = @kernel.recovery else panic("every snapshot was lost")
+  report = reporting.recovery(@kernel)
   expect report.snapshot == last_reported
     or report.snapshot == being_saved
     or @unreported.has(report.snapshot)

@@ -4,6 +4,7 @@ import outlive { Kernel, Recovery, TaskId }
 import time { parse }
 import ../simulated_storage { SimulatedStorage }
 import ../storage { Storage }
+import ./reporting { recovery }
 import ./scripts { at, new_flash }
 
 type Timer = one_shot(Duration) | repeating(Duration)
@@ -88,16 +89,14 @@ fn Station.set_clock_at(edit self, time: Duration, error: Duration = 0s) {
   @kernel.clock_was_set(@wall)
 }
 
-fn Station.report(self) -> Recovery<Int> { @kernel.recovery else panic("it was a first boot") }
-
 test "a timer that came due in the outage fires once the clock has been set" {
   var station = Station.new(:one_shot(1200s))
   station.flat_boot_at(4200s)
-  before = station.report()
+  before = recovery(station.kernel)
   expect before.outage is none and before.expired_in_outage.is_empty()
 
   station.set_clock_at(4230s)
-  after = station.report()
+  after = recovery(station.kernel)
   expect after.outage == 3600s and station.kernel.idle_time() == 0s
   expect after.expired_in_outage.map(timer => (timer.task, timer.times, timer.late_by))
     == [(station.task, 1, 3030s)]
@@ -111,11 +110,11 @@ test "a timer that isn't overdue fires on time, and setting the clock again coun
   var station = Station.new(:one_shot(7200s))
   station.flat_boot_at(4200s)
   station.set_clock_at(4230s)
-  report = station.report()
+  report = recovery(station.kernel)
   expect report.outage == 3600s and report.expired_in_outage.is_empty()
 
   station.set_clock_at(4300s, error: 5h)
-  expect station.report() == report
+  expect recovery(station.kernel) == report
   station.run_to(7300s)
   expect station.firings == [(7200s, 1)]
 }
@@ -143,9 +142,9 @@ test "a time that's too early counts nothing, and the next setting tries again" 
   var station = Station.new(:one_shot(1200s))
   station.flat_boot_at(4200s)
   station.set_clock_at(4230s, error: 100s - 4230s)
-  expect station.report().outage is none
+  expect recovery(station.kernel).outage is none
   station.set_clock_at(4260s)
-  expect station.report().outage == 3600s
+  expect recovery(station.kernel).outage == 3600s
   station.run_to(5000s)
   expect station.firings == [(4261s, 1)]
 }
@@ -154,18 +153,18 @@ test "a length of zero is counted, and anything less isn't" {
   var station = Station.new(:one_shot(1200s))
   station.flat_boot_at(4200s)
   station.set_clock_at(4230s, error: -3600s - 1us)
-  expect station.report().outage is none
+  expect recovery(station.kernel).outage is none
   station.set_clock_at(4230s, error: -3600s)
   station.set_clock_at(4230s)
-  expect station.report().outage == 0s
+  expect recovery(station.kernel).outage == 0s
 }
 
 test "setting the clock after an outage whose length was known moves no timer" {
   var station = Station.new(:one_shot(7200s))
   station.boot_at(4200s, at(4200s))
-  expect station.report().outage == 3600s
+  expect recovery(station.kernel).outage == 3600s
   station.set_clock_at(4230s, error: 5h)
-  expect station.report().outage == 3600s
+  expect recovery(station.kernel).outage == 3600s
   station.run_to(7300s)
   expect station.firings == [(7200s, 1)]
 }
@@ -177,7 +176,7 @@ test "a second outage neither undoes the count nor repeats it" {
   station.run_to(4240s)
   station.boot_at(5000s, each(Moment.epoch(), at(5000s)))
   station.set_clock_at(5030s)
-  expect station.report().outage == 760s
+  expect recovery(station.kernel).outage == 760s
   station.run_to(7300s)
   expect station.firings == [(7200s, 1)]
 }
@@ -188,9 +187,9 @@ test "if the power fails again before the clock is set, neither outage is counte
   station.run_to(4220s)
   station.flat_boot_at(5000s)
   station.set_clock_at(5030s)
-  expect station.report().outage is none
+  expect recovery(station.kernel).outage is none
   station.set_clock_at(5040s)
-  expect station.report().outage is none
+  expect recovery(station.kernel).outage is none
   station.run_to(6000s)
   expect station.firings == [(5580s, 1)]
 }
@@ -201,11 +200,11 @@ test "the clock is trusted again from that setting, so the next outage is counte
   station.run_to(5020s)
   station.flat_boot_at(5100s)
   station.set_clock_at(5130s)
-  expect station.report().outage is none
+  expect recovery(station.kernel).outage is none
 
   station.flat_boot_at(6000s)
   station.set_clock_at(6030s)
-  expect station.report().outage == 870s
+  expect recovery(station.kernel).outage == 870s
 }
 
 test "however many flat boots come in a row, the decades since 1970 are never counted" {
@@ -220,7 +219,7 @@ test "however many flat boots come in a row, the decades since 1970 are never co
   station.flat_boot_at(7000s)
   station.set_clock_at(7030s)
   station.run_to(7500s)
-  expect station.firings.is_empty() and station.report().outage is none
+  expect station.firings.is_empty() and recovery(station.kernel).outage is none
 }
 
 test "a setting that was too early doesn't make the clock trusted" {
@@ -229,7 +228,7 @@ test "a setting that was too early doesn't make the clock trusted" {
   station.set_clock_at(4230s, error: 100s - 4230s)
   station.flat_boot_at(5000s)
   station.set_clock_at(5030s)
-  expect station.report().outage is none
+  expect recovery(station.kernel).outage is none
 }
 
 test "a right clock after a flat boot doesn't count the decades, and the next outage is measured" {
@@ -237,14 +236,14 @@ test "a right clock after a flat boot doesn't count the decades, and the next ou
   station.flat_boot_at(4200s)
   station.run_to(4220s)
   station.boot_at(5000s, at(5000s))
-  report = station.report()
+  report = recovery(station.kernel)
   expect report.outage is none
   expect report.expired_in_outage.is_empty() and report.expired_before_outage.is_empty()
 
   if each(false, true) {
     station.run_to(5100s)
     station.boot_at(5200s, at(5200s))
-    expect station.report().outage == 100s
+    expect recovery(station.kernel).outage == 100s
   }
 
   station.run_to(6000s)
@@ -254,9 +253,9 @@ test "a right clock after a flat boot doesn't count the decades, and the next ou
 test "if the first boot was flat, neither the next boot nor a setting counts the outage" {
   var station = Station.new(:one_shot(1200s), wall: Moment.epoch(), until: 20s)
   station.boot_at(100s, each(Moment.epoch(), at(100s)))
-  expect station.report().outage is none
+  expect recovery(station.kernel).outage is none
   station.set_clock_at(130s)
-  expect station.report().outage is none
+  expect recovery(station.kernel).outage is none
   station.run_to(2000s)
   expect station.firings == [(1280s, 1)]
 }
@@ -265,9 +264,9 @@ test "the outage between two flat boots is unknown, even if the clock hasn't gon
   var station = Station.new(:one_shot(1200s))
   station.flat_boot_at(4200s)
   station.boot_at(5000s, Moment.epoch() + each(0s, 25s))
-  expect station.report().outage is none
+  expect recovery(station.kernel).outage is none
   station.set_clock_at(5030s)
-  expect station.report().outage is none
+  expect recovery(station.kernel).outage is none
   station.run_to(6000s)
   expect station.firings == [(5600s, 1)]
 }
@@ -278,7 +277,7 @@ test "an outage is measured from the very start of 2020, and not from the second
   ten_to_midnight = parse("2019-12-31T23:50:00Z") else panic("that's a time")
   var station = Station.new(:one_shot(1200s), wall: ten_to_midnight, until: cut)
   station.boot_at(4200s, ten_to_midnight + 4200s)
-  expect station.report().outage == length
+  expect recovery(station.kernel).outage == length
   station.run_to(6000s)
   expect station.firings == [(firing, 1)]
 }

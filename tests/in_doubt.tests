@@ -1,13 +1,10 @@
 import outlive { CallInDoubt, TaskId }
 import ../storage { Storage }
 import ./host { Host, dose }
-import ./scripts { Actor, Stage, at, boot, new_flash, next_request, notes, step }
+import ./reporting { recovery }
+import ./scripts { Actor, at, boot, new_flash, next_request, notes, step }
 
 with Storage = new_flash()
-
-fn in_doubt(kernel: Stage) -> List<CallInDoubt<Int>> {
-  (kernel.recovery else panic("it was a first boot")).calls_in_doubt
-}
 
 fn dose_by(task: TaskId, time: Duration) -> CallInDoubt<Int> {
   CallInDoubt { task, device: 1, message: 7, made_at: at(time) }
@@ -23,10 +20,10 @@ test "wherever the power is cut, a dose is given once or else is in doubt, and n
   var after = Host.boot(600s)
   after.go_on_until(620s)
   given = before.messages() + after.messages()
-  if in_doubt(after.kernel).is_empty() {
+  if recovery(after.kernel).calls_in_doubt.is_empty() {
     expect given == [7] and notes(after.kernel, task) == "started, timer 0, reply 8"
   } else {
-    expect in_doubt(after.kernel) == [dose_by(task, 65s)] and 65.1s < cut < 69s
+    expect recovery(after.kernel).calls_in_doubt == [dose_by(task, 65s)] and 65.1s < cut < 69s
     expect notes(after.kernel, task) == "started, timer 0, reset"
     expect given.size <= 1 and after.calls.is_empty()
   }
@@ -44,7 +41,7 @@ test "a call is in doubt at every boot, until a snapshot has its task past the r
   for time in [1h, 2h] {
     Storage.cut_power()
     kernel = boot(time)
-    expect in_doubt(kernel) == [dose_by(task, 0s)]
+    expect recovery(kernel).calls_in_doubt == [dose_by(task, 0s)]
     expect kernel.recovery is some(report)
       and report.reset_tasks == [task]
       and report.expired_in_outage.is_empty()
@@ -61,7 +58,7 @@ test "a call is in doubt at every boot, until a snapshot has its task past the r
 
   kernel.save_now()
   Storage.cut_power()
-  expect in_doubt(boot(3h)).is_empty()
+  expect recovery(boot(3h)).calls_in_doubt.is_empty()
 }
 
 test "calls in doubt are listed as their tasks will run, and each goes once its task has" {
@@ -75,10 +72,10 @@ test "calls in doubt are listed as their tasks will run, and each goes once its 
   Storage.cut_power()
   kernel = boot(1h)
   expect kernel.recovery?.reset_tasks == [early, timed, late]
-  expect in_doubt(kernel) == [dose_by(early, 1s), dose_by(late, 3s)]
+  expect recovery(kernel).calls_in_doubt == [dose_by(early, 1s), dose_by(late, 3s)]
   kernel.run(at(1h), step, max_steps: 1)
   kernel.save_now()
 
   Storage.cut_power()
-  expect in_doubt(boot(2h)) == [dose_by(late, 3s)]
+  expect recovery(boot(2h)).calls_in_doubt == [dose_by(late, 3s)]
 }

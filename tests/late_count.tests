@@ -2,41 +2,35 @@
 
 import outlive { Options }
 import ../storage { Storage }
-import ./scripts { Actor, Line, Stage, at, boot, new_flash, notes, step }
+import ./reporting { recovery, summarize }
+import ./scripts { Actor, at, boot, caller, new_flash, notes, step, with_timers }
 
 with Storage = new_flash()
 
 // What a flat clock reads at a boot.
 const flat = Moment.epoch() - at(0s)
 
-fn sleeper(timers: [Line]) -> Actor { Actor { script: timers + List.filled(9, Line.sleep) } }
-
-fn expired(kernel: Stage) -> List<(Int, Duration, Int)> {
-  report = kernel.recovery else panic("it was a first boot")
-  report.expired_in_outage.map(timer => (timer.message, timer.late_by, timer.times))
-}
-
 test "a timer or a limit that was started since the boot keeps its deadline" {
   boot(0s).save_now()
   Storage.cut_power()
   var kernel = boot(flat)
-  waiter = kernel.spawn(sleeper([:after(1m, 1)]))
-  caller = kernel.spawn(Actor { script: [:open(1), :timed_call(7, 1m), :sleep] })
+  waiter = kernel.spawn(with_timers([:after(1m, 1)]))
+  in_call = kernel.spawn(caller(:timed_call(7, 1m)))
   for time in [0s, 30s] { kernel.run(at(flat + time), step) }
 
   kernel.clock_was_set(at(1h + 30s))
-  expect kernel.recovery?.outage == 1h and expired(kernel).is_empty()
+  expect kernel.recovery?.outage == 1h and recovery(kernel).expired_in_outage.is_empty()
   kernel.run(at(1h + 1m - 1us), step)
-  expect notes(kernel, waiter) == "started" and notes(kernel, caller) == "started"
+  expect notes(kernel, waiter) == "started" and notes(kernel, in_call) == "started"
   kernel.run(at(1h + 1m), step)
   expect notes(kernel, waiter) == "started, timer 1"
-    and notes(kernel, caller) == "started, not_made"
+    and notes(kernel, in_call) == "started, not_made"
 }
 
 test "timers that were overdue already aren't listed, and all fire by their true deadlines" {
   var kernel = boot(0s)
   queue = kernel.add_queue("calls", 0)
-  task = kernel.spawn(sleeper([
+  task = kernel.spawn(with_timers([
     :after(1h + 30s, 1),
     :after(1m, 2),
     :repeat(25m, 3),
@@ -53,7 +47,8 @@ test "timers that were overdue already aren't listed, and all fire by their true
   kernel = boot(flat)
   kernel.run(at(flat + 30s), step)
   kernel.clock_was_set(at(1h + 30s))
-  expect expired(kernel) == [(2, 59m + 30s, 1), (4, 59m + 30s, 1), (3, 35m + 30s, 2), (1, 0s, 1)]
+  expect summarize(recovery(kernel).expired_in_outage)
+    == [(2, 59m + 30s, 1), (4, 59m + 30s, 1), (3, 35m + 30s, 2), (1, 0s, 1)]
 
   _ = kernel.spawn(Actor { script: [:receive(queue)] })
   kernel.run(at(1h + 30s), step)
@@ -64,14 +59,14 @@ test "timers that were overdue already aren't listed, and all fire by their true
 test "wherever the power is cut, no timer is early, and a safe count is never undone" {
   options = Options { snapshot_every: 1h, objects_per_slice: 1 }
   var kernel = boot(0s, options)
-  older = kernel.spawn(sleeper([:after(3h, 1)]))
+  older = kernel.spawn(with_timers([:after(3h, 1)]))
   kernel.run(at(0s), step)
   kernel.save_now()
 
   // A snapshot from before the count may still be under way.
   Storage.cut_power()
   kernel = boot(flat, options)
-  newer = kernel.spawn(sleeper([:after(2h, 2)]))
+  newer = kernel.spawn(with_timers([:after(2h, 2)]))
   kernel.run(at(flat + 30s), step)
   kernel.save_now()
   kernel.request_snapshot()
@@ -111,7 +106,7 @@ test "the count starts a snapshot, and a setting that counts nothing doesn't" {
 
 test "a boot that saved no heartbeat leaves both outages to be counted as one" {
   var kernel = boot(0s)
-  _ = kernel.spawn(sleeper([:after(1m, 1)]))
+  _ = kernel.spawn(with_timers([:after(1m, 1)]))
   kernel.run(at(0s), step)
   kernel.save_now()
 
@@ -121,5 +116,6 @@ test "a boot that saved no heartbeat leaves both outages to be counted as one" {
   Storage.cut_power()
   kernel = boot(flat)
   kernel.clock_was_set(at(2h))
-  expect kernel.recovery?.outage == 2h and expired(kernel) == [(1, 2h - 1m, 1)]
+  expect kernel.recovery?.outage == 2h
+    and summarize(recovery(kernel).expired_in_outage) == [(1, 2h - 1m, 1)]
 }

@@ -1,10 +1,8 @@
 import ../storage { Storage }
 import ./host { Host, dose }
-import ./scripts { Actor, Line, at, boot, new_flash, next_request, notes, step }
+import ./scripts { Actor, Line, at, boot, caller, new_flash, next_request, notes, step }
 
 with Storage = new_flash(sectors: 1024)
-
-fn caller(call: Line) -> Actor { Actor { script: [:open(1), call, :sleep] } }
 
 test "a dose goes out after the snapshot that it starts, and its reply is soon safe too" {
   var host = Host.boot(0s)

@@ -1,6 +1,8 @@
 import outlive { Event, Kernel, Options }
 import ../storage { Storage }
-import ./scripts { Actor, Line, Stage, at, boot, new_card, new_flash, next_request, notes, step }
+import ./scripts {
+  Actor, Stage, at, boot, new_card, new_flash, next_request, notes, step, with_timers,
+}
 
 with Storage = new_flash()
 
@@ -110,8 +112,7 @@ test "an answer to a call that an outage undid isn't taken for its repeat" {
 
 test "an overdue one-shot timer fires once, and one that isn't keeps its deadline" {
   var kernel = boot(0s)
-  script = [Line.after(1m, 1), :after(3h, 2), :repeat(50m, 3)].list() + List.filled(9, Line.sleep)
-  task = kernel.spawn(Actor { script })
+  task = kernel.spawn(with_timers([:after(1m, 1), :after(3h, 2), :repeat(50m, 3)]))
   kernel.run(at(0s), step)
   kernel.save_now()
 

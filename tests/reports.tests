@@ -1,25 +1,14 @@
 import clock { FakeClock }
-import outlive { LostWork, Options, OverdueTimer, Pauses, Recovery, SnapshotReport }
+import outlive { LostWork, Options, Pauses }
 import ../storage { Storage }
-import ./scripts { Actor, Line, Stage, at, boot, new_flash, notes, step }
+import ./reporting { finish_snapshot, recovery, summarize }
+import ./scripts { Actor, Line, Stage, at, boot, new_flash, notes, sleeper, step, with_timers }
 
 with Storage = new_flash()
-
-fn recovery(kernel: Stage) -> Recovery<Int> { kernel.recovery else panic("it was a first boot") }
-
-fn summarize(timers: [OverdueTimer<Int>]) -> List<(Int, Duration, Int)> {
-  timers.map(timer => (timer.message, timer.late_by, timer.times))
-}
 
 fn run_and_save(edit kernel: Stage, time: Duration) {
   kernel.run(at(time), step)
   while kernel.idle_time() == 0s { _ = kernel.save() }
-}
-
-fn finish_snapshot(edit kernel: Stage) -> SnapshotReport {
-  loop {
-    if kernel.save() is some(report) { return report }
-  }
 }
 
 test "the report has the outage, the work up to the last heartbeat, and the calls that were cut" {
@@ -28,13 +17,13 @@ test "the report has the outage, the work up to the last heartbeat, and the call
   queue = kernel.add_queue("ticks", 99)
   ticks = List.filled(9, [Line.sleep, :send(queue, 0)]).flat_map(lines => lines.list())
   _ = kernel.spawn(Actor { script: [Line.repeat(1s, 0)].list() + ticks })
-  caller = kernel.spawn(Actor { script: [:open(1), :call(0)] })
+  in_call = kernel.spawn(Actor { script: [:open(1), :call(0)] })
   for time in [0s, 1s, 2s, 3s, 3.5s] { run_and_save(edit kernel, time) }
 
   Storage.cut_power()
   kernel = boot(1h)
   report = recovery(kernel)
-  expect report.snapshot == 1 and report.outage == 1h - 3s and report.reset_tasks == [caller]
+  expect report.snapshot == 1 and report.outage == 1h - 3s and report.reset_tasks == [in_call]
   expect report.lost == LostWork { time: 3s, steps: 6, messages: 3 }
 
   // Once a heartbeat has been written and flushed, a second outage doesn't count the same work
@@ -53,7 +42,7 @@ test "timers that expired in the outage are told apart from those that expired b
     :after(1h + 1us, 4),
     :repeat(2s, 5),
   ]
-  task = kernel.spawn(Actor { script: timers + List.filled(9, Line.sleep) })
+  task = kernel.spawn(with_timers(timers))
   for time in [0s, 2s] { run_and_save(edit kernel, time) }
 
   Storage.cut_power()
@@ -111,10 +100,10 @@ test "a correction of the wall clock is saved at once, so an outage doesn't take
 test "each kind of pause is measured, and is still known after an outage"
     with Clock = FakeClock { step: 1, frozen: true } {
   var kernel = boot(0s, Options { objects_per_slice: 1 })
-  _ = kernel.spawn(Actor { script: [:sleep] })
+  _ = kernel.spawn(sleeper())
   expect kernel.save() is none
   kernel.run(at(0s), step)
-  report = finish_snapshot(edit kernel)
+  (report, _) = finish_snapshot(edit kernel)
 
   expect report.objects == 2 and report.copied == 2 and report.bytes == 512 and report.is_full
   expect report.pauses == Pauses { capture: 1ms, first_change: 1ms, slice: 3ms }

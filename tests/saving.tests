@@ -2,11 +2,12 @@ import outlive { Kernel, Options, QueueId, SnapshotReport, TaskId }
 import random
 import tasks
 import ../storage { Storage }
-import ./scripts { Actor, Line, Stage, at, boot, new_card, new_flash, notes, step }
+import ./reporting { finish_snapshot }
+import ./scripts {
+  Actor, Line, Stage, at, boot, new_card, new_flash, notes, sleeper, step, with_timers,
+}
 
 with Storage = new_flash()
-
-fn sleeper() -> Actor { Actor { script: [:sleep] } }
 
 // Calls `save` once for every `tick`, from `start` until `end`, and returns the reports.
 fn keep_saving(
@@ -28,7 +29,7 @@ fn keep_saving(
 test "a snapshot is taken in each period, and most have only what has changed" {
   var kernel = boot(0s)
   for _ in 0..100 { _ = kernel.spawn(sleeper()) }
-  _ = kernel.spawn(Actor { script: [Line.repeat(5s, 0)].list() + List.filled(9, Line.sleep) })
+  _ = kernel.spawn(with_timers([:repeat(5s, 0)]))
   reports = keep_saving(edit kernel, 0s, 35s, 100ms)
   expect reports.map(report => (report.is_full, report.objects))
     == [(true, 203), (false, 3), (false, 3), (false, 3)]
@@ -290,16 +291,6 @@ test "the room that a snapshot needs depends on what's there, and not on what ha
   expect survivors.all(task => notes(kernel, task) == "started, sent")
 }
 
-// Returns the next snapshot's report, and how many calls of `save` it took.
-fn take_snapshot(edit kernel: Stage) -> (SnapshotReport, Int) {
-  kernel.request_snapshot()
-  var calls = 1
-  loop {
-    if kernel.save() is some(report) { return (report, calls) }
-    calls += 1
-  }
-}
-
 test "once a crowd's going has been saved, a snapshot takes 8 calls and one for each whole slice" (
   rounds: [(Crowd, Few); 3],
   slice: Few,
@@ -321,7 +312,8 @@ test "once a crowd's going has been saved, a snapshot takes 8 calls and one for 
 
   var full_snapshots = 0
   while full_snapshots < 2 {
-    (report, calls) = take_snapshot(edit kernel)
+    kernel.request_snapshot()
+    (report, calls) = finish_snapshot(edit kernel)
     expect report.objects == if report.is_full { 1 + 4 * 3 } else { 0 }
     expect calls == 8 + report.objects / options.objects_per_slice
     if report.is_full { full_snapshots += 1 }

@@ -32,6 +32,16 @@ pub data Actor {
 
 pub Actor is Bytes
 
+pub fn sleeper() -> Actor { Actor { script: [:sleep] } }
+
+// This task makes one call to device 1, and then sleeps.
+pub fn caller(call: Line) -> Actor { Actor { script: [:open(1), call, :sleep] } }
+
+// This task follows a script that starts some timers, and then sleeps each time that it's woken.
+pub fn with_timers(script: [Line]) -> Actor {
+  Actor { script: script + List.filled(9, Line.sleep) }
+}
+
 pub type Stage = Kernel<Actor, Int>
 
 pub fn at(time: Duration) -> Moment { Moment.from_seconds(1_800_000_000) + time }

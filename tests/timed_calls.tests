@@ -1,11 +1,7 @@
 import ../storage { Storage }
-import ./scripts { Actor, Line, at, boot, new_flash, next_request, notes, step }
+import ./scripts { Actor, Line, at, boot, caller, new_flash, next_request, notes, step }
 
 with Storage = new_flash()
-
-fn caller(message: Int, limit: Duration) -> Actor {
-  Actor { script: [:open(1), :timed_call(message, limit), :sleep] }
-}
 
 test "a call times out, its late answer is refused, and the task's own timer waits" {
   var kernel = boot(0s)
@@ -28,10 +24,10 @@ test "a call times out, its late answer is refused, and the task's own timer wai
 
 test "a call that the host hasn't taken is withdrawn, and the others keep their order" {
   var kernel = boot(0s)
-  _ = kernel.spawn(caller(1, 9s))
-  withdrawn = kernel.spawn(caller(2, 1s))
+  _ = kernel.spawn(caller(:timed_call(1, 9s)))
+  withdrawn = kernel.spawn(caller(:timed_call(2, 1s)))
   _ = kernel.spawn(Actor { script: [:open(1), :call(3)] })
-  _ = kernel.spawn(caller(4, 2s))
+  _ = kernel.spawn(caller(:timed_call(4, 2s)))
   for time in [0s, 1s] { kernel.run(at(time), step) }
   expect notes(kernel, withdrawn) == "started, not_made"
   for message in [1, 3, 4] { expect next_request(edit kernel).message == message }
@@ -41,7 +37,7 @@ test "a call that the host hasn't taken is withdrawn, and the others keep their 
 test "a limit of zero or less expires in the next run, and an answer before that counts" {
   var kernel = boot(0s)
   limit = each(0s, -1us, -999h)
-  tasks = List.filled_by(3, n => kernel.spawn(caller(n, limit)))
+  tasks = List.filled_by(3, n => kernel.spawn(caller(:timed_call(n, limit))))
   kernel.run(at(5s), step)
   expect kernel.reply(next_request(edit kernel).id, 8) and kernel.next_request() is not none
   kernel.run(at(5s), step)
@@ -74,7 +70,7 @@ test "limits and timers that expire in one run go by deadline, and then by when 
 test "the idle time ends at a limit, until the call is answered, and no snapshot is started" {
   var kernel = boot(0s)
   kernel.save_now()
-  _ = kernel.spawn(caller(7, 300ms))
+  _ = kernel.spawn(caller(:timed_call(7, 300ms)))
   kernel.run(at(0s), step)
   expect kernel.idle_time() == 300ms
   kernel.reply(next_request(edit kernel).id, 8)
@@ -84,8 +80,8 @@ test "the idle time ends at a limit, until the call is answered, and no snapshot
 
 test "a limit is on the kernel's clock, and the longest one doesn't wrap round" {
   var kernel = boot(0s)
-  task = kernel.spawn(caller(7, 10s))
-  patient = kernel.spawn(caller(7, Duration.from_ms(Int.max_value())))
+  task = kernel.spawn(caller(:timed_call(7, 10s)))
+  patient = kernel.spawn(caller(:timed_call(7, Duration.from_ms(Int.max_value()))))
   for time in [1h, -99h, -99h + 4s] { kernel.run(at(time), step) }
   kernel.clock_was_set(at(5h))
   kernel.run(at(5h + 6s - 1us), step)
