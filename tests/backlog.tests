@@ -3,6 +3,7 @@
 import bytes { Bytes }
 import outlive { Event, Kernel, Next, QueueId, System }
 import ../storage { Storage }
+import ./host { Host, Task }
 import ./scripts { at, new_flash }
 
 with Storage = new_flash(sectors: 20_000)
@@ -12,13 +13,15 @@ Job is Bytes
 
 type Station = Kernel<Job, Int>
 
-fn step(edit job: Job, event: Event<Int>, edit system: System<Int>) -> Next<Int> {
-  match job {
-    :receive_from(queue) => :receive(queue)
-    :exit => :exit
-    :give_doses => {
-      if event is :started { system.repeat(65s, 0) }
-      if event is :timer(_, _) { :call_once(system.open(1), 7, 30s) } else { :sleep }
+Job is Task {
+  fn step(edit self, event: Event<Int>, edit system: System<Int>) -> Next<Int> {
+    match self {
+      :receive_from(queue) => :receive(queue)
+      :exit => :exit
+      :give_doses => {
+        if event is :started { system.repeat(65s, 0) }
+        if event is :timer(_, _) { :call_once(system.open(1), 7, 30s) } else { :sleep }
+      }
     }
   }
 }
@@ -32,28 +35,20 @@ fn after_backlog(messages: Size = 0, tasks: Size = 0) -> Station {
   for _ in 0..tasks { _ = kernel.spawn(:exit) }
   _ = kernel.spawn(:receive_from(backlog))
   _ = kernel.spawn(:give_doses)
-  kernel.run(at(0s), step, max_steps: 1 << 56)
+  kernel.run(
+    at(0s),
+    (edit job, event, edit system) => job.step(event, edit system),
+    max_steps: 1 << 56,
+  )
   for _ in 0..2 { kernel.save_now() }
   kernel
 }
 
-// Runs and saves once in each `tick` for an hour. Returns how many doses were given, and the
-// longest wait for a snapshot.
-fn give_doses(edit kernel: Station, tick: Duration) -> (Int, Duration) {
-  var time = 0s, doses = 0, last_report = 0s, longest_wait = 0s
-  while time < 1h {
-    time += tick
-    kernel.run(at(time), step)
-    while kernel.next_request() is some(request) {
-      expect kernel.reply(request.id, 0)
-      doses += 1
-    }
-
-    longest_wait = max(longest_wait, time - last_report)
-    if kernel.save() is not none { last_report = time }
-  }
-
-  (doses, longest_wait)
+// Its first turn is one tick after 0 s, and its last is at 1 h.
+fn host_after_an_hour(take kernel: Station, tick: Duration) -> Host<Job> {
+  var host = Host { kernel, time: tick, tick }
+  host.go_on_until(1h + tick)
+  host
 }
 
 test "no dose is missed once a backlog of messages or tasks has gone, with or without a boot" {
@@ -64,11 +59,14 @@ test "no dose is missed once a backlog of messages or tasks has gone, with or wi
     kernel = Station.boot(at(0s), (edit _) => panic("the snapshots were lost"))
   }
 
-  (doses, longest_wait) = give_doses(edit kernel, 100ms)
-  expect doses == 55 and longest_wait <= 12s
+  host = host_after_an_hour(kernel, tick: 100ms)
+  expect host.calls.size == 55
+
+  // Nor does it ever wait long for a snapshot.
+  times = [0s].list() + host.report_times() + [1h]
+  expect every i in 1..times.size { times[i] - times[i - 1] <= 12s }
 }
 
 test "nor is one missed by a host that only saves once a second" {
-  var kernel = after_backlog(messages: 3000)
-  expect give_doses(edit kernel, 1s).0 == 55
+  expect host_after_an_hour(after_backlog(messages: 3000), tick: 1s).calls.size == 55
 }

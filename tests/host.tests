@@ -1,19 +1,35 @@
 // A host for the tests. In each turn it runs the tasks, takes every call, answers it at once with
 // the next number, and then saves once.
 
-import outlive { SaveError }
-import ./scripts { Actor, Stage, at, boot, step }
+import bytes { Anywhere, Bytes }
+import outlive { Event, Kernel, Next, SaveError, SnapshotReport, System }
+import ./scripts { Actor, at }
 
-pub data Host {
-  kernel: Stage,
-  time: Duration,
+// The memory of a task that a Host can run.
+pub trait Task: Owned + Copy + Bytes<Anywhere> {
+  step(edit self, event: Event<Int>, edit system: System<Int>) -> Next<Int>
+}
+
+pub Actor is Task {
+  fn step(edit self, event: Event<Int>, edit system: System<Int>) -> Next<Int> {
+    scripts.step(edit self, event, edit system)
+  }
+}
+
+pub data Host<Memory: Task> {
+  kernel: Kernel<Memory, Int>,
+  time: Duration = 0s,
+  // The time from one turn to the next.
+  tick: Duration = 100ms,
+  // Without this, a test fails as soon as `save` does.
+  allows_failures: Bool = false,
   // When it was given each call, and that call's message.
   calls: List<(Duration, Int)> = [],
-  reports: List<Duration> = [],
+  reports: List<(Duration, SnapshotReport)> = [],
   failures: List<(Duration, SaveError)> = [],
 }
 
-pub fn Host.boot(time: Duration) -> Host { Host { kernel: boot(time), time } }
+pub fn boot_host(time: Duration) -> Host<Actor> { Host { kernel: scripts.boot(time), time } }
 
 // This task gives one dose, at 65 s.
 pub fn dose() -> Actor {
@@ -21,27 +37,33 @@ pub fn dose() -> Actor {
 }
 
 pub fn Host.take_turn(edit self) {
-  @kernel.run(at(@time), step)
+  @kernel.run(at(@time), (edit memory, event, edit system) => memory.step(event, edit system))
   while @kernel.next_request() is some(request) {
     @calls.push((@time, request.message))
     expect @kernel.reply(request.id, request.message + 1)
   }
 
-  report = @kernel.save() catch error { return @failures.push((@time, error)) }
-  if report is not none { @reports.push(@time) }
+  saved = @kernel.save() catch error {
+    expect @allows_failures
+    return @failures.push((@time, error))
+  }
+
+  if saved is some(report) { @reports.push((@time, report)) }
 }
 
-// Takes a turn every 100 ms, and stops just before the one at `end`.
+// Takes a turn in each tick, and stops just before the one at `end`.
 pub fn Host.go_on_until(edit self, end: Duration) {
   while @time < end {
     @take_turn()
-    @time += 100ms
+    @time += @tick
   }
 }
 
 pub fn Host.go_on_until_reported(edit self) {
   count = @reports.size
-  while @reports.size == count { @go_on_until(@time + 100ms) }
+  while @reports.size == count { @go_on_until(@time + @tick) }
 }
 
 pub fn Host.messages(self) -> List<Int> { @calls.map(call => call.1) }
+
+pub fn Host.report_times(self) -> List<Duration> { @reports.map(report => report.0) }

@@ -1,6 +1,6 @@
 import outlive { CallInDoubt, TaskId }
 import ../storage { Storage }
-import ./host { Host, dose }
+import ./host { boot_host, dose }
 import ./reporting { recovery }
 import ./scripts { Actor, at, boot, new_flash, next_request, notes, step }
 
@@ -12,12 +12,12 @@ fn dose_by(task: TaskId, time: Duration) -> CallInDoubt<Int> {
 
 test "wherever the power is cut, a dose is given once or else is in doubt, and never twice" {
   cut = 100ms * each(651..=750)
-  var before = Host.boot(0s)
+  var before = boot_host(0s)
   task = before.kernel.spawn(dose())
   before.go_on_until(cut)
 
   Storage.cut_power()
-  var after = Host.boot(600s)
+  var after = boot_host(600s)
   after.go_on_until(620s)
   given = before.messages() + after.messages()
   if recovery(after.kernel).calls_in_doubt.is_empty() {

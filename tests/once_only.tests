@@ -1,33 +1,34 @@
 import ../storage { Storage }
-import ./host { Host, dose }
+import ./host { boot_host, dose }
 import ./scripts { Actor, Line, at, boot, caller, new_flash, next_request, notes, step }
 
 with Storage = new_flash(sectors: 1024)
 
 test "a dose goes out after the snapshot that it starts, and its reply is soon safe too" {
-  var host = Host.boot(0s)
+  var host = boot_host(0s)
   task = host.kernel.spawn(dose())
   host.go_on_until(80s)
 
   [(given, 7)] = host.calls else panic("the dose wasn't given once")
-  [first, second, third] = host.reports.filter(time => time >= 65s) else panic("not 3 snapshots")
+  [first, second, third] =
+    host.report_times().filter(time => time >= 65s) else panic("not 3 snapshots")
   expect first < given < 67s and given < second <= 69s and third > 75s
   expect notes(host.kernel, task) == "started, timer 0, reply 8"
 }
 
 test "a host that waits for the idle time gives the dose on time" {
-  var host = Host.boot(0s)
+  var host = boot_host(0s)
   _ = host.kernel.spawn(dose())
   while host.time < 70s {
     host.take_turn()
     host.time += host.kernel.idle_time()
   }
 
-  expect host.calls == [(65s, 7)] and host.reports.count(time => time == 65s) == 2
+  expect host.calls == [(65s, 7)] and host.report_times().count(time => time == 65s) == 2
 }
 
 test "held calls delay no others, and aren't released by a snapshot from before them" {
-  var host = Host.boot(0s)
+  var host = boot_host(0s)
   host.go_on_until(100ms)  // The first save captures a snapshot.
   calls: List<Line> = [:call_once(1, 30s), :call(2), :call_once(3, 30s), :timed_call(4, 30s)]
   for call in calls { _ = host.kernel.spawn(caller(call)) }
@@ -55,9 +56,10 @@ test "a released call goes behind those that the host could take, and ahead of l
 }
 
 test "a dose that can't be saved in time is not made, even once the storage works again" {
-  var host = Host.boot(0s)
+  var host = boot_host(0s)
   task = host.kernel.spawn(dose())
   host.go_on_until(64s)
+  host.allows_failures = true
   for later in 1..=999 { Storage.failing.add(Storage.operations + later) }
   host.go_on_until(95s)
   expect notes(host.kernel, task) == "started, timer 0"
@@ -67,7 +69,7 @@ test "a dose that can't be saved in time is not made, even once the storage work
   host.go_on_until(100s)
   Storage.failing.clear()
   host.go_on_until(110s)
-  expect host.reports.any(time => time > 100s) and host.calls.is_empty()
+  expect host.report_times().any(time => time > 100s) and host.calls.is_empty()
   expect every i in 1..host.failures.size { host.failures[i].0 - host.failures[i - 1].0 > 1s }
 }
 
@@ -110,7 +112,8 @@ test "however a once-only call ends, that starts one snapshot, which keeps the o
 }
 
 test "once-only calls don't cut short the wait after a snapshot that didn't fit" {
-  var host = Host.boot(0s)
+  var host = boot_host(0s)
+  host.allows_failures = true
   huge = Actor { script: [:after(15s, 0), :sleep], notes: ["x".repeat(512 * 512)] }
   _ = host.kernel.spawn(huge)
   calls = List.filled(8, Line.call_once(1, 2s)) + [:call_once(2, 30s), :sleep]
@@ -127,7 +130,7 @@ test "once-only calls don't cut short the wait after a snapshot that didn't fit"
 }
 
 test "one snapshot releases a thousand calls, in the order they were made" {
-  var host = Host.boot(0s)
+  var host = boot_host(0s)
   host.go_on_until(5s)
   for message in 0..1000 { _ = host.kernel.spawn(caller(:call_once(message, 30s))) }
   host.go_on_until_reported()

@@ -1,7 +1,8 @@
-import outlive { Kernel, Options, QueueId, SnapshotReport, TaskId }
+import outlive { Kernel, Options, QueueId, TaskId }
 import random
 import tasks
 import ../storage { Storage }
+import ./host { Host }
 import ./reporting { finish_snapshot }
 import ./scripts {
   Actor, Line, Stage, at, boot, new_card, new_flash, notes, sleeper, step, with_timers,
@@ -9,29 +10,13 @@ import ./scripts {
 
 with Storage = new_flash()
 
-// Calls `save` once for every `tick`, from `start` until `end`, and returns the reports.
-fn keep_saving(
-  edit kernel: Stage,
-  start: Duration,
-  end: Duration,
-  tick: Duration,
-) -> List<SnapshotReport> {
-  var reports = List<SnapshotReport>(), time = start
-  while time < end {
-    kernel.run(at(time), step)
-    if kernel.save() is some(report) { reports.push(report) }
-    time += tick
-  }
-
-  reports
-}
-
 test "a snapshot is taken in each period, and most have only what has changed" {
   var kernel = boot(0s)
   for _ in 0..100 { _ = kernel.spawn(sleeper()) }
   _ = kernel.spawn(with_timers([:repeat(5s, 0)]))
-  reports = keep_saving(edit kernel, 0s, 35s, 100ms)
-  expect reports.map(report => (report.is_full, report.objects))
+  var host = Host { kernel }
+  host.go_on_until(35s)
+  expect host.reports.map(((_, report)) => (report.is_full, report.objects))
     == [(true, 203), (false, 3), (false, 3), (false, 3)]
 }
 
@@ -39,14 +24,16 @@ test "tasks run while the storage is busy" {
   var kernel = boot(0s)
   task = kernel.spawn(Actor { script: [:after(2s, 1), :sleep, :sleep] })
   Storage.latency = 1000
-  expect keep_saving(edit kernel, 0s, 3s, 100ms).is_empty()
-  expect notes(kernel, task) == "started, timer 1"
+  var host = Host { kernel }
+  host.go_on_until(3s)
+  expect host.reports.is_empty() and notes(host.kernel, task) == "started, timer 1"
 }
 
 test "heartbeats don't crowd out snapshots on slow storage" {
-  var kernel = boot(0s, Options { heartbeat_every: 1ms })
+  var host = Host { kernel: boot(0s, Options { heartbeat_every: 1ms }), tick: 1s }
   Storage.latency = 3
-  expect not keep_saving(edit kernel, 0s, 100s, 1s).is_empty()
+  host.go_on_until(100s)
+  expect not host.reports.is_empty()
 }
 
 test "a snapshot waits for storage that isn't ready, and its slices don't pile up" {
@@ -83,7 +70,9 @@ test "a failure at any point is reported, and the kernel recovers by itself" {
   kernel.run(at(0s), step)
   expect kernel.last_snapshot() == 0 and kernel.idle_time() == 1s
 
-  expect not keep_saving(edit kernel, 1s, 3s, 100ms).is_empty()
+  var host = Host { kernel, time: 1s }
+  host.go_on_until(3s)
+  expect not host.reports.is_empty()
   Storage.cut_power()
   expect notes(boot(1h), task) == "started"
 }
@@ -348,7 +337,9 @@ test "with rare heartbeats, one failed write doesn't put snapshots off for long"
   var kernel = boot(0s, Options { snapshot_every: 10s, heartbeat_every: 24h })
   Storage.failing.add(Storage.operations + 1)
   expect kernel.save_now() fails :storage_failed
-  expect not keep_saving(edit kernel, 10s, 11s, 10ms).is_empty()
+  var host = Host { kernel, time: 10s, tick: 10ms }
+  host.go_on_until(11s)
+  expect not host.reports.is_empty()
 }
 
 type Interval = Duration where 1ms <= it <= 999h

@@ -1,6 +1,6 @@
 import outlive { Kernel }
 import ../storage { Storage }
-import ./host { Host }
+import ./host { boot_host }
 import ./scripts { Actor, at, boot, new_card, new_flash, notes, step }
 
 with Storage = new_flash()
@@ -97,7 +97,7 @@ test "each setting of the clock makes a timer late by the time since the last ru
     (1, false, none),
   )
 
-  var host = Host.boot(0s), fired_at: Duration? = none
+  var host = boot_host(0s), fired_at: Duration? = none
   task = host.kernel.spawn(Actor { script: [:after(8h, 1), :sleep, :sleep] })
   while fired_at is none and host.time < 9h {
     if host.time > 0s and host.time.seconds() % set_every == 0 {
@@ -110,7 +110,7 @@ test "each setting of the clock makes a timer late by the time since the last ru
     host.time += 1s
   }
 
-  expect fired_at == firing and host.failures.is_empty()
+  expect fired_at == firing
 }
 
 fn note_time_at(edit kernel: Kernel<List<Moment>, Int>, time: Duration) {
