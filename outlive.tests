@@ -2,6 +2,7 @@
 
 import random
 import ./core/root { Root }
+import ./simulated_storage { SimulatedStorage }
 import ./tests/model { Model, ModelQueue, ModelTimer, Progress, new_year_2020 }
 import ./tests/reporting
 import ./tests/scripts { Actor, Line, Stage, at, boot, new_flash, notes, step }
@@ -169,9 +170,9 @@ fn Trial.request_snapshot(edit self) {
   expect @captures.all((number, _) => number < requested)
 }
 
-fn Trial.save(edit self) {
+fn Trial.save(edit self, edit flash: SimulatedStorage) {
   last_reported = @kernel.last_snapshot()
-  report = @kernel.save() catch error {
+  report = with Storage = edit flash { @kernel.save() } catch error {
     if error is :no_room { @saves_without_room += 1 }
     if @kernel.saver.journal.needs_root() { @unreported.add(@kernel.saver.last_captured) }
     none
@@ -184,7 +185,20 @@ fn Trial.save(edit self) {
   if @model.release(saved) { @has_released = true }
 }
 
-fn Trial.restart(edit self, medium: [u8]) {
+fn Trial.restart(edit self, edit flash: SimulatedStorage, has_failed_boot: Bool) {
+  flash.failing.clear()
+  flash.cut_power()
+  roots = copy flash.medium[..2 * 512]
+  if has_failed_boot {
+    flash.failing.add(flash.operations + 1 + @rng.below(5))
+    with Storage = edit flash { expect boot(99h) fails :storage_failed }
+  }
+
+  with Storage = edit flash { @reboot(roots) }
+}
+
+// `medium` is the start of the storage, as the outage left it.
+fn Trial.reboot(edit self, medium: [u8]) {
   wall = @wall_after(1s * @rng.below(10)) - if @has_bad_clock { 10s } else { 0s }
   last_reported = @kernel.last_snapshot()
   being_saved = @kernel.saver.last_captured
@@ -262,44 +276,74 @@ fn Trial.compare(self) {
   }
 }
 
+type Action =
+  | save
+  | save_with_failure
+  // The storage answers so many writes with `not_ready`.
+  | save_with_refusals(Size)
+  | restart
+  | restart_after_failed_boot
+  | spawn
+  | send(Int)
+  | answer_call
+  | run
+  | set_clock_either_way
+  | set_clock_forward
+  | request_snapshot
+
+// Each action has its share of a hundred rolls.
+fn Trial.any_action(edit self) -> Action {
+  roll = @rng.below(100)
+  match roll {
+    0 => :save_with_failure
+    1 => :restart
+    2 => :restart_after_failed_boot
+    3..=7 => :spawn
+    8..=10 => :send(roll)
+    11..=17 => :answer_call
+    18..=37 => :run
+    38 => :set_clock_either_way
+    39 | 40 => :request_snapshot
+    41..=44 => :save_with_refusals(roll - 40)
+    45..=47 if @has_bad_clock => :set_clock_forward
+    else => :save
+  }
+}
+
+fn Trial.act(edit self, action: Action, edit flash: SimulatedStorage) {
+  match action {
+    :save => @save(edit flash)
+    :save_with_failure => {
+      flash.failing.add(flash.operations + 1)
+      @save(edit flash)
+    }
+    :save_with_refusals(count) => {
+      flash.refusals = count
+      @save(edit flash)
+    }
+    :restart => @restart(edit flash, has_failed_boot: false)
+    :restart_after_failed_boot => @restart(edit flash, has_failed_boot: true)
+    :spawn => @spawn()
+    :send(message) => {
+      queue = @any_queue()
+      expect @kernel.try_send(queue, message) == @model.try_send(queue, message)
+    }
+    :answer_call => @answer_call()
+    :run => @run()
+    :set_clock_either_way => @set_clock(@model.progress.wall + 1s * (@rng.below(41) - 20))
+    :set_clock_forward => @set_clock(@model.progress.wall + 1s * @rng.below(30))
+    :request_snapshot => @request_snapshot()
+  }
+}
+
 fn run_trial(seed: Int, sectors: u16, has_bad_clock: Bool = false, wall: Duration = 0s) -> Trial {
   var flash = new_flash(seed, sectors)
   var trial = with Storage = edit flash { Trial.new(seed, wall) }
   trial.has_bad_clock = has_bad_clock
   flash.latency = trial.rng.below(2)
   for _ in 0..600 {
-    choice = trial.rng.below(100)
-    if choice == 0 { flash.failing.add(flash.operations + 1) }
-    if 41 <= choice <= 44 { flash.refusals = choice - 40 }
-    if 1 <= choice <= 2 {
-      flash.failing.clear()
-      flash.cut_power()
-    }
-
-    roots = copy flash.medium[..2 * 512]
-    if choice == 2 {
-      flash.failing.add(flash.operations + 1 + trial.rng.below(5))
-      with Storage = edit flash { expect boot(99h) fails :storage_failed }
-    }
-
-    with Storage = edit flash {
-      match choice {
-        1 | 2 => trial.restart(roots)
-        3..=7 => trial.spawn()
-        8..=10 => {
-          queue = trial.any_queue()
-          expect trial.kernel.try_send(queue, choice) == trial.model.try_send(queue, choice)
-        }
-        11..=17 => trial.answer_call()
-        18..=37 => trial.run()
-        38 => trial.set_clock(trial.model.progress.wall + 1s * (trial.rng.below(41) - 20))
-        39 | 40 => trial.request_snapshot()
-        45..=47 if has_bad_clock =>
-          trial.set_clock(trial.model.progress.wall + 1s * trial.rng.below(30))
-        else => trial.save()
-      }
-    }
-
+    action = trial.any_action()
+    trial.act(action, edit flash)
     trial.compare()
   }
 

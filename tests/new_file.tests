@@ -44,13 +44,16 @@ test "so it does if a sync failed in the first boot, and the power is cut in the
   with Storage = open(sectors: 8) { expect boot(0s).recovery is none }
 }
 
+type Mishap = failed_sync | failed_change | power_cut
+
 // Tries to boot from the file, or to erase it, as the disk fails or the power does.
 fn suffer_mishap(edit rng: random.Rng, sectors: Sectors) {
-  (mishap, changes) = (rng.below(4), rng.below(16))
+  mishap = [Mishap.failed_sync, :failed_change, :power_cut, :power_cut][rng.below(4)]
+  changes = rng.below(16)
   match mishap {
-    0 => Disk.syncs_before_failure = changes / 2
-    1 => Disk.failing_changes = [changes]
-    else => Disk.power_loss_after = changes
+    :failed_sync => Disk.syncs_before_failure = changes / 2
+    :failed_change => Disk.failing_changes = [changes]
+    :power_cut => Disk.power_loss_after = changes
   }
 
   {
@@ -63,7 +66,7 @@ fn suffer_mishap(edit rng: random.Rng, sectors: Sectors) {
 
   end_faults()
   Disk.syncs_before_failure = none
-  if mishap >= 2 or rng.below(3) == 0 { Disk.restart(rng.below(100)) }
+  if mishap is :power_cut or rng.below(3) == 0 { Disk.restart(rng.below(100)) }
   if rng.below(3) == 0 { Disk.drop_cache() }
 }
 
