@@ -368,12 +368,12 @@ test "the kernel agrees with the model when the clock is sometimes flat" (seed: 
   _ = run_trial(seed, sectors: 160, has_bad_clock: each(false, true), wall)
 }
 
-test "some of those trials run out of room, and complete other snapshots" {
+test "some trials against the model run out of room, and complete other snapshots" {
   trial = run_trial(each(2, 3, 4), sectors: 6)
   expect trial.saves_without_room > 0 and trial.kernel.last_snapshot() > 2
 }
 
-test "some of those trials give the host once-only calls, and have calls end with every error" {
+test "some trials against the model give the host once-only calls, and end calls with every error" {
   trials = List.filled_by(20, seed => run_trial(seed, sectors: 160))
   expect trials.sum(trial => trial.doses.size) >= 100
   for ending in ["not_made", "timed_out", "reset", "stale_handle", "failed"] {
@@ -381,7 +381,7 @@ test "some of those trials give the host once-only calls, and have calls end wit
   }
 }
 
-test "some of those trials count an outage late, and that makes timers overdue" {
+test "some trials against the model count an outage late, and that makes timers overdue" {
   trials = List.filled_by(10, seed => run_trial(seed, sectors: 160, has_bad_clock: true))
   expect trials.sum(trial => trial.made_overdue) >= 50
 }

@@ -21,7 +21,7 @@ test "a setback leaves the record as earlier releases read it" (root: Root, setb
   expect Root.decode(changed.encode()) == changed
 }
 
-test "so does the mark that a log has versions" (root: Root, log: Log) {
+test "a log's versioning leaves the record as earlier releases read it" (root: Root, log: Log) {
   plain = Root { ..root, sector_size: 512, log: Log { ..log, versioning: :if_is_saved } }
   marked = Root { ..plain, log: Log { ..log, versioning: :always } }
   expect marked.encode()[record_offset..versions_offset]

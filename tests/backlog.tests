@@ -67,6 +67,6 @@ test "no dose is missed once a backlog of messages or tasks has gone, with or wi
   expect every i in 1..times.size { times[i] - times[i - 1] <= 12s }
 }
 
-test "nor is one missed by a host that only saves once a second" {
+test "no dose is missed after a backlog, even if the host only saves once a second" {
   expect host_after_an_hour(after_backlog(messages: 3000), tick: 1s).calls.size == 55
 }

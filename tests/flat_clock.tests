@@ -127,7 +127,7 @@ test "a repeating timer counts the periods in the outage, and is back in step" {
   expect station.firings == [(4231s, 3), (4800s, 1)]
 }
 
-test "so does one that has fired since the boot" {
+test "a repeating timer that has fired since the boot still counts the periods in the outage" {
   var station = Station.new(:repeating(7s))
   station.flat_boot_at(4200s)
   station.set_clock_at(4230s)
@@ -194,7 +194,7 @@ test "if the power fails again before the clock is set, neither outage is counte
   expect station.firings == [(5580s, 1)]
 }
 
-test "the clock is trusted again from that setting, so the next outage is counted" {
+test "a setting after outages that were never counted has the next outage counted" {
   var station = Station.new(:one_shot(7200s))
   for time in [4200s, 5000s] { station.flat_boot_at(time) }
   station.run_to(5020s)

@@ -91,7 +91,7 @@ test "wherever the power is cut, no timer is early, and a safe count is never un
   if is_safe { expect notes(kernel, newer) == "started, timer 2" }
 }
 
-test "the count starts a snapshot, and a setting that counts nothing doesn't" {
+test "a setting of the clock only starts a snapshot if it counts the outage" {
   boot(0s).save_now()
   Storage.cut_power()
   var kernel = boot(flat)

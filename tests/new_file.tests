@@ -27,7 +27,7 @@ test "wherever the power is cut in the very first boot, the next one sets the ta
   expect set_ups == 1 and kernel.recovery is none
 }
 
-test "so it does if a sync failed in the first boot, and the power is cut in the second" {
+test "after a failed sync in the first boot and a power cut in the second, the third starts afresh" {
   Disk.garbles_torn_writes = true
   with Storage = open(sectors: 8) {
     Disk.syncs_before_failure = each(0..=6)

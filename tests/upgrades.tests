@@ -303,14 +303,14 @@ test "a record that an earlier release saved without its version reads as it did
   expect boot_and_save<MarkedJob<Fridge>>() == MarkedJob.fridge(Fridge { wait: 5 })
 }
 
-test "it's upgraded if the outermost type says `is_saved`" {
+test "a record that was saved without its version is upgraded if the outermost type says `is_saved`" {
   Storage.medium[..without_versions.size].copy_from(without_versions)
   for _ in 0..2 {
     expect boot_and_save<MarkedJob<Fridge>>() == MarkedJob.fridge(Fridge { wait: 300 })
   }
 }
 
-test "so it is if the old types have saved a snapshot since" {
+test "a record that was saved without its version is upgraded once the old types have saved it again" {
   Storage.medium[..without_versions.size].copy_from(without_versions)
   expect boot_and_save<Job<FridgeV1>>() == Job.fridge(FridgeV1 { wait: 5 })
   for _ in 0..2 {
