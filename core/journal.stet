@@ -148,26 +148,40 @@ pub fn Journal.open() -> Journal fails BootError {
   claim before read_sector(_, _) { flush_now returned true }
   claim never uses Storage.write
 
-  geometry = settle_storage()
-  sectors = [read_sector(geometry, 0), read_sector(geometry, 1)]
-  roots = sectors.map(sector => Root.decode(try sector))
-  disk = Disk.found(geometry.sectors, roots[0], roots[1])
-  newest = if is_newer(roots[1], roots[0]) { 1 } else { 0 }
-  if roots[newest] is some(root) {
+  Survey { geometry, sectors, newest, spare, disk } = take survey()
+  if newest is some(root) {
     if root.sector_size != geometry.sector_size { fail :wrong_geometry }
     if (root.log?.extent.end else 0) > geometry.sectors { fail :wrong_geometry }
-    return Journal { geometry, root: Root { ..root, boot: root.boot + 1 }, spare: 1 - newest, disk }
+    return Journal { geometry, root: Root { ..root, boot: root.boot + 1 }, spare, disk }
   }
 
   if not is_unused(geometry, sectors[root_written_second] else fail :storage_failed) {
-    fail if sectors[root_written_first] is none {
-      BootError.storage_failed
-    } else {
-      BootError.not_recognized
-    }
+    if sectors[root_written_first] is none { fail :storage_failed }
+    fail :not_recognized
   }
 
-  Journal { geometry, root: Root.first(geometry.sector_size), spare: root_written_first, disk }
+  Journal { geometry, root: Root.first(geometry.sector_size), spare, disk }
+}
+
+// What the two copies of the root hold.
+type Survey {
+  geometry: Geometry,
+  // A copy's bytes are none if it can't be read.
+  sectors: [List<u8>?; root_copies],
+  newest: Root?,
+  // The copy that can be written without harming the newest root.
+  spare: RootCopy,
+  disk: Disk,
+}
+
+fn survey() -> Survey fails BootError {
+  geometry = settle_storage()
+  sectors = [read_sector(geometry, 0), read_sector(geometry, 1)]
+  roots = sectors.map(sector => Root.decode(try sector))
+  (first, second) = (root_written_first, root_written_second)
+  spare = if is_newer(roots[first], roots[second]) { second } else { first }
+  disk = Disk.found(geometry.sectors, roots[0], roots[1])
+  Survey { geometry, sectors, newest: roots[1 - spare], spare, disk }
 }
 
 // If the program was restarted without losing power, what it wrote last may not be durable yet.
@@ -397,15 +411,12 @@ fn Draft.added_to(self, in_use: Log?) -> Log {
 // Forgets every snapshot, by writing roots that name no log. They keep the last boot's number, if a
 // root that has it can be read.
 pub fn erase() fails BootError {
-  geometry = settle_storage()
-  roots = [0, 1].map(sector => Root.decode(try read_sector(geometry, sector)))
-  disk = Disk.found(geometry.sectors, roots[0], roots[1])
-  newest = if is_newer(roots[1], roots[0]) { 1 } else { 0 }
+  Survey { geometry, newest, spare, disk, .. } = take survey()
   var root = Root.first(geometry.sector_size)
-  if roots[newest] is some(last) {
+  if newest is some(last) {
     root = Root { ..root, sequence: last.sequence, boot: last.boot }
   }
 
-  var journal = Journal { geometry, root, spare: 1 - newest, disk }
+  var journal = Journal { geometry, root, spare, disk }
   journal.record_boot()
 }
