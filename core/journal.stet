@@ -36,6 +36,9 @@ pub SaveError is Shown {
   fn text(self) -> Text { @explanation }
 }
 
+// Storage may need more time before a write. Then nothing is written, and the journal stays idle.
+pub type WriteStatus = started | not_ready
+
 type Activity = idle | writing_draft | flushing_draft | writing_root | flushing_root
 
 // What has been written so far of the next snapshot is the start of `room`, up to `end`.
@@ -251,7 +254,7 @@ pub fn Journal.record_boot(edit self) fails BootError {
     while @needs_root() {
       invariant @root.log == old @root.log and @root.heartbeat == heartbeat
 
-      @write_root(heartbeat)
+      if @write_root(heartbeat) is :not_ready { continue }
       while not @poll() {
         invariant @activity is not :flushing_draft and @draft is none and @root.log == old @root.log
       }
@@ -320,8 +323,7 @@ fn give_up(edit draft: Draft?) -> never fails SaveError {
   fail :storage_failed
 }
 
-// If the storage isn't ready, nothing is written and the journal stays idle.
-pub fn Journal.write_root(edit self, heartbeat: Heartbeat) fails SaveError {
+pub fn Journal.write_root(edit self, heartbeat: Heartbeat) -> WriteStatus fails SaveError {
   require @is_idle()
   claim before Storage.write(sector, bytes) {
     sector == old @spare and bytes.size == old @geometry.sector_size
@@ -331,9 +333,11 @@ pub fn Journal.write_root(edit self, heartbeat: Heartbeat) fails SaveError {
   @root.heartbeat = heartbeat
   match @disk.write_root(@spare, @root) {
     :started => @activity = :writing_root
-    :not_ready => {}
+    :not_ready => return :not_ready
     else => give_up(edit @draft)
   }
+
+  :started
 }
 
 // A full snapshot starts a new log, and any other is added to the one in use.
@@ -350,8 +354,7 @@ pub fn Journal.begin_draft(edit self, is_full: Bool) {
   }
 }
 
-// If the storage isn't ready, nothing is written and the journal stays idle.
-pub fn Journal.write_draft(edit self, bytes: [u8]) fails SaveError {
+pub fn Journal.write_draft(edit self, bytes: [u8]) -> WriteStatus fails SaveError {
   require @is_idle(), bytes.size % @geometry.sector_size == 0
 
   // An unfinished snapshot never harms a completed one, or a root.
@@ -376,9 +379,11 @@ pub fn Journal.write_draft(edit self, bytes: [u8]) fails SaveError {
       draft.checksum = crc.crc32c(draft.checksum, bytes)
       @activity = :writing_draft
     }
-    :not_ready => {}
+    :not_ready => return :not_ready
     else => give_up(edit @draft)
   }
+
+  :started
 }
 
 // Once this flush has ended, `needs_root` is true until the snapshot is complete.

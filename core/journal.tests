@@ -19,9 +19,9 @@ fn Journal.save(edit self, is_full: Bool, byte: u8, limit: Int = 99) {
   for started in 0..limit {
     if not @poll() { continue }
     match started {
-      0 | 1 => @write_draft(sector_of(byte))
+      0 | 1 => _ = @write_draft(sector_of(byte))
       2 => @finish_draft()
-      else => if @needs_root() { @write_root(heartbeat) } else { return }
+      else => if @needs_root() { _ = @write_root(heartbeat) } else { return }
     }
   }
 }

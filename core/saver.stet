@@ -39,6 +39,9 @@ pub data SnapshotReport {
 
 type Stage = reading_out | read_out | committing
 
+// What one step is spent on. A root is written for a heartbeat, or to commit a snapshot.
+type Job = root | snapshot
+
 type Attempt { stage: Stage = :reading_out, summary: Summary, report: SnapshotReport }
 
 // Its times are on the kernel's own clock.
@@ -58,7 +61,7 @@ pub type Saver {
   is_out_of_room: Bool = false,
   next_snapshot: Duration = 0s,
   next_heartbeat: Duration,
-  has_just_beaten: Bool = false,
+  last_job: Job = :snapshot,
   retry_at: Duration = 0s,
 }
   claim @last_completed <= @last_captured
@@ -277,21 +280,38 @@ fn Saver.advance<Memory: Owned + Copy + Bytes<Anywhere>, Message: Owned + Copy +
   }
 
   if not @journal.poll() { return none }
+  @last_job = @next_job(world, now)
+  if @last_job is :snapshot { return @work_on_snapshot(edit world, now) }
+  @write_root(Heartbeat { totals: world.totals(), pauses: @longest_pauses, setback }, now)
+  none
+}
+
+fn Saver.next_job<Memory: Owned + Copy, Message: Owned + Copy>(
+  self,
+  world: World<Memory, Message>,
+  now: Duration,
+) -> Job {
+  if @journal.needs_root() { return :root }
 
   // On slow storage a heartbeat may always be due, so it takes turns with the snapshot.
-  has_work = @has_snapshot_work(world)
-  is_heartbeat_due = now >= @next_heartbeat and not (has_work and @has_just_beaten)
-  @has_just_beaten = is_heartbeat_due or @journal.needs_root()
-  if @has_just_beaten {
-    @next_heartbeat = now + @options.heartbeat_every
-    heartbeat = Heartbeat { totals: world.totals(), pauses: @longest_pauses, setback }
-    @journal.write_root(heartbeat)
-    if @journal.is_idle() { @next_heartbeat = now }  // The storage wasn't ready, so it's still due.
-    return none
-  }
+  if @last_job is :root and @has_snapshot_work(world) { return :snapshot }
+  if now >= @next_heartbeat { :root } else { :snapshot }
+}
 
+// Every root has a heartbeat, so one that commits a snapshot puts off the next heartbeat too.
+fn Saver.write_root(edit self, heartbeat: Heartbeat, now: Duration) fails SaveError {
+  @next_heartbeat = now + @options.heartbeat_every
+  if @journal.write_root(heartbeat) is :not_ready { @next_heartbeat = now }
+}
+
+// Captures a snapshot if one is wanted, or takes the one that's under way a stage further.
+fn Saver.work_on_snapshot<Memory: Owned + Copy + Bytes<Anywhere>, Message: Owned + Copy + Bytes<Anywhere>>(
+  edit self,
+  edit world: World<Memory, Message>,
+  now: Duration,
+) -> SnapshotReport? fails SaveError {
   edit attempt = @attempt else {
-    if has_work { @capture(edit world, now) }
+    if @has_snapshot_work(world) { @capture(edit world, now) }
     return none
   }
 
@@ -361,8 +381,7 @@ fn write_whole_sectors(edit journal: Journal, edit buffer: List<u8>) -> Int fail
   claim buffer == old buffer or Storage.write returned :started
 
   size = buffer.size - buffer.size % journal.geometry.sector_size
-  if size > 0 { journal.write_draft(buffer[..size]) }
-  if journal.is_idle() { return 0 }
+  if size == 0 or journal.write_draft(buffer[..size]) is :not_ready { return 0 }
   buffer.remove_range(0, size)
   size
 }
