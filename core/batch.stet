@@ -7,7 +7,7 @@
 import bytes { Anywhere, Bytes }
 import ../calls { Event }
 import ./log_format { LogFormat, read_value, write_value }
-import ./scheduler { Letter, OnceOnlyCall, Queue, State, Task }
+import ./scheduler { Letter, OnceOnlyCall, Queue, TaskState, Task }
 import ./signature { Signature }
 import ./table { Entry }
 import ./timers { Timer }
@@ -125,8 +125,10 @@ fn map_entries<Old: Owned, New: Owned, E>(
   })
 }
 
-fn map_state<Old: Owned, New: Owned, E>(state: State<Old>, f: fn(Old) -> New fails E) -> State<New>
-    fails E {
+fn map_state<Old: Owned, New: Owned, E>(
+  state: TaskState<Old>,
+  f: fn(Old) -> New fails E,
+) -> TaskState<New> fails E {
   match state {
     :running => :running
     :ready(event) => :ready(map_event(event, f))

@@ -105,7 +105,7 @@ spec fn Scheduler.has_moved(
   self,
   before: Scheduler<Message>,
   slot: Slot,
-  state: State<Message>,
+  state: TaskState<Message>,
 ) -> Bool {
   before.tasks.held_at(slot) is some(task)
     and @totals.tickets == before.totals.tickets + 1
