@@ -222,7 +222,7 @@ pub fn Timers.next_deadline(self) -> Duration? { @heap.first()?.deadline }
 
 // Whether an armed timer expires ahead of something that has this deadline and serial.
 pub fn Timers.has_one_before(self, deadline: Duration, serial: Int) -> Bool {
-  @heap.first() is some(first) and (first.deadline, first.serial) < (deadline, serial)
+  @heap.first() is some(first) and first.is_before(Key { ..first, deadline, serial })
 }
 
 // Lists the armed timers whose deadlines have come, in the order that they expire.
