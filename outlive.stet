@@ -284,6 +284,8 @@ spec fn Kernel.has_counted(self, before: Kernel<Memory, Message>) -> Bool {
 // The deadlines move, and not the kernel's clock. A heartbeat would save the clock ahead of any
 // snapshot, and a boot from those two would fire the newer timers early.
 fn Kernel.count(edit self, length: Duration) {
+  require @trust is :trusted
+
   @world.system.scheduler.timers.bring_forward(@last_restored_serial, length)
   edit report = @recovery else panic("there was an outage, but no report")
   report.outage = length
