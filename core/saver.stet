@@ -187,6 +187,12 @@ pub fn Saver.step<Memory: Owned + Copy + Bytes<Anywhere>, Message: Owned + Copy 
     @last_completed == old @last_completed
   }
 
+  // Nothing that was read out before a failure counts toward it.
+  claim if succeeds and result is not none and (old self).is_in_step_with(old world) {
+    not (old world).was_thawed()
+  }
+
+  // Each new heartbeat says whether its wall time can be trusted.
   claim @journal.root.heartbeat == old @journal.root.heartbeat
     or @journal.root.heartbeat.setback == setback
 
@@ -300,6 +306,8 @@ fn Saver.next_job<Memory: Owned + Copy, Message: Owned + Copy>(
 
 // Every root has a heartbeat, so one that commits a snapshot puts off the next heartbeat too.
 fn Saver.write_root(edit self, heartbeat: Heartbeat, now: Duration) fails SaveError {
+  claim if (old self).is_in_order() and succeeds { @is_in_order() }
+
   @next_heartbeat = now + @options.heartbeat_every
   if @journal.write_root(heartbeat) is :not_ready { @next_heartbeat = now }
 }
@@ -310,6 +318,8 @@ fn Saver.work_on_snapshot<Memory: Owned + Copy + Bytes<Anywhere>, Message: Owned
   edit world: World<Memory, Message>,
   now: Duration,
 ) -> SnapshotReport? fails SaveError {
+  claim if (old self).is_in_order() and succeeds { @is_in_order() }
+
   edit attempt = @attempt else {
     if @has_snapshot_work(world) { @capture(edit world, now) }
     return none
