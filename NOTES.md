@@ -25,31 +25,31 @@
 - A call's limit counts from its step, and expires in a `run`. Until that run the host can still take the call and answer it.
 - A task that the snapshot has in a timed or once-only call wakes with the reset error, even if the call was held or its limit has passed. The call isn't made again, and its limit is gone.
 - A released call joins the back of those that the host can take, and calls that are released together keep their order.
-- A once-only call with a stale handle starts no snapshot. No once-only call cuts short the wait after a failed save.
+- Once-only calls that are made or end together share a snapshot. One with a stale handle starts none, and none cuts short the wait after a failed save.
+- Every boot lists a once-only call that was reset as in doubt, until a completed snapshot has its task past that error.
 - The idle time never goes past a limit, and is zero from a release until the next `run`.
 
 ### Outages and the clock
 - An outage is taken to start at the last heartbeat. Overdue timers that didn't expire after that are listed separately.
 - A heartbeat is due at once after an outage, and after `clock_was_set`. If a boot fails, or the power does before its heartbeat is saved, the next boot reports the two outages as one. So a report may be repeated, but a failed boot never uses it up.
-- When `clock_was_set` counts an outage, it lists the timers that it made overdue as of that setting. One that was overdue already isn't listed, even if it repeats. Apart from that list and the length, the report stays as it was.
-- Once a second outage has made the first one uncountable, the next setting counts none of the outages before it. The clock is trusted again from that setting, or from a boot that finds it no earlier than it was at any of those outages.
+- If the power fails between a setting of the clock and that heartbeat, a jump forward is taken for part of the outage.
+- When a setting counts an outage, the length is the time that's given, less the wall time of the last heartbeat before the outage, less the time that `run` has counted since the boot. If that's negative, nothing is counted, and the next setting tries again.
+- Timers that the count makes overdue fire in the next `run`, and are listed as having expired in the outage, as of that setting. One that was overdue already isn't listed, even if it repeats, and the rest of the report stays as it was. Timers and call limits that were started since the boot keep their deadlines.
+- The count starts a snapshot. Once that's safe no outage undoes the count, but one before then may undo it for good.
+- If a boot with an unknown outage saves a heartbeat, and the power fails again before the count, setting the clock counts neither outage, nor any others before that setting. The clock is trusted again from that setting, or from a boot that finds it no earlier than it was at any of those outages.
+- A clock that restarts in 2020 or later is only noticed if it has gone back, which a first boot can't see. If the power fails before it has been set, the time since its date can be taken for the outage.
 
 ### Saving and booting
 - A snapshot is started right after each boot. If the power fails before the very first is complete, the tasks are set up afresh and there's no report.
 - A snapshot counts as complete once a root that names it has reached the storage, even if the power or the storage then failed and it was never reported.
 - When saving fails, the tasks keep running and the last snapshot is kept. If the storage failed, the kernel tries again after one heartbeat or one snapshot period, whichever is shorter. If there was no room, it tries at the next period.
+- If a file comes back empty after a failure, it has no snapshot until the next report. A boot before then sets the tasks up afresh, or stops with `:damaged` or `:not_recognized`.
+- If a file is replaced at any other time, snapshots may be reported that can't be booted, until a full one has been.
+- Tasks and heartbeats go on while a file grows, but `save_now` waits for it. A boot, or opening the file again, starts that growth over, after as many calls of `save` to cut off what had been added.
 - A snapshot never ends with a sector of zeros, so once in a while it takes one more.
 - If the storage is resized so that the log in use crosses its middle, the next full snapshot has to fit on one side of that log, which may be less than half.
 - Storage that's damaged, holds something else, has shrunk below its snapshots or was saved with other types stops the boot, and isn't written to.
-- With no good root, the tasks are only set up afresh if sectors 0 and 2 are both blank, as they are until a first boot has got going. Otherwise the boot fails, with `:storage_failed` if a root couldn't be read.
+- With no good root, the tasks are only set up afresh if sectors 0 and 2 are both blank, as they are until a first boot has got going. Otherwise the boot fails, with `:storage_failed` if a root couldn't be read. So a disk that garbles sectors that weren't being written can stop a new file's boots.
 - A file that still ends with the mark that `FileStorage` puts after a new one's first three sectors reads as blank, and is made again.
 - Boot numbers go on through `erase`, so a handle or a request from before it is still refused. They only start again if neither root can be read, and then the host has to drop any that it holds.
-- A type is known by the names of its fields and cases and the kinds of value in them, and not by its own name. So an Int that has become a `distinct Int` isn't noticed. The first snapshot after a change of kinds or versions is full.
-
-### Earlier releases
-- A record that an earlier release saved without its version is read as that release read it.
-- Snapshots from before the kernel recorded kinds of value boot without that check, and the next snapshot is full.
-- Used storage that an earlier release erased, and never booted, has to be erased again.
-- A file that an earlier release made may have holes, where a failed sync can still lose a later snapshot. A copy with its holes filled in is safe.
-- If an earlier release's snapshot ends with a sector of zeros, a power cut that garbles the file's growth can still damage it, until a new snapshot has been saved.
-- An earlier release can't boot from a log that has a once-only call, or a task that has yet to hear "not made" or "timed out". Nor can it read a record whose version is above 1, unless the memory's or message's own line says `is_saved`.
+- A type is known by the names of its fields and cases and the kinds of value in them, and not by its own name. So an Int that has become a `distinct Int` isn't noticed. Records' versions are saved whether or not a type says `is_saved`, and the first snapshot after a change of kinds or versions is full.
