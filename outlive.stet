@@ -226,6 +226,8 @@ pub fn Kernel.idle_time(self) -> Duration {
 // Says that the wall clock has been corrected to `now`, so that the jump isn't taken for time that
 // has passed. If the boot couldn't tell how long the outage was and now it can, the timers from
 // before the outage are brought forward, `recovery` gains the length, and a snapshot is started.
+//
+// The time since the last `run` isn't counted, so call that with the old time just before this.
 pub fn Kernel.clock_was_set(edit self, now: Moment) uses Clock {
   claim @world.totals().time == Timeline { age: (old self).world.totals().time.age, wall: now }
 
